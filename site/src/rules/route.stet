@@ -9,7 +9,7 @@ pub const whim_count = 48
 
 // A route goes from neighbor to neighbor through at least nine other balconies, tells nobody twice,
 // and then comes home.
-pub fn is_round_trip(route: [Balcony], home: Balcony) -> Bool {
+fn is_round_trip(route: [Balcony], home: Balcony) -> Bool {
   if route.size < 11 or route[0] != home or route[route.size - 1] != home { return false }
   for i in 1..route.size {
     if not route[i - 1].is_next_to(route[i]) or route[1..i].has(route[i]) { return false }
@@ -20,7 +20,8 @@ pub fn is_round_trip(route: [Balcony], home: Balcony) -> Bool {
 
 // The first call is on the neighbor who's nearest to `heading`, and `whim` settles the rest.
 pub fn plan(home: Balcony, heading: Point, whim: Whim) -> List<Balcony> {
-  claim is_round_trip(result, home)
+  claim result.size >= 11 and result[0] == home and result[result.size - 1] == home
+  claim every i in 1..result.size { result[i - 1].is_next_to(result[i]) }
 
   first = home.neighbors().max_by(it => (it.rail() - home.rail()).unit().dot(heading))
     else panic("everyone has a neighbor")

@@ -1,0 +1,70 @@
+// All that would become of a mark if it were let run until it came home.
+import ./block { Balcony, rail_length, stage }
+import ./geometry { Bounds, Point }
+import ./manners { retell }
+import ./mark { Mark }
+import ./residents { manner_at }
+import ./route
+import ./wire { Wire }
+
+// One copy. The wire has its middle at the origin, and its point `foot` is fixed to the rail at
+// `perch`.
+pub data Telling { balcony: Balcony, wire: Wire, foot: Point, perch: Point }
+
+// The wire where it stands on the wall.
+pub fn Telling.on_rail(self) -> Wire { @wire.moved(@perch - @foot) }
+
+pub type Tale { pub readonly mark: Mark, pub readonly tellings: List<Telling> }
+  // It starts as the mark, on the mark's balcony, and that's where it ends.
+  claim @tellings.size >= 11
+  claim @tellings[0].balcony == @mark.home and identical(@tellings[0].wire, @mark.wire())
+  claim @tellings[@tellings.size - 1].balcony == @mark.home
+  claim every i in 1..@tellings.size { follows(@tellings[i], @tellings[i - 1]) }
+
+// Each copy is made next door to the one before, from that one, in its own resident's manner.
+spec fn follows(told: Telling, heard: Telling) -> Bool {
+  heard.balcony.is_next_to(told.balcony)
+    and identical(told.wire, retell(manner_at(told.balcony), heard.wire))
+}
+
+pub fn Tale.new(mark: Mark) -> Tale {
+  claim identical(result.mark, mark)
+
+  stops = route.plan(mark.home, mark.heading(), mark.whim())
+  var tellings: List<Telling> = [stand(mark.wire(), mark.home)]
+  for i in 1..stops.size {
+    invariant tellings.size == i and tellings[i - 1].balcony == stops[i - 1]
+    invariant tellings[0].balcony == mark.home and identical(tellings[0].wire, mark.wire())
+    invariant every k in 1..i { follows(tellings[k], tellings[k - 1]) }
+
+    tellings.push(stand(retell(manner_at(stops[i]), tellings[i - 1].wire), stops[i]))
+  }
+
+  Tale { mark, tellings }
+}
+
+fn stand(wire: Wire, balcony: Balcony) -> Telling {
+  claim identical(result.wire, wire) and result.balcony == balcony
+
+  foot = choose_foot(wire, balcony)
+  Telling { balcony, wire, foot, perch: perch_for(foot, balcony) }
+}
+
+// A wire stands on a low point near its middle. If that would put it out of the picture, it hangs
+// from a higher one.
+fn choose_foot(wire: Wire, balcony: Balcony) -> Point {
+  bounds = wire.bounds()
+  corners = [Point(bounds.left, bounds.top), Point(bounds.right, bounds.bottom)]
+  candidates = wire.resampled(120).points
+  best = candidates.min_by(foot => {
+    placed = Bounds.around(corners.map(corner => corner - foot + perch_for(foot, balcony)))
+    100.0 * placed.overflow(stage) + (placed.center().x - balcony.rail().x).abs() - foot.y
+  })
+
+  best else panic("a wire has points")
+}
+
+// The place on the rail that comes nearest to centering the wire.
+fn perch_for(foot: Point, balcony: Balcony) -> Point {
+  balcony.rail() + Point(foot.x.clamp(-0.45 * rail_length, 0.45 * rail_length), 0.0)
+}
