@@ -1,0 +1,71 @@
+// The rumors on the block, and Undo.
+import ./tale { Tale, Telling }
+
+// Distance along a route is measured in milliseconds of creeping. Whole numbers let Undo put a
+// creature back exactly where it was.
+pub const hop_time = 1400
+
+// `starts` has the distance at which each of its runs began.
+pub data Rumor { tale: Frozen<Tale>, distance: Int = 0, starts: List<Int> = [] }
+
+pub fn Rumor.full_distance(self) -> Int { (@tale.tellings.size - 1) * hop_time }
+pub fn Rumor.is_home(self) -> Bool { @distance >= @full_distance() }
+
+// How many balconies it has reached, not counting the one that it set out from.
+pub fn Rumor.hops(self) -> Int { max(@distance, 0) / hop_time }
+
+// The wires that it has left, starting with the mark's own.
+pub fn Rumor.copies(self) -> [Telling] { @tale.tellings[..=@hops()] }
+
+// Only the last rumor has a creature. The others are just their copies.
+pub type Picture { pub readonly rumors: List<Rumor> }
+
+pub fn Picture.new() -> Picture { Picture { rumors: [] } }
+pub fn Picture.has_creature(self) -> Bool { @rumors.last() is some(rumor) and not rumor.is_home() }
+
+// What Undo leaves. The claims below use it to say that Undo reverses each change exactly.
+spec fn undone(rumors: [Rumor]) -> [Rumor] {
+  latest = rumors.last() else return rumors
+  earlier = rumors[..rumors.size - 1]
+  distance = latest.starts.last() else return earlier
+  earlier + [Rumor { ..latest, distance, starts: latest.starts[..latest.starts.size - 1] }]
+}
+
+pub fn Picture.whisper(edit self, take tale: Tale) {
+  claim @rumors.size == old @rumors.size + 1
+  claim identical(undone(@rumors), old @rumors[..])
+
+  @rumors.push(Rumor { tale: Frozen.of(tale) })
+}
+
+// Begins a run, which is one step for Undo however far it goes.
+pub fn Picture.set_off(edit self) {
+  claim identical(undone(@rumors), old @rumors[..])
+
+  edit latest = @rumors.last() else return
+  latest.starts.push(latest.distance)
+}
+
+// Carries the latest run further.
+pub fn Picture.creep(edit self, time: Size) {
+  claim identical(undone(@rumors), undone(old @rumors))
+
+  // A creature never disturbs what earlier rumors left.
+  claim @rumors.size == old @rumors.size
+  claim every i in 0..@rumors.size - 1 { identical(@rumors[i], (old @rumors)[i]) }
+
+  edit latest = @rumors.last() else return
+  latest.distance += min(time, latest.full_distance() - latest.distance)
+}
+
+// Takes back the latest run, or the mark itself if its creature hasn't run.
+pub fn Picture.undo(edit self) {
+  claim identical(@rumors[..], undone(old @rumors))
+
+  // One Undo never costs more than the latest rumor.
+  claim @rumors.size >= old @rumors.size - 1
+  claim every i in 0..old @rumors.size - 1 { identical(@rumors[i], (old @rumors)[i]) }
+
+  edit latest = @rumors.last() else return
+  if latest.starts.pop() is some(start) { latest.distance = start } else { _ = @rumors.pop() }
+}
