@@ -54,7 +54,7 @@ pub fn Balcony.wall(self) -> Bounds {
 }
 
 // Where the middle of the handrail is seen.
-pub fn Balcony.rail(self) -> Point { Point(@wall().left + 60.0, @wall().bottom - 32.0) }
+pub fn Balcony.rail(self) -> Point { Point(@wall().left + 60.0, @wall().bottom - 20.0) }
 
 pub fn Balcony.is_next_to(self, other: Balcony) -> Bool {
   (@bay - other.bay).abs() + (@floor - other.floor).abs() == 1
