@@ -55,6 +55,19 @@ pub fn paint_cards(pen: Pen, cards: [Card]) {
   }
 }
 
+// Paints overlapping outlines as one piece of card, which shows its thickness on the shaded side.
+pub fn paint_silhouette(pen: Pen, parts: [List<Point>]) {
+  for (shift, color) in [(Point(1.0, 0.0), "#a4a7b6"), (Point {}, "#ffffff")] {
+    pen.begin_path()
+    for part in parts {
+      add_outline(pen, clockwise(part.map(point => point + shift)))
+    }
+
+    stroke(pen, "#a4a7b6", 1.1)
+    fill(pen, color)
+  }
+}
+
 pub type Surface = wall | level(y: F64)
 
 fn shadow_of(spot: Spot, surface: Surface, light: Point) -> Point {
@@ -73,7 +86,7 @@ pub fn paint_shadows(pen: Pen, cards: [Card], surface: Surface) {
       add_outline(pen, clockwise(card.corners.map(corner => shadow_of(corner, surface, light))))
     }
 
-    fill(pen, "rgb(128 132 164 / 0.07)")
+    fill(pen, "rgb(128 135 153 / 0.078)")
   }
 }
 

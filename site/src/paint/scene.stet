@@ -1,11 +1,14 @@
 // Puts the picture together. The parts that don't move are painted once, on sheets of their own.
 import browser
 import ../rules/geometry { Point }
-import ./balconies { paint_floors_and_shadows, paint_rails }
+import ./railings { paint_floors_and_shadows, paint_rails }
 import ./building { building_cards, paint_building }
 import ./camera { Camera }
 import ./card { Spot, box, paint_cards, paint_shadows }
+import ./households { paint_blind, paint_resident, resident_cards }
 import ./pen { Pen }
+import ./street { paint_street, street_cards }
+import ../rules/block { balconies }
 
 const table_color = "#e7e4de"
 
@@ -14,16 +17,19 @@ pub type Sheets { pub readonly camera: Camera, walls: Pen, floors: Pen, rails: P
 pub fn Sheets.new(camera: Camera) -> Sheets {
   (walls, floors, rails) = (new_sheet(camera), new_sheet(camera), new_sheet(camera))
   paint_table(walls)
-  paint_shadows(walls, building_cards(), :level(0.0))
+  paint_shadows(walls, building_cards() + street_cards(), :level(0.0))
   paint_building(walls)
-  paint_floors_and_shadows(floors)
+  paint_floors_and_shadows(floors, resident_cards() + street_cards())
   paint_rails(rails)
+  paint_street(rails)
   Sheets { camera, walls, floors, rails }
 }
 
 pub fn paint_scene(pen: Pen, sheets: Sheets) {
   lay(pen, sheets.walls)
+  for balcony in balconies { paint_blind(pen, balcony) }
   lay(pen, sheets.floors)
+  for balcony in balconies { paint_resident(pen, balcony) }
   lay(pen, sheets.rails)
 }
 
@@ -46,7 +52,6 @@ fn paint_table(pen: Pen) {
   pen.fill_rect(0, 0, pen.canvas.width, pen.canvas.height)
   pen.restore()
   baseboard = box(Spot(-26.0, 9.0, -212.0), 1126.0, 9.0, 480.0)
-  paint_shadows(pen, baseboard, :level(9.0))
   paint_cards(pen, baseboard)
 }
 

@@ -5,7 +5,7 @@ import ./building { clip_to_wall }
 import ./card { Card, Spot, box, cutout, paint_cards, paint_shadows }
 import ./pen { Pen, rectangle }
 
-pub const balcony_depth = 37.5
+const balcony_depth = 37.5
 const rail_height = 30.0
 
 // The left end of a balcony's floor, where it meets the wall.
@@ -33,11 +33,12 @@ fn rail_cards(balcony: Balcony) -> List<Card> {
     + (bars + [panel, handrail]).map(outline => cutout(outline, balcony_depth))
 }
 
-pub fn paint_floors_and_shadows(pen: Pen) {
+// Shadows that overlap are no darker than one, so those of `others` are painted in the same go.
+pub fn paint_floors_and_shadows(pen: Pen, others: [Card]) {
   floors = balconies.flat_map(floor_cards)
   pen.save()
   clip_to_wall(pen)
-  paint_shadows(pen, floors + balconies.flat_map(rail_cards), :wall)
+  paint_shadows(pen, floors + balconies.flat_map(rail_cards) + others, :wall)
   pen.restore()
   paint_cards(pen, floors)
 }
