@@ -1,0 +1,104 @@
+// What drawing, holding and the passing of time do to the picture.
+import ./block { balcony_at }
+import ./geometry { Point }
+import ./mark { Mark }
+import ./picture { Picture, Rumor }
+import ./sketch { Sketch, rest_time }
+import ./tale { Tale }
+
+// How many milliseconds a mark takes to stand up and grow its legs.
+pub const rise_time = 1100
+
+// The ways to hold the button. The creature creeps while any of them is held.
+pub type Grip = button | key | pen
+
+pub type Phase = waiting | rising(time_left: Int) | running
+
+pub type Session {
+  pub readonly picture: Picture,
+  pub readonly phase: Phase = :waiting,
+  pub readonly sketch: Sketch? = none,
+  pub readonly grips: List<Grip> = [],
+}
+
+pub fn Session.new(take picture: Picture) -> Session { Session { picture } }
+
+// The rumors as they're to be painted. A negative distance is a mark that isn't yet fully upright.
+pub fn Session.shown(self) -> List<Rumor> {
+  var rumors = @picture.rumors
+  if @phase is :rising(time_left) { rumors[rumors.size - 1].distance = -time_left }
+  rumors
+}
+
+// Starts a line. It returns false if there's no balcony there.
+pub fn Session.press_pen(edit self, at: Point) -> ignorable Bool {
+  @sketch = balcony_at(at).map(home => Sketch(home, at))
+  @sketch is not none
+}
+
+pub fn Session.move_pen(edit self, to: Point) {
+  if edit @sketch is some(sketch) { sketch.extend(to) }
+}
+
+// Stands the line up. It returns false if one was begun, but is too small to count.
+pub fn Session.lift_pen(edit self) -> ignorable Bool {
+  @let_go(:pen)
+  finished = @sketch.take() else return true
+  @whisper(finished.mark() else return false)
+  true
+}
+
+pub fn Session.whisper(edit self, mark: Mark) {
+  @picture.whisper(Tale(mark))
+  @phase = :rising(rise_time)
+}
+
+pub fn Session.hold(edit self, grip: Grip) {
+  if not @grips.has(grip) { @grips.push(grip) }
+}
+
+pub fn Session.let_go(edit self, grip: Grip) {
+  claim not @grips.has(grip)
+
+  @grips.retain(held => held != grip)
+}
+
+// Lets go of everything, and drops a line that's half drawn.
+pub fn Session.interrupt(edit self) {
+  @sketch = none
+  @grips.clear()
+}
+
+// Lets this many milliseconds pass.
+pub fn Session.advance(edit self, time: Size) {
+  // Nothing spreads while your hands are off.
+  claim if old @grips.is_empty() and old @sketch is none {
+    identical(@picture, old @picture) and @grips.is_empty() and @sketch is none
+  }
+
+  if @sketch is not none { return @rest_pen(time) }
+  match @phase {
+    :rising(left) => @phase = if left > time { :rising(left - time) } else { :waiting }
+    :waiting | :running => @creep_if_held(time)
+  }
+}
+
+// Keeping the pen down is one more way to hold the button.
+fn Session.rest_pen(edit self, time: Size) {
+  edit current = @sketch else return
+  current.rested += time
+  if current.rested < rest_time { return }
+  @lift_pen()
+  @hold(:pen)
+}
+
+fn Session.creep_if_held(edit self, time: Size) {
+  if @grips.is_empty() or not @picture.has_creature() {
+    @phase = :waiting
+    return
+  }
+
+  if @phase is :waiting { @picture.set_off() }
+  @phase = :running
+  @picture.creep(time)
+}
