@@ -5,6 +5,9 @@ import ./tale { Tale, Telling }
 // creature back exactly where it was.
 pub const hop_time = 1400
 
+// How many milliseconds a mark takes to stand up and grow its legs.
+pub const rise_time = 1100
+
 // `starts` has the distance at which each of its runs began.
 pub data Rumor { tale: Frozen<Tale>, distance: Int = 0, starts: List<Int> = [] }
 
@@ -24,7 +27,7 @@ pub fn Picture.new() -> Picture { Picture { rumors: [] } }
 pub fn Picture.has_creature(self) -> Bool { @rumors.last() is some(rumor) and not rumor.is_home() }
 
 // What Undo leaves. The claims below use it to say that Undo reverses each change exactly.
-spec fn undone(rumors: [Rumor]) -> [Rumor] {
+pub spec fn undone(rumors: [Rumor]) -> [Rumor] {
   latest = rumors.last() else return rumors
   earlier = rumors[..rumors.size - 1]
   distance = latest.starts.last() else return earlier

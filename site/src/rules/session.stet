@@ -2,17 +2,15 @@
 import ./block { balcony_at }
 import ./geometry { Point }
 import ./mark { Mark }
-import ./picture { Picture, Rumor }
+import ./picture { Picture, Rumor, rise_time, undone }
+import ./rewind { step_back }
 import ./sketch { Sketch, rest_time }
 import ./tale { Tale }
-
-// How many milliseconds a mark takes to stand up and grow its legs.
-pub const rise_time = 1100
 
 // The ways to hold the button. The creature creeps while any of them is held.
 pub type Grip = button | key | pen
 
-pub type Phase = waiting | rising(time_left: Int) | running
+pub type Phase = waiting | rising(time_left: Int) | running | rewinding(shown: List<Rumor>)
 
 pub type Session {
   pub readonly picture: Picture,
@@ -25,6 +23,7 @@ pub fn Session.new(take picture: Picture) -> Session { Session { picture } }
 
 // The rumors as they're to be painted. A negative distance is a mark that isn't yet fully upright.
 pub fn Session.shown(self) -> List<Rumor> {
+  if @phase is :rewinding(shown) { return shown }
   var rumors = @picture.rumors
   if @phase is :rising(time_left) { rumors[rumors.size - 1].distance = -time_left }
   rumors
@@ -69,6 +68,22 @@ pub fn Session.interrupt(edit self) {
   @grips.clear()
 }
 
+// While a line is being drawn, that line is all that's taken back.
+pub fn Session.undo(edit self) {
+  claim if old @sketch is none {
+    identical(@picture.rumors[..], undone(old @picture.rumors))
+  } else {
+    identical(@picture, old @picture)
+  }
+
+  if @sketch is none {
+    @phase = :rewinding(@shown())
+    @picture.undo()
+  }
+
+  @interrupt()
+}
+
 // Lets this many milliseconds pass.
 pub fn Session.advance(edit self, time: Size) {
   // Nothing spreads while your hands are off.
@@ -76,11 +91,18 @@ pub fn Session.advance(edit self, time: Size) {
     identical(@picture, old @picture) and @grips.is_empty() and @sketch is none
   }
 
-  if @sketch is not none { return @rest_pen(time) }
   match @phase {
     :rising(left) => @phase = if left > time { :rising(left - time) } else { :waiting }
     :waiting | :running => @creep_if_held(time)
+    :rewinding(_) => @rewind(time)
   }
+
+  @rest_pen(time)
+}
+
+fn Session.rewind(edit self, time: Size) {
+  if edit @phase is :rewinding(shown) and step_back(edit shown, @picture.rumors, time) { return }
+  @phase = :waiting
 }
 
 // Keeping the pen down is one more way to hold the button.

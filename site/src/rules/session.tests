@@ -77,3 +77,84 @@ test "a line that strays off the stage keeps the part that's on it" {
   expect session.lift_pen()
   expect session.picture.rumors[0].tale.mark.line.span().is_near(40.0, 0.01)
 }
+
+fn run_for(edit session: Session, time: Size) {
+  session.hold(:button)
+  session.advance(time)
+  session.let_go(:button)
+  session.advance(1)
+}
+
+fn settle(edit session: Session) {
+  session.interrupt()
+  while session.phase is not :waiting { session.advance(50) }
+}
+
+test "Undo walks the creature back to where its latest run began" {
+  var session = standing()
+  run_for(edit session, 2000)
+  before = copy session
+  run_for(edit session, 1000)
+  session.undo()
+  for expected in [3000, 2600, 2200, 2000] {
+    expect distances(session) == [expected]
+    session.advance(100)
+  }
+
+  expect session == before
+}
+
+test "a second Undo during the walk back goes on to lay the mark down" {
+  var session = standing()
+  run_for(edit session, 800)
+  session.undo()
+  session.advance(100)
+  session.undo()
+  for expected in [400, 0, -200, -400] {
+    expect distances(session) == [expected]
+    session.advance(100)
+  }
+
+  settle(edit session)
+  expect session == Session(Picture())
+}
+
+test "Undo lets go of the button, so the creature doesn't set off again" {
+  var session = standing()
+  session.hold(:key)
+  session.advance(500)
+  session.undo()
+  for _ in 0..20 { session.advance(100) }
+  expect session == standing()
+}
+
+type Step = draw(u8) | press | lift | hold(Grip) | let_go(Grip) | wait(u8) | undo
+
+test "whatever is done, Undo never skips or moves forward, and ends on the picture" (
+  steps: [Step; 12],
+) {
+  var session = standing()
+  for step in steps {
+    match step {
+      :draw(reach) => session.move_pen(start + Point(F64(reach), 20.0))
+      :press => session.press_pen(start)
+      :lift => session.lift_pen()
+      :hold(grip) => session.hold(grip)
+      :let_go(grip) => session.let_go(grip)
+      :wait(tenths) => for _ in 0..tenths { session.advance(100) }
+      :undo => session.undo()
+    }
+  }
+
+  session.interrupt()
+  session.undo()
+  while session.phase is :rewinding(_) {
+    before = distances(session)
+    session.advance(50)
+    after = distances(session)
+    expect after.size == before.size or before[after.size..] == [-rise_time]
+    for i, distance in after { expect before[i] - 200 <= distance <= before[i] }
+  }
+
+  expect session.shown() == session.picture.rumors
+}
