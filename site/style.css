@@ -23,4 +23,34 @@ main > header { grid-area: header; padding: 28px 8px 14px 28px }
 main > header p { margin: 10px 0 0; color: var(--muted-foreground) }
 h1 { margin: 0; font-size: 2.5rem; font-weight: 400; line-height: 1; letter-spacing: -0.02em }
 
-canvas { grid-area: canvas; width: 100%; height: 100% }
+canvas { grid-area: canvas; width: 100%; height: 100%; cursor: crosshair; touch-action: none }
+
+/* A long press is the whole game, so it mustn't select text or bring up a menu. */
+canvas, .hold { -webkit-user-select: none; user-select: none; -webkit-touch-callout: none }
+
+.controls { grid-area: controls; display: grid; gap: 12px; padding: 12px 8px 16px 28px }
+
+.hold {
+  height: 56px;
+  border: 0;
+  border-radius: 28px;
+  background: var(--wire);
+  box-shadow: 0 4px 0 #8f111a;
+  color: white;
+  font: 1.2rem var(--font-heading);
+  touch-action: none;
+  transition: translate 80ms, box-shadow 80ms, background 300ms, color 300ms;
+}
+
+.hold.held { translate: 0 3px; box-shadow: 0 1px 0 #8f111a }
+
+.hold[aria-disabled="true"] {
+  background: #f7f5f0;
+  box-shadow: 0 4px 0 #d0cdc6;
+  color: #8a867f;
+  opacity: 1;
+  translate: none;
+}
+
+.tools { display: grid; grid-auto-flow: column; grid-auto-columns: 1fr }
+.tools button { flex-direction: column; gap: 3px; height: auto; padding: 8px 0; font-size: 0.78rem }

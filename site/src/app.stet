@@ -1,3 +1,4 @@
+import ./controls { Controls }
 import ./easel { Easel }
 
 view Page() {
@@ -7,5 +8,6 @@ view Page() {
       <p>"Draw a small mark, and see what the neighbors make of it."</p>
     </header>
     <Easel/>
+    <Controls/>
   </main>
 }

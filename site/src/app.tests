@@ -1,4 +1,8 @@
 import test_tabs { css, open_tab, wait }
+import ./gestures {
+  draw_without_lifting, flat_2f, flat_3c, hold_button, hold_for, open_page, shows_wire, tale_from,
+  whisper,
+}
 
 with test_tabs
 
@@ -8,4 +12,51 @@ test "the model is white, and throws a shadow to its right" {
   expect tab.color_at(css("canvas"), 116.0, 690.0).r == 255
   expect tab.color_at(css("canvas"), 40.0, 690.0).r == 231
   expect tab.color_at(css("canvas"), 965.0, 640.0).r < 215
+}
+
+test "a line waits, spreads while the button is held, and stops when it's let go" {
+  tab = open_page()
+  copies = tale_from(tab, flat_3c).tellings.map(telling => telling.on_rail())
+  whisper(tab, flat_3c)
+  wait(2s)
+  expect not shows_wire(tab, copies[1])
+  hold_for(tab, 3300ms)
+  wait(2s)
+  expect copies[..4].map(wire => shows_wire(tab, wire)) == [true, true, true, false]
+}
+
+test "keeping the mouse button down after drawing spreads it too" {
+  tab = open_page()
+  copies = tale_from(tab, flat_3c).tellings.map(telling => telling.on_rail())
+  draw_without_lifting(tab, flat_3c)
+  wait(4s)
+  tab.pointer_up()
+  wait(2s)
+  expect copies[..3].map(wire => shows_wire(tab, wire)) == [true, true, false]
+}
+
+test "the button is let go even if the pointer has slid off it" {
+  tab = open_page()
+  whisper(tab, flat_3c)
+  tab.pointer_down()
+  tab.hover(css("h1"))
+  expect tab.is_visible(css(".held"))
+  tab.pointer_up()
+  expect not tab.is_visible(css(".held"))
+}
+
+test "Undo picks up the copies from the last to the first, and leaves an earlier rumor alone" {
+  tab = open_page()
+  for home in [flat_2f, flat_3c] {
+    whisper(tab, home)
+    hold_for(tab, 3300ms)
+  }
+
+  copies = tale_from(tab, flat_3c).tellings[..3].map(telling => telling.on_rail())
+  tab.click("Undo")
+  wait(300ms)
+  expect copies.map(wire => shows_wire(tab, wire)) == [true, true, false]
+  wait(1s)
+  expect not copies.any(wire => shows_wire(tab, wire))
+  expect tale_from(tab, flat_2f).tellings[..3].all(telling => shows_wire(tab, telling.on_rail()))
 }

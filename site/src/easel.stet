@@ -1,22 +1,65 @@
-// The canvas, and the loop that keeps it painted.
+// The canvas, its pointer, and the loop that keeps it painted.
 import browser
 import ./paint/camera { Camera }
-import ./paint/scene { Sheets, paint_scene, pen_for }
+import ./paint/scene { Scene, paint_scene }
+import ./paint/sheets { Sheets, pen_for }
+import ./rules/geometry { Point }
+import ./state
+
+// A hidden tab gets no frames, so a longer gap between two counts as this many milliseconds.
+const longest_frame = 100
 
 pub view Easel() {
+  // Only one pointer draws at a time, so a second finger can't spoil the line.
+  var pen_id: Int? = none
+
+  fn press(event: PointerEvent) {
+    if event.button != 0 or state.session.is_pen_down() { return }
+    @pen_id = event.id
+    state.press_pen(on_wall(event))
+  }
+
   <canvas
     role="img"
     aria-label="A white card model of an apartment block"
+    on.pointerdown={press(event)}
+    on.pointermove={if @pen_id == event.id { state.move_pen(on_wall(event)) }}
+    on.pointerup={if @pen_id == event.id { state.lift_pen() }}
+    on.pointercancel={if @pen_id == event.id { state.interrupt() }}
+    on.contextmenu={if state.session.is_pen_down() { event.prevent_default() }}
     on.mount={await keep_painted(element)}
   ></canvas>
 }
 
+fn on_wall(event: PointerEvent) -> Point {
+  Camera { width: event.width, height: event.height }.to_wall(Point(event.x, event.y))
+}
+
 fn keep_painted(canvas: HTMLCanvasElement) {
-  loop {
-    camera = camera_for(canvas)
-    paint_scene(pen_for(canvas, camera), Sheets(camera))
-    while camera_for(canvas) == camera { _ = await Window.next_frame() }
+  loop { await paint_until_resized(canvas) }
+}
+
+fn paint_until_resized(canvas: HTMLCanvasElement) {
+  camera = camera_for(canvas)
+  pen = pen_for(canvas, camera)
+  var sheets = Sheets(camera), painted: Scene? = none, clock: F64? = none
+  while camera_for(canvas) == camera {
+    scene = scene_at(clock else 0.0)
+    if painted != scene { paint_scene(pen, edit sheets, scene) }
+    painted = scene
+
+    now = (await Window.next_frame()).round()
+    state.advance((now - (clock else now)).to_int_clamped(0, longest_frame))
+    clock = now
   }
+}
+
+// The clock is left out when nothing trembles, so that a still picture isn't painted over and over.
+fn scene_at(clock: F64) -> Scene {
+  rumors = state.session.shown()
+  is_still =
+    (rumors.last()?.is_home() else true) or Window.matches_media("(prefers-reduced-motion: reduce)")
+  Scene { rumors, sketch: state.session.sketch, clock: if is_still { 0.0 } else { clock } }
 }
 
 fn camera_for(canvas: HTMLCanvasElement) -> Camera {

@@ -29,6 +29,8 @@ pub fn Session.shown(self) -> List<Rumor> {
   rumors
 }
 
+pub fn Session.is_pen_down(self) -> Bool { @sketch is not none or @grips.has(:pen) }
+
 // Starts a line. It returns false if there's no balcony there.
 pub fn Session.press_pen(edit self, at: Point) -> ignorable Bool {
   @sketch = balcony_at(at).map(home => Sketch(home, at))

@@ -1,0 +1,33 @@
+// The buttons.
+import icons { Icon }
+import ./state
+
+pub view Controls() {
+  live is_blank = state.session.picture.rumors.is_empty()
+
+  <section class="controls" aria-label="Controls">
+    <HoldButton/>
+    <div class="tools">
+      <button class="ghost" disabled={@is_blank} on.click={state.undo()}>
+        <Icon name={icons.undo_2}/>"Undo"
+      </button>
+    </div>
+  </section>
+}
+
+// It's never really disabled, since it has to hear that it's let go after the creature gets home.
+// The empty on.pointermove makes it follow a pointer that slides off it.
+view HoldButton() {
+  <button
+    class="hold"
+    class.held={not state.session.grips.is_empty()}
+    aria-disabled={not state.session.picture.has_creature()}
+    on.pointerdown={if event.button == 0 { state.hold(:button) }}
+    on.pointermove={}
+    on.pointerup={state.let_go(:button)}
+    on.pointercancel={state.let_go(:button)}
+    on.contextmenu.prevent={}
+  >
+    "Hold to let it spread"
+  </button>
+}

@@ -1,0 +1,78 @@
+// What the page tests do with the canvas, and how they read it back.
+import test_tabs { BrowserTab, css, open_blank_tab, wait }
+import ./paint/camera { Camera }
+import ./rules/block { Balcony }
+import ./rules/geometry { Point }
+import ./rules/sketch { Sketch }
+import ./rules/tale { Tale }
+import ./rules/wire { Wire }
+
+pub const hold_button = "Hold to let it spread"
+pub const flat_3c = Balcony { bay: 2, floor: 3 }
+pub const flat_2f = Balcony { bay: 5, floor: 2 }
+
+pub fn open_page() -> BrowserTab {
+  tab = open_blank_tab()
+  tab.set_frame_rate(10)
+  tab.visit("/")
+  wait(200ms)
+  tab
+}
+
+pub fn camera_of(tab: BrowserTab) -> Camera {
+  box = tab.bounding_box(css("canvas"))
+  Camera { width: box.width, height: box.height }
+}
+
+pub fn point_to(tab: BrowserTab, place: Point) {
+  pixel = camera_of(tab).to_screen(place)
+  tab.point_at(css("canvas"), pixel.x.round(), pixel.y.round())
+}
+
+// The corners of a tick mark that's drawn toward the right, each on a whole pixel.
+pub fn tick_on(tab: BrowserTab, home: Balcony) -> List<Point> {
+  camera = camera_of(tab)
+  [Point(-20.0, -30.0), Point(-5.0, -12.0), Point(30.0, -45.0)].map(offset => {
+    pixel = camera.to_screen(home.rail() + offset)
+    camera.to_wall(Point(pixel.x.round(), pixel.y.round()))
+  })
+}
+
+// What the rules make of that tick.
+pub fn tale_from(tab: BrowserTab, home: Balcony) -> Tale {
+  sketch = Sketch { home, points: tick_on(tab, home), resting_place: Point {} }
+  Tale(sketch.mark() else panic("a tick is a mark"))
+}
+
+pub fn draw_without_lifting(tab: BrowserTab, home: Balcony) {
+  for i, corner in tick_on(tab, home) {
+    point_to(tab, corner)
+    if i == 0 { tab.pointer_down() }
+  }
+}
+
+// Draws a tick, and waits for it to stand up.
+pub fn whisper(tab: BrowserTab, home: Balcony) {
+  draw_without_lifting(tab, home)
+  tab.pointer_up()
+  tab.hover(hold_button)
+  wait(1300ms)
+}
+
+pub fn hold_for(tab: BrowserTab, time: Duration) {
+  tab.hover(hold_button)
+  tab.pointer_down()
+  wait(time)
+  tab.pointer_up()
+  wait(200ms)
+}
+
+// Whether the canvas is red all along this wire.
+pub fn shows_wire(tab: BrowserTab, wire: Wire) -> Bool {
+  camera = camera_of(tab)
+  wire.resampled(12).points.all(place => {
+    pixel = camera.to_screen(place)
+    color = tab.color_at(css("canvas"), pixel.x, pixel.y)
+    color.r > color.g + 40
+  })
+}

@@ -1,0 +1,82 @@
+// Everything that's red: the copies, the tracks between them, and the creature.
+import browser
+import ../rules/creature { Creature }
+import ../rules/geometry { Point }
+import ../rules/picture { Rumor }
+import ../rules/wire { Wire }
+import ./building { clip_to_wall }
+import ./card { sunlight }
+import ./pen { Pen, add_line, stroke }
+
+// A line to paint. Its redness is 0 for pencil and 1 for wire.
+data Strand { points: List<Point>, width: F64, redness: F64 = 1.0 }
+
+// A larger story is made of thicker wire.
+fn Strand.of(wire: Wire) -> Strand {
+  Strand { points: wire.points, width: 2.2 + wire.span() / 190.0 }
+}
+
+// Paints a rumor that has no creature.
+pub fn paint_rumor(pen: Pen, rumor: Rumor) {
+  paint_tracks(pen, rumor.copies().map(telling => telling.perch))
+  paint_strands(pen, rumor.copies().map(telling => Strand.of(telling.on_rail())))
+}
+
+pub fn paint_living_rumor(pen: Pen, rumor: Rumor, creature: Creature) {
+  if rumor.distance > 0 {
+    paint_tracks(pen, rumor.copies().map(telling => telling.perch) + [creature.place])
+  }
+
+  var strands = rumor.copies()[..rumor.hops()].map(telling => Strand.of(telling.on_rail()))
+  if creature.shed is some(wire) { strands.push(Strand.of(wire)) }
+  body = Strand { ..Strand.of(creature.body), redness: creature.redness }
+  for leg in creature.legs {
+    toe = leg.foot + Point((leg.foot.x - leg.hip.x) * 0.12, 0.0)
+    strands.push(Strand { points: [leg.hip, leg.knee, leg.foot, toe], width: 0.62 * body.width })
+  }
+
+  paint_strands(pen, strands + [body])
+}
+
+pub fn paint_pencil(pen: Pen, points: [Point]) {
+  paint_strand(pen, Strand { points, width: 2.4, redness: 0.0 })
+}
+
+fn paint_strands(pen: Pen, strands: [Strand]) {
+  pen.save()
+  clip_to_wall(pen)
+  for strand in strands {
+    // Pencil lies on the wall, so its shadow only slides out as it stands up.
+    trace_strand(pen, strand, sunlight * 13.0 * strand.redness)
+    stroke(pen, "rgb(96 100 122 / 0.17)", strand.width + 0.8)
+  }
+
+  pen.restore()
+  for strand in strands { paint_strand(pen, strand) }
+}
+
+// A dark edge, the color itself and a glint make the line look round.
+fn paint_strand(pen: Pen, strand: Strand) {
+  trace_strand(pen, strand, Point {})
+  if strand.redness < 1.0 { stroke(pen, "#45464e", 0.8 * strand.width) }
+  stroke(pen, "rgb(150 14 24 / {strand.redness})", strand.width)
+  trace_strand(pen, strand, Point(-0.1, -0.1) * strand.width)
+  stroke(pen, "rgb(222 32 40 / {strand.redness})", 0.7 * strand.width)
+  trace_strand(pen, strand, Point(-0.18, -0.18) * strand.width)
+  stroke(pen, "rgb(255 150 140 / {0.6 * strand.redness})", 0.18 * strand.width)
+}
+
+fn trace_strand(pen: Pen, strand: Strand, offset: Point) {
+  pen.begin_path()
+  add_line(pen, strand.points.map(point => point + offset))
+}
+
+// A dotted line, by which the copies can be followed back in order.
+fn paint_tracks(pen: Pen, stops: [Point]) {
+  pen.save()
+  pen.set_line_dash([0.1, 7.0])
+  pen.begin_path()
+  add_line(pen, stops)
+  stroke(pen, "rgb(208 32 42 / 0.5)", 2.0)
+  pen.restore()
+}
