@@ -86,7 +86,7 @@ pub fn paint_shadows(pen: Pen, cards: [Card], surface: Surface) {
       add_outline(pen, clockwise(card.corners.map(corner => shadow_of(corner, surface, light))))
     }
 
-    fill(pen, "rgb(128 135 153 / 0.078)")
+    fill(pen, "rgb(128 130 153 / 0.078)")
   }
 }
 

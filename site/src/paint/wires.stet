@@ -11,15 +11,21 @@ import ./pen { Pen, add_line, stroke }
 // A line to paint. Its redness is 0 for pencil and 1 for wire.
 data Strand { points: List<Point>, width: F64, redness: F64 = 1.0 }
 
-// A larger story is made of thicker wire.
-fn Strand.of(wire: Wire) -> Strand {
-  Strand { points: wire.points, width: 2.2 + wire.span() / 190.0 }
+fn Strand.thin(wire: Wire) -> Strand { Strand { points: wire.points, width: 2.1 } }
+
+// A rumor's latest version is made of thicker wire, so that it stands out from its ancestors.
+fn Strand.thick(wire: Wire) -> Strand {
+  Strand { points: wire.points, width: 2.9 + wire.span() / 140.0 }
 }
 
 // Paints a rumor that has no creature.
 pub fn paint_rumor(pen: Pen, rumor: Rumor) {
   paint_tracks(pen, rumor.copies().map(telling => telling.perch))
-  paint_strands(pen, rumor.copies().map(telling => Strand.of(telling.on_rail())))
+  paint_strands(pen, ancestors(rumor) + [Strand.thick(rumor.latest().on_rail())])
+}
+
+fn ancestors(rumor: Rumor) -> List<Strand> {
+  rumor.copies()[..rumor.hops()].map(telling => Strand.thin(telling.on_rail()))
 }
 
 pub fn paint_living_rumor(pen: Pen, rumor: Rumor, creature: Creature) {
@@ -27,12 +33,12 @@ pub fn paint_living_rumor(pen: Pen, rumor: Rumor, creature: Creature) {
     paint_tracks(pen, rumor.copies().map(telling => telling.perch) + [creature.place])
   }
 
-  var strands = rumor.copies()[..rumor.hops()].map(telling => Strand.of(telling.on_rail()))
-  if creature.shed is some(wire) { strands.push(Strand.of(wire)) }
-  body = Strand { ..Strand.of(creature.body), redness: creature.redness }
+  var strands = ancestors(rumor)
+  if creature.shed is some(wire) { strands.push(Strand.thin(wire)) }
+  body = Strand { ..Strand.thick(creature.body), redness: creature.redness }
   for leg in creature.legs {
     toe = leg.foot + Point((leg.foot.x - leg.hip.x) * 0.12, 0.0)
-    strands.push(Strand { points: [leg.hip, leg.knee, leg.foot, toe], width: 0.62 * body.width })
+    strands.push(Strand { points: [leg.hip, leg.knee, leg.foot, toe], width: 0.5 * body.width })
   }
 
   paint_strands(pen, strands + [body])
@@ -59,7 +65,7 @@ fn paint_strands(pen: Pen, strands: [Strand]) {
 fn paint_strand(pen: Pen, strand: Strand) {
   trace_strand(pen, strand, Point {})
   if strand.redness < 1.0 { stroke(pen, "#45464e", 0.8 * strand.width) }
-  stroke(pen, "rgb(150 14 24 / {strand.redness})", strand.width)
+  stroke(pen, "rgb(164 16 26 / {strand.redness})", strand.width)
   trace_strand(pen, strand, Point(-0.1, -0.1) * strand.width)
   stroke(pen, "rgb(222 32 40 / {strand.redness})", 0.7 * strand.width)
   trace_strand(pen, strand, Point(-0.18, -0.18) * strand.width)

@@ -114,12 +114,11 @@ fn Walk.footing(self, index: Int, leg: F64) -> Point {
 // A leg grows from the nearest part of the body, and its knee bends up and out like a spider's.
 fn leg_of(body: Wire, index: Int, place: Point, footing: Point, length: F64) -> Leg {
   splay = Point((F64(index) - 2.5) * 0.5 * length, 0.0)
-  socket = place + lift(length) + splay * 0.35
+  socket = place + splay * 0.4
   hip = body.resampled(200).points.min_by(it => it.distance_to(socket)) else socket
   foot = footing + splay
   slack = max((0.8 * length).powi(2) - (hip.distance_to(foot) / 2.0).powi(2), 16.0).sqrt()
-  outward = (hip - foot).unit().quarter_turned() * 1.0.copysign(splay.x)
-  Leg { hip, knee: hip.toward(foot, 0.3) + outward * slack * 0.85, foot }
+  Leg { hip, knee: hip.toward(foot, 0.5) + splay * 0.2 - Point(0.0, 0.9 * slack), foot }
 }
 
 fn Leg.shortened(self, share: F64) -> Leg {

@@ -42,10 +42,14 @@ pub fn retell(manner: Manner, heard: Wire) -> Wire {
   told.simplified(0.06).scaled_to(grown(heard.span()))
 }
 
-// A small story grows by about a third, and a large one by less.
+// The larger a story is, the faster it grows, until it nears the limit. So the early copies stay
+// clear of each other, and it reaches three floors at about the ninth balcony.
 fn grown(span: F64) -> F64 {
-  span + (0.3 * span + 3.0) * (1.0 - (span / largest_span).powi(3))
+  span + min(span * (0.1 + span / 600.0), 0.7 * (largest_span - span))
 }
+
+// What share of the wire this length is, within limits that suit a short wire and a tangled one.
+fn share_for(length: F64, wire: Wire) -> F64 { (length / wire.length()).clamp(0.05, 0.24) }
 
 // A ruled line would give most of the residents nothing to work on, so they hear a slight bend.
 fn bowed_if_straight(wire: Wire) -> Wire {
@@ -81,7 +85,7 @@ fn swell(wire: Wire) -> Wire {
   swollen = each_point(i => {
     around = found.first_where(it => it.from <= i <= it.to) else return wire.points[i]
     crossing = wire.points[around.from].toward(wire.points[around.to], around.share_at(i))
-    crossing.toward(wire.points[i], 1.8)
+    crossing.toward(wire.points[i], 1.6)
   })
 
   swollen.smoothed(6)
@@ -99,7 +103,7 @@ fn bubble(wire: Wire, part: Stretch) -> Wire {
 
 // Lays two more of the oddest bit end to end after the first, fanned out like fingers.
 fn repeat(wire: Wire) -> Wire {
-  part = oddest_stretch(wire, 0.24)
+  part = oddest_stretch(wire, share_for(65.0, wire))
   start = wire.points[part.from]
   stride = wire.points[part.to] - start
   fan = 0.25 * (wire.points[part.middle()] - start).angle_to(stride).clamp(-1.3, 1.3)
@@ -111,11 +115,12 @@ fn repeat(wire: Wire) -> Wire {
 
 // Lengthens the end, and curls it further in the way that it was already bending.
 fn hook(wire: Wire) -> Wire {
-  tail = Stretch { from: point_count * 4 / 5, to: point_count - 1 }
+  kept = F64(point_count) * (1.0 - share_for(38.0, wire))
+  tail = Stretch { from: kept.to_int_clamped(), to: point_count - 1 }
   curl = 3.8.copysign(wire.turn_at(tail.middle(), tail.middle() - tail.from))
   var points = wire.points[..=tail.from].list()
   for i in tail.from + 1..=tail.to {
-    step = (wire.points[i] - wire.points[i - 1]) * (1.1 + 110.0 / max(wire.length(), 100.0))
+    step = (wire.points[i] - wire.points[i - 1]) * 2.0
     points.push(points[i - 1] + step.rotated(curl * tail.share_at(i).powi(2)))
   }
 
@@ -170,7 +175,7 @@ fn curve(from: Point, control: Point, to: Point) -> List<Point> {
 
 // Works a loop into the plainest part, on the side that faces away from the middle.
 fn embroider(wire: Wire) -> Wire {
-  part = plainest_stretch(wire, (36.0 / max(wire.length(), 100.0)).clamp(0.05, 0.3))
+  part = plainest_stretch(wire, share_for(36.0, wire))
   along = (wire.points[part.to] - wire.points[part.from]).unit()
   side = along.quarter_turned()
   outward = side * 1.0.copysign(side.dot(wire.points[part.middle()]))

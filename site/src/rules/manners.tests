@@ -21,9 +21,9 @@ test "sharpening turns a gentle crest into a point" {
 }
 
 test "swelling gives a loop more of the wire" {
-  // The loop is 40 of the knot's 91 units, and 72 of 123 when it's 1.8 times the size.
+  // The loop is 40 of the knot's 91 units, and 64 of 115 when it's 1.6 times the size.
   [found] = loops(even(retell(:swell, knot()))) else panic("the loop should survive")
-  expect (F64(found.to - found.from) / 600.0).is_near(72.0 / 123.0, 0.03)
+  expect (F64(found.to - found.from) / 600.0).is_near(64.0 / 115.0, 0.03)
 }
 
 test "swelling makes a bulge where there's no loop" {

@@ -9,8 +9,8 @@ const least_span = 8.0
 
 // A mark stands up at a size between these. So a finger can draw large on a small screen, and a
 // tiny mark can still be seen.
-const smallest_wire = 36.0
-const largest_wire = 64.0
+const smallest_wire = 44.0
+const largest_wire = 56.0
 
 // The line is where it was drawn on the wall.
 pub type Mark { pub readonly home: Balcony, pub readonly line: Wire }

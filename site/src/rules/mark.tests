@@ -12,7 +12,7 @@ test "a click, a twitch and a line off the stage aren't marks" {
 }
 
 test "a mark keeps its size as it stands up, unless it's tiny or large" {
-  for (drawn, stood) in [(10.0, 36.0), (50.0, 50.0), (300.0, 64.0)] {
+  for (drawn, stood) in [(10.0, 44.0), (50.0, 50.0), (300.0, 56.0)] {
     expect mark_on(home, knot().scaled_to(drawn)).wire().span().is_near(stood, 1e-6)
   }
 }

@@ -19,6 +19,7 @@ pub fn Rumor.hops(self) -> Int { max(@distance, 0) / hop_time }
 
 // The wires that it has left, starting with the mark's own.
 pub fn Rumor.copies(self) -> [Telling] { @tale.tellings[..=@hops()] }
+pub fn Rumor.latest(self) -> read Telling { @tale.tellings[@hops()] }
 
 // Only the last rumor has a creature. The others are just their copies.
 pub type Picture { pub readonly rumors: List<Rumor> }

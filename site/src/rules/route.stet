@@ -27,7 +27,7 @@ pub fn plan(home: Balcony, heading: Point, whim: Whim) -> List<Balcony> {
     else panic("everyone has a neighbor")
 
   // On a grid, only an even number of hops can end where it began.
-  hop_count = 10 + 2 * (whim % 3)
+  hop_count = 10 + 2 * (whim % 2)
   var route: List<Balcony> = [home, first], rng = random.new(whim)
   _ = wander(edit route, hop_count - 1, edit rng)
   if not is_round_trip(route, home) { panic("there's always a way round") }

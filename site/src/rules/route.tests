@@ -7,7 +7,7 @@ test "there's a round trip from every balcony, toward every neighbor, on every w
       for whim in 0..whim_count {
         route = plan(home, first.rail() - home.rail(), whim)
         expect route[0] == home and route[1] == first and route.last() == home
-        expect [11, 13, 15].has(route.size) and Set.of(route).size == route.size - 1
+        expect [11, 13].has(route.size) and Set.of(route).size == route.size - 1
         for i in 1..route.size {
           expect route[i - 1].rail().distance_to(route[i].rail()) <= 150.0
         }
