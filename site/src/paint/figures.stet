@@ -1,14 +1,12 @@
 // Tiny people, cut from card. Each manner has its own silhouette, so it can be learned by sight.
 import ../rules/geometry { Point }
 import ../rules/manners { Manner }
+import ../rules/reactions { Reaction }
 import ./pen { oval, rectangle }
 
-// `lean` tips the figure to the right, in radians. `alarm` raises its arms, and goes from 0 to 1.
-pub data Stance { lean: F64 = 0.0, alarm: F64 = 0.0 }
-
 // The outlines that make up a figure, whose feet are at the origin.
-pub fn figure(manner: Manner, stance: Stance) -> List<List<Point>> {
-  alarm = stance.alarm
+pub fn figure(manner: Manner, reaction: Reaction) -> List<List<Point>> {
+  alarm = reaction.alarm
   parts = match manner {
     :sharpen => person(48.0, 4.5, alarm) + [skirt(48.0, 11.0), cone(Point(0.0, -45.0), 7.0, 16.0)]
     :swell => person(47.0, 7.0, alarm) + [oval(Point(0.0, -26.0), 11.5, 13.0)]
@@ -21,7 +19,7 @@ pub fn figure(manner: Manner, stance: Stance) -> List<List<Point>> {
     :twist => person(50.0, 4.5, alarm) + [skirt(50.0, 7.0), oval(Point(0.0, -48.0), 12.0, 1.8)]
   }
 
-  parts.map(part => part.map(point => point.rotated(stance.lean)))
+  parts.map(part => part.map(point => point.rotated(reaction.lean)))
 }
 
 pub fn person(height: F64, shoulder: F64, alarm: F64) -> List<List<Point>> {

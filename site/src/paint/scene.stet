@@ -3,6 +3,7 @@ import browser
 import ../rules/block { balconies }
 import ../rules/creature { creature_of }
 import ../rules/picture { Rumor }
+import ../rules/reactions { reaction_at }
 import ../rules/sketch { Sketch }
 import ./households { paint_blind, paint_resident }
 import ./pen { Pen }
@@ -16,11 +17,12 @@ pub fn paint_scene(pen: Pen, edit sheets: Sheets, scene: Scene) {
   latest = scene.rumors.last()
   living = if latest is some(rumor) { creature_of(rumor, scene.clock) } else { none }
   sheets.put_on_front(scene.rumors[..scene.rumors.size - (if living is none { 0 } else { 1 })])
+  reactions = balconies.map(balcony => reaction_at(balcony, scene.rumors, living, scene.clock))
 
   lay(pen, sheets.walls)
-  for balcony in balconies { paint_blind(pen, balcony) }
+  for i, balcony in balconies { paint_blind(pen, balcony, reactions[i]) }
   lay(pen, sheets.floors)
-  for balcony in balconies { paint_resident(pen, balcony) }
+  for i, balcony in balconies { paint_resident(pen, balcony, reactions[i]) }
   lay(pen, sheets.front)
   if latest is some(rumor) and living is some(creature) { paint_living_rumor(pen, rumor, creature) }
   if scene.sketch is some(sketch) { paint_pencil(pen, sketch.points) }
