@@ -30,6 +30,8 @@ canvas, .hold { -webkit-user-select: none; user-select: none; -webkit-touch-call
 
 .controls { grid-area: controls; display: grid; gap: 12px; padding: 12px 8px 16px 28px }
 
+.narration { display: grid; align-content: end; height: 2.6em; margin: 0; font: italic 1.1rem / 1.3 var(--font-heading) }
+
 .hold {
   height: 56px;
   border: 0;

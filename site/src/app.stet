@@ -1,5 +1,6 @@
 import ./controls { Controls }
 import ./easel { Easel }
+import ./lineage { Lineage }
 
 view Page() {
   <main class="light">
@@ -9,5 +10,6 @@ view Page() {
     </header>
     <Easel/>
     <Controls/>
+    <Lineage/>
   </main>
 }

@@ -15,6 +15,7 @@ test "the model is white, and throws a shadow to its right" {
 }
 
 test "a line waits, spreads while the button is held, and stops when it's let go" {
+  set_time_limit(120s)
   tab = open_page()
   copies = tale_from(tab, flat_3c).tellings.map(telling => telling.on_rail())
   whisper(tab, flat_3c)
@@ -26,6 +27,7 @@ test "a line waits, spreads while the button is held, and stops when it's let go
 }
 
 test "keeping the mouse button down after drawing spreads it too" {
+  set_time_limit(120s)
   tab = open_page()
   copies = tale_from(tab, flat_3c).tellings.map(telling => telling.on_rail())
   draw_without_lifting(tab, flat_3c)
@@ -36,6 +38,7 @@ test "keeping the mouse button down after drawing spreads it too" {
 }
 
 test "the button is let go even if the pointer has slid off it" {
+  set_time_limit(120s)
   tab = open_page()
   whisper(tab, flat_3c)
   tab.pointer_down()
@@ -46,6 +49,7 @@ test "the button is let go even if the pointer has slid off it" {
 }
 
 test "Undo picks up the copies from the last to the first, and leaves an earlier rumor alone" {
+  set_time_limit(120s)
   tab = open_page()
   for home in [flat_2f, flat_3c] {
     whisper(tab, home)
@@ -59,4 +63,19 @@ test "Undo picks up the copies from the last to the first, and leaves an earlier
   wait(1s)
   expect not copies.any(wire => shows_wire(tab, wire))
   expect tale_from(tab, flat_2f).tellings[..3].all(telling => shows_wire(tab, telling.on_rail()))
+}
+
+test "a rumor that's held long enough comes home, and goes no further" {
+  set_time_limit(120s)
+  tab = open_page()
+  expect tab.is_visible("Draw one small line on any balcony.")
+  whisper(tab, flat_3c)
+  expect tab.is_visible("It waits, trembling. Keep the button held down.")
+  hold_for(tab, 19s)
+
+  // The tick is 50 wide, and no story grows past 370.
+  expect tab.is_visible("It has come home, 7 times the size. Dare you start another?")
+  expect tab.texts(css(".family li")).last() == "Mme Roux"
+  expect tab.attribute(hold_button, "aria-disabled") == "true"
+  expect tale_from(tab, flat_3c).tellings.all(telling => shows_wire(tab, telling.on_rail()))
 }

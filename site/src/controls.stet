@@ -1,11 +1,13 @@
 // The buttons.
 import icons { Icon }
+import ./rules/narration { narrate }
 import ./state
 
 pub view Controls() {
   live is_blank = state.session.picture.rumors.is_empty()
 
   <section class="controls" aria-label="Controls">
+    <p class="narration" role="status">{narrate(state.session)}</p>
     <HoldButton/>
     <div class="tools">
       <button class="ghost" disabled={@is_blank} on.click={state.undo()}>

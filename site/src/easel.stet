@@ -59,7 +59,12 @@ fn scene_at(clock: F64) -> Scene {
   rumors = state.session.shown()
   is_still =
     (rumors.last()?.is_home() else true) or Window.matches_media("(prefers-reduced-motion: reduce)")
-  Scene { rumors, sketch: state.session.sketch, clock: if is_still { 0.0 } else { clock } }
+  Scene {
+    rumors,
+    sketch: state.session.sketch,
+    singled_out: state.singled_out,
+    clock: if is_still { 0.0 } else { clock },
+  }
 }
 
 fn camera_for(canvas: HTMLCanvasElement) -> Camera {

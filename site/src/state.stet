@@ -2,16 +2,36 @@
 import ./rules/geometry { Point }
 import ./rules/picture { Picture }
 import ./rules/session { Grip, Session }
+import ./rules/tale { Telling }
 
 pub var session = Session(Picture())
 
-pub fn press_pen(at: Point) { @session.press_pen(at) }
+// The copy that's picked out from the rest. Whatever changes the picture puts it back.
+pub var singled_out: Telling? = none
+
+pub fn single_out(telling: Telling?) { @singled_out = telling }
+
+pub fn press_pen(at: Point) {
+  single_out(none)
+  @session.press_pen(at)
+}
+
 pub fn move_pen(to: Point) { @session.move_pen(to) }
 pub fn lift_pen() { @session.lift_pen() }
-pub fn hold(grip: Grip) { @session.hold(grip) }
+
+pub fn hold(grip: Grip) {
+  single_out(none)
+  @session.hold(grip)
+}
+
 pub fn let_go(grip: Grip) { @session.let_go(grip) }
 pub fn interrupt() { @session.interrupt() }
-pub fn undo() { @session.undo() }
+
+pub fn undo() {
+  single_out(none)
+  @session.undo()
+}
+
 pub fn advance(time: Size) { @session.advance(time) }
 
 // A key or a button that's let go in another window is never reported.

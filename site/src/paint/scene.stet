@@ -5,13 +5,19 @@ import ../rules/creature { creature_of }
 import ../rules/picture { Rumor }
 import ../rules/reactions { reaction_at }
 import ../rules/sketch { Sketch }
+import ../rules/tale { Telling }
 import ./households { paint_blind, paint_resident }
 import ./pen { Pen }
-import ./sheets { Sheets, lay }
-import ./wires { paint_living_rumor, paint_pencil }
+import ./sheets { Sheets, lay, wash }
+import ./wires { paint_living_rumor, paint_pencil, paint_wire }
 
 // All that a frame depends on. `clock` is in milliseconds, and only makes things tremble.
-pub data Scene { rumors: List<Rumor>, sketch: Sketch? = none, clock: F64 = 0.0 }
+pub data Scene {
+  rumors: List<Rumor>,
+  sketch: Sketch? = none,
+  singled_out: Telling? = none,
+  clock: F64 = 0.0,
+}
 
 pub fn paint_scene(pen: Pen, edit sheets: Sheets, scene: Scene) {
   latest = scene.rumors.last()
@@ -25,5 +31,10 @@ pub fn paint_scene(pen: Pen, edit sheets: Sheets, scene: Scene) {
   for i, balcony in balconies { paint_resident(pen, balcony, reactions[i]) }
   lay(pen, sheets.front)
   if latest is some(rumor) and living is some(creature) { paint_living_rumor(pen, rumor, creature) }
+  if scene.singled_out is some(telling) {
+    wash(pen, "rgb(231 228 222 / 0.82)")
+    paint_wire(pen, telling.on_rail())
+  }
+
   if scene.sketch is some(sketch) { paint_pencil(pen, sketch.points) }
 }

@@ -44,6 +44,8 @@ pub fn paint_living_rumor(pen: Pen, rumor: Rumor, creature: Creature) {
   paint_strands(pen, strands + [body])
 }
 
+pub fn paint_wire(pen: Pen, wire: Wire) { paint_strands(pen, [Strand.thick(wire)]) }
+
 pub fn paint_pencil(pen: Pen, points: [Point]) {
   paint_strand(pen, Strand { points, width: 2.4, redness: 0.0 })
 }

@@ -1,0 +1,16 @@
+.lineage { grid-area: lineage; overflow-y: auto; padding: 0 8px 8px 28px; scrollbar-width: thin }
+
+.instructions { display: grid; gap: 14px; margin: 14px 0 0; padding: 18px 0 0; border-top: 1px solid #cdc9c1; list-style: none }
+.instructions li { margin: 0; color: var(--muted-foreground) }
+.instructions strong { color: var(--foreground); font: italic 1.25rem var(--font-heading) }
+
+h2 { margin: 12px 0 8px; font: italic 1.05rem var(--font-heading) }
+
+.family { display: grid; grid-template-columns: repeat(4, minmax(0, 1fr)); gap: 8px 6px; margin: 0; padding: 0; list-style: none }
+.family li { margin: 0 }
+.family button { display: grid; gap: 3px; width: 100%; padding: 0; font-size: 0.66rem; line-height: 1.15; text-align: center }
+.family span { color: var(--muted-foreground) }
+
+svg { width: 100%; height: auto; background: #fffefb; box-shadow: 2px 1.5px 0 #cbc9cb }
+polyline { fill: none; stroke: var(--wire); stroke-width: 1.2; stroke-linecap: round; stroke-linejoin: round }
+button:hover svg { box-shadow: 0 0 0 1.5px var(--wire) }

@@ -1,0 +1,60 @@
+// Each rumor's copies in order and at one size, so that the family resemblance can be followed.
+import ./rules/narration { describe }
+import ./rules/picture { Rumor, hop_time }
+import ./rules/residents { name_at }
+import ./rules/wire { Wire }
+import ./state
+
+// Distances are rounded down to the last rail, so that this changes only when the copies do.
+live families =
+  state.session.shown().map(rumor => Rumor { tale: rumor.tale, distance: rumor.hops() * hop_time })
+
+pub view Lineage() {
+  <section class="lineage" aria-label="Family resemblance">
+    if @families.is_empty() { <Instructions/> }
+    for i, rumor in reverse @families key i { <Family rumor={rumor}/> }
+  </section>
+}
+
+view Instructions() {
+  <ol class="instructions">
+    <li>
+      <strong>"Whisper."</strong>" A line that you draw on a balcony stands up and grows legs."
+    </li>
+    <li>
+      <strong>"Hold."</strong>
+      " It sets off the way that your pen went, and each neighbor adds something."
+    </li>
+    <li><strong>"Let go"</strong>" when you lose your nerve, or it will find its way home."</li>
+  </ol>
+}
+
+view Family(rumor: Rumor) {
+  <h2>"The rumor from {rumor.tale.mark.home.number()}"</h2>
+  <ol class="family">
+    for hop, telling in rumor.copies() key hop {
+      <li>
+        <button
+          class="plain"
+          aria-label={describe(rumor, hop)}
+          on.pointerenter={state.single_out(telling)}
+          on.focus={state.single_out(telling)}
+          on.click={state.single_out(telling)}
+          on.pointerleave={state.single_out(none)}
+          on.blur={state.single_out(none)}
+        >
+          <Portrait wire={telling.wire}/>
+          <span>
+            if hop == 0 { "You" } else { {name_at(telling.balcony)} }
+          </span>
+        </button>
+      </li>
+    }
+  </ol>
+}
+
+view Portrait(wire: Wire) {
+  points = wire.scaled_to(48.0).points.map(it => "{it.x.to_fixed(1)},{it.y.to_fixed(1)}")
+
+  <svg viewBox="-30 -30 60 60" aria-hidden="true"><polyline points={points.join(" ")}/></svg>
+}

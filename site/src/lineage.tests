@@ -1,0 +1,37 @@
+import test_tabs { css, role, wait }
+import ./gestures { flat_2f, flat_3c, hold_for, open_page, shows_wire, tale_from, whisper }
+
+with test_tabs
+
+test "the copies are listed in order, with the latest rumor first, until they're undone" {
+  set_time_limit(120s)
+  tab = open_page()
+  whisper(tab, flat_2f)
+  whisper(tab, flat_3c)
+  hold_for(tab, 3s)
+
+  // The tick points right, to 3D. From there this one goes down to 2D.
+  expect tab.texts(css("h2")) == ["The rumor from 3C", "The rumor from 2F"]
+  expect tab.texts(css(".family li")) == ["You", "Mr Banerjee", "Auntie Bo", "You"]
+  expect tab.texts(css(".narration")) == ["Second balcony: Auntie Bo embroidered it."]
+
+  tab.click("Undo")
+  tab.click("Undo")
+  wait(2s)
+  expect tab.texts(css("h2")) == ["The rumor from 2F"]
+  expect tab.texts(css(".family li")) == ["You"]
+}
+
+test "pointing at a portrait picks its copy out on the wall" {
+  set_time_limit(120s)
+  tab = open_page()
+  copies = tale_from(tab, flat_3c).tellings[..3].map(telling => telling.on_rail())
+  whisper(tab, flat_3c)
+  hold_for(tab, 3300ms)
+  tab.hover(role(:button, "Mr Banerjee put a hook on the end"))
+  wait(200ms)
+  expect copies.map(wire => shows_wire(tab, wire)) == [false, true, false]
+  tab.hover(css("h1"))
+  wait(200ms)
+  expect copies.all(wire => shows_wire(tab, wire))
+}

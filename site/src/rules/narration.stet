@@ -1,0 +1,36 @@
+// A sentence on what's happening, or on what to do next.
+import ./picture { Rumor }
+import ./residents { manner_at, name_at }
+import ./session { Session }
+
+const ordinals: List<Text> = [
+  "First", "Second", "Third", "Fourth", "Fifth", "Sixth", "Seventh", "Eighth", "Ninth", "Tenth",
+  "Eleventh",
+]
+
+pub fn narrate(session: Session) -> Text {
+  if session.sketch is not none { return "Let go, and it will stand up." }
+  if session.phase is :rewinding(_) { return "Taking it back…" }
+  rumor = session.picture.rumors.last() else return "Draw one small line on any balcony."
+  if rumor.is_home() {
+    growth = rumor.latest().wire.span() / rumor.tale.mark.wire().span()
+    return "It has come home, {growth.to_fixed(0)} times the size. Dare you start another?"
+  }
+
+  if rumor.hops() > 0 {
+    return "{ordinals[rumor.hops() - 1]} balcony: {describe(rumor, rumor.hops())}."
+  }
+
+  if session.phase is :running {
+    "It creeps next door…"
+  } else {
+    "It waits, trembling. Keep the button held down."
+  }
+}
+
+// What was done to a rumor at this step of its route.
+pub fn describe(rumor: Rumor, hop: Int) -> Text {
+  balcony = rumor.tale.tellings[hop].balcony
+  if hop == 0 { return "You whispered it at {balcony.number()}" }
+  "{name_at(balcony)} {manner_at(balcony).past}"
+}
