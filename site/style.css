@@ -56,3 +56,17 @@ canvas, .hold { -webkit-user-select: none; user-select: none; -webkit-touch-call
 
 .tools { display: grid; grid-auto-flow: column; grid-auto-columns: 1fr }
 .tools button { flex-direction: column; gap: 3px; height: auto; padding: 8px 0; font-size: 0.78rem }
+
+.nameplate {
+  grid-area: canvas;
+  place-self: start end;
+  display: grid;
+  margin: 28px;
+  font: 1.1rem / 1.25 var(--font-heading);
+  text-align: end;
+  pointer-events: none;
+}
+
+.nameplate small { color: var(--wire); font: 600 0.75rem var(--font-sans); letter-spacing: 0.12em }
+.nameplate strong { font-size: 1.6em; font-weight: 400 }
+.nameplate em { color: var(--muted-foreground) }

@@ -1,3 +1,4 @@
+import widgets/toasts
 import ./controls { Controls }
 import ./easel { Easel }
 import ./lineage { Lineage }
@@ -11,5 +12,6 @@ view Page() {
     <Easel/>
     <Controls/>
     <Lineage/>
+    <toasts.ToastList/>
   </main>
 }

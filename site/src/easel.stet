@@ -3,7 +3,9 @@ import browser
 import ./paint/camera { Camera }
 import ./paint/scene { Scene, paint_scene }
 import ./paint/sheets { Sheets, pen_for }
+import ./rules/block { Balcony, balcony_at }
 import ./rules/geometry { Point }
+import ./rules/residents { manner_at, name_at }
 import ./state
 
 // A hidden tab gets no frames, so a longer gap between two counts as this many milliseconds.
@@ -19,16 +21,31 @@ pub view Easel() {
     state.press_pen(on_wall(event))
   }
 
+  fn move(event: PointerEvent) {
+    state.point_at(balcony_at(on_wall(event)))
+    if @pen_id == event.id { state.move_pen(on_wall(event)) }
+  }
+
   <canvas
     role="img"
     aria-label="A white card model of an apartment block"
     on.pointerdown={press(event)}
-    on.pointermove={if @pen_id == event.id { state.move_pen(on_wall(event)) }}
+    on.pointermove={move(event)}
+    on.pointerleave={state.point_at(none)}
     on.pointerup={if @pen_id == event.id { state.lift_pen() }}
     on.pointercancel={if @pen_id == event.id { state.interrupt() }}
     on.contextmenu={if state.session.is_pen_down() { event.prevent_default() }}
     on.mount={await keep_painted(element)}
   ></canvas>
+  if state.chosen is some(balcony) { <Nameplate balcony={balcony}/> }
+}
+
+view Nameplate(balcony: Balcony) {
+  <p class="nameplate">
+    <small>{balcony.number()}</small>
+    <strong>{name_at(balcony)}</strong>
+    <em>{manner_at(balcony).habit}</em>
+  </p>
 }
 
 fn on_wall(event: PointerEvent) -> Point {
@@ -54,15 +71,16 @@ fn paint_until_resized(canvas: HTMLCanvasElement) {
   }
 }
 
-// The clock is left out when nothing trembles, so that a still picture isn't painted over and over.
+// The clock is left out when nothing moves, so that a still picture isn't painted over and over.
 fn scene_at(clock: F64) -> Scene {
   rumors = state.session.shown()
-  is_still =
-    (rumors.last()?.is_home() else true) or Window.matches_media("(prefers-reduced-motion: reduce)")
+  is_still = (rumors.last()?.is_home() else false)
+    or Window.matches_media("(prefers-reduced-motion: reduce)")
   Scene {
     rumors,
     sketch: state.session.sketch,
     singled_out: state.singled_out,
+    chosen: state.chosen,
     clock: if is_still { 0.0 } else { clock },
   }
 }

@@ -1,4 +1,6 @@
 // What the page knows, and the only ways to change it.
+import widgets/toasts
+import ./rules/block { Balcony }
 import ./rules/geometry { Point }
 import ./rules/picture { Picture }
 import ./rules/session { Grip, Session }
@@ -9,15 +11,34 @@ pub var session = Session(Picture())
 // The copy that's picked out from the rest. Whatever changes the picture puts it back.
 pub var singled_out: Telling? = none
 
+var pointed_at: Balcony? = none
+
+// The balcony whose resident is being introduced.
+pub live chosen = if @session.sketch is some(sketch) {
+  some(sketch.home)
+} else if @singled_out is some(telling) {
+  some(telling.balcony)
+} else {
+  @pointed_at
+}
+
+pub fn point_at(balcony: Balcony?) { @pointed_at = balcony }
 pub fn single_out(telling: Telling?) { @singled_out = telling }
 
 pub fn press_pen(at: Point) {
   single_out(none)
-  @session.press_pen(at)
+  if not @session.press_pen(at) {
+    toasts.show("Nobody would hear it there. Start on a balcony.")
+  }
 }
 
 pub fn move_pen(to: Point) { @session.move_pen(to) }
-pub fn lift_pen() { @session.lift_pen() }
+
+pub fn lift_pen() {
+  if not @session.lift_pen() {
+    toasts.show("That's too faint to repeat. Drag to draw a line.")
+  }
+}
 
 pub fn hold(grip: Grip) {
   single_out(none)
