@@ -1,10 +1,12 @@
 import widgets/toasts
 import ./controls { Controls }
 import ./easel { Easel }
+import ./help { Help }
+import ./keyboard
 import ./lineage { Lineage }
 
 view Page() {
-  <main class="light">
+  <main class="light" on.keydown={keyboard.key_down(event)} on.keyup={keyboard.key_up(event)}>
     <header>
       <h1>"By the Ninth Balcony"</h1>
       <p>"Draw a small mark, and see what the neighbors make of it."</p>
@@ -12,6 +14,7 @@ view Page() {
     <Easel/>
     <Controls/>
     <Lineage/>
+    if keyboard.shows_help { <Help/> }
     <toasts.ToastList/>
   </main>
 }

@@ -1,5 +1,6 @@
 // The buttons.
 import icons { Icon }
+import ./keyboard
 import ./rules/narration { narrate }
 import ./state
 
@@ -13,6 +14,8 @@ pub view Controls() {
       <button class="ghost" disabled={@is_blank} on.click={state.undo()}>
         <Icon name={icons.undo_2}/>"Undo"
       </button>
+      <button class="ghost" on.click={state.doodle()}><Icon name={icons.pencil}/>"Doodle"</button>
+      <button class="ghost" on.click={keyboard.show_help(true)}><Icon name={icons.info}/>"Help"</button>
     </div>
   </section>
 }
@@ -28,6 +31,7 @@ view HoldButton() {
     on.pointermove={}
     on.pointerup={state.let_go(:button)}
     on.pointercancel={state.let_go(:button)}
+    on.keydown.enter={keyboard.hold_by_key(event)}
     on.contextmenu.prevent={}
   >
     "Hold to let it spread"

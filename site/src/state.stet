@@ -1,6 +1,7 @@
 // What the page knows, and the only ways to change it.
 import widgets/toasts
-import ./rules/block { Balcony }
+import ./rules/block { Balcony, balconies, balcony_in }
+import ./rules/doodles { Doodle }
 import ./rules/geometry { Point }
 import ./rules/picture { Picture }
 import ./rules/session { Grip, Session }
@@ -24,6 +25,21 @@ pub live chosen = if @session.sketch is some(sketch) {
 
 pub fn point_at(balcony: Balcony?) { @pointed_at = balcony }
 pub fn single_out(telling: Telling?) { @singled_out = telling }
+
+// Chooses the next balcony in a direction, if there is one. The first step starts in the middle.
+pub fn step(bays: Int, floors: Int) {
+  single_out(none)
+  here = @pointed_at else return point_at(balcony_in(3, 3))
+  point_at(balcony_in(here.bay + bays, here.floor + floors) else here)
+}
+
+// Draws on the chosen balcony, or else on any.
+pub fn doodle() {
+  home = @chosen else balconies[Random.below(balconies.size)]
+  shape = Doodle.all[Random.below(Doodle.all.size)]
+  single_out(none)
+  @session.whisper(shape.on(home, tilt: F64(Random.below(100) - 50) / 100.0))
+}
 
 pub fn press_pen(at: Point) {
   single_out(none)

@@ -1,0 +1,47 @@
+// The keyboard.
+import widgets/shortcuts { Command, Listener }
+import ./state
+
+pub type Action = doodle | step(bays: Int, floors: Int) | undo | help
+
+pub const commands: List<Command<Action>> = [
+  Command { id: Action.step(-1, 0), label: "Choose the balcony to the left", keys: "left" },
+  Command { id: Action.step(1, 0), label: "Choose the balcony to the right", keys: "right" },
+  Command { id: Action.step(0, 1), label: "Choose the balcony above", keys: "up" },
+  Command { id: Action.step(0, -1), label: "Choose the balcony below", keys: "down" },
+  Command { id: Action.doodle, label: "Doodle on it", keys: "d" },
+  Command { id: Action.undo, label: "Undo", keys: "mod+z" },
+  Command { id: Action.help, label: "Show this help", keys: "?" },
+]
+
+var listener = Listener()
+pub var shows_help = false
+
+pub fn show_help(is_shown: Bool) {
+  state.interrupt()
+  @shows_help = is_shown
+}
+
+// Space holds the button wherever the focus is. Otherwise, after a click on Undo, it would undo
+// again.
+pub fn key_down(event: KeyEvent) {
+  if event.key == " " { return hold_by_key(event) }
+  match @listener.press(event, commands) else return {
+    :doodle => state.doodle()
+    :step(bays, floors) => state.step(bays, floors)
+    :undo => state.undo()
+    :help => show_help(true)
+  }
+}
+
+// A key that repeats mustn't take hold again after Undo has let go of it.
+pub fn hold_by_key(event: KeyEvent) {
+  event.prevent_default()
+  if not event.repeat { state.hold(:key) }
+}
+
+pub fn key_up(event: KeyEvent) {
+  if event.key is not (" " | "Enter") or @shows_help { return }
+  event.prevent_default()
+  state.let_go(:key)
+}

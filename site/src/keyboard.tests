@@ -1,0 +1,52 @@
+import test_tabs { css, role, wait }
+import ./gestures { hold_button, open_page }
+
+with test_tabs
+
+test "a rumor can be started, spread and taken back with the keys alone" {
+  set_time_limit(120s)
+  tab = open_page()
+
+  // The first arrow chooses 3D, and there's no sixth floor above 5E.
+  for key in ["right", "right", "up", "up", "up", "d"] { tab.press(key) }
+  expect tab.texts(css("h2")) == ["The rumor from 5E"]
+  tab.key_down("space")
+  wait(3s)
+  tab.key_up("space")
+  wait(2s)
+  expect tab.count(css(".family li")) == 2
+  for _ in 0..3 { tab.press("ctrl+z") }
+  wait(2s)
+  expect tab.count(css(".family li")) == 0
+}
+
+test "Space doesn't press the button that was last clicked, or take hold again after Undo" {
+  set_time_limit(120s)
+  tab = open_page()
+  tab.click("Doodle")
+  tab.key_down("space")
+  wait(2s)
+  tab.click("Undo")
+  tab.key_repeat("space")
+  wait(2s)
+  tab.key_up("space")
+  wait(1s)
+  expect tab.texts(css(".family li")) == ["You"]
+}
+
+test "Enter holds the red button while that has the focus" {
+  tab = open_page()
+  tab.focus(hold_button)
+  tab.key_down("enter")
+  expect tab.is_visible(css(".held"))
+  tab.key_up("enter")
+  expect not tab.is_visible(css(".held"))
+}
+
+test "the help opens and closes" {
+  tab = open_page()
+  tab.click("Help")
+  expect tab.has_text(role(:dialog), "Doodle on it")
+  tab.click("Close")
+  expect not tab.is_visible(role(:dialog))
+}
