@@ -1,3 +1,4 @@
+import widgets/dialog
 import widgets/toasts
 import ./controls { Controls }
 import ./easel { Easel }
@@ -15,6 +16,7 @@ view Page() {
     <Controls/>
     <Lineage/>
     if keyboard.shows_help { <Help/> }
+    <dialog.ConfirmDialog/>
     <toasts.ToastList/>
   </main>
 }

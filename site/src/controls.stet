@@ -1,8 +1,20 @@
 // The buttons.
 import icons { Icon }
+import widgets/dialog
 import ./keyboard
 import ./rules/narration { narrate }
 import ./state
+
+fn ask_to_clear() {
+  is_sure = await dialog.confirm(
+    "Clear every rumor off the block?",
+    detail: "This can't be undone.",
+    accept: "Hush it all up",
+    decline: "Keep them",
+    is_destructive: true,
+  )
+  if is_sure { state.clear() }
+}
 
 pub view Controls() {
   live is_blank = state.session.picture.rumors.is_empty()
@@ -15,7 +27,12 @@ pub view Controls() {
         <Icon name={icons.undo_2}/>"Undo"
       </button>
       <button class="ghost" on.click={state.doodle()}><Icon name={icons.pencil}/>"Doodle"</button>
-      <button class="ghost" on.click={keyboard.show_help(true)}><Icon name={icons.info}/>"Help"</button>
+      <button class="ghost" disabled={@is_blank} on.click={await ask_to_clear()}>
+        <Icon name={icons.eraser}/>"Clear"
+      </button>
+      <button class="ghost" on.click={keyboard.show_help(true)}>
+        <Icon name={icons.info}/>"Help"
+      </button>
     </div>
   </section>
 }

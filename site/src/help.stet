@@ -1,12 +1,16 @@
-import ./keyboard
 import widgets/dialog { Dialog }
 import widgets/shortcuts
+import ./keyboard
 
 pub view Help() {
   <Dialog aria-label="How it works" on.close={keyboard.show_help(false)}>
     <h2>"How it works"</h2>
-    <p>"Draw one line on a balcony. Then hold the red button, hold Space, or just keep the pen pressed and still. It creeps for as long as you do."</p>
-    <p>"Every resident exaggerates in one way, and always will. Point at a balcony to learn how, or at a small portrait to find that copy on the wall."</p>
+    <p>
+      "Draw one line on a balcony. Then hold the red button, hold Space, or just keep the pen pressed and still. It creeps for as long as you do."
+    </p>
+    <p>
+      "Every resident exaggerates in one way, and always will. Point at a balcony to learn how, or at a small portrait to find that copy on the wall."
+    </p>
     <p>"Undo takes back one hold at a time, and then the line itself."</p>
     <shortcuts.Sheet commands={keyboard.commands}/>
     <footer><button on.click={keyboard.show_help(false)}>"Close"</button></footer>

@@ -1,13 +1,17 @@
 // What the page knows, and the only ways to change it.
+import storage
 import widgets/toasts
 import ./rules/block { Balcony, balconies, balcony_in }
 import ./rules/doodles { Doodle }
 import ./rules/geometry { Point }
 import ./rules/picture { Picture }
+import ./rules/saved { Saved }
 import ./rules/session { Grip, Session }
 import ./rules/tale { Telling }
 
-pub var session = Session(Picture())
+live store = storage.slot("picture", Saved {}, on.outside_change: load())
+
+pub var session = Session(@store.value.replay())
 
 // The copy that's picked out from the rest. Whatever changes the picture puts it back.
 pub var singled_out: Telling? = none
@@ -69,6 +73,11 @@ pub fn undo() {
   @session.undo()
 }
 
+pub fn clear() {
+  single_out(none)
+  @session = Session(Picture())
+}
+
 pub fn advance(time: Size) { @session.advance(time) }
 
 // A key or a button that's let go in another window is never reported.
@@ -77,4 +86,15 @@ task interrupt_on_leaving {
     await Window.wait_for(["blur", "visibilitychange"])
     interrupt()
   }
+}
+
+fn load() { @session = Session(@store.value.replay()) }
+
+// The picture changes on every frame of a run, so that's saved only when the button is let go.
+task save {
+  run while @session.grips.is_empty()
+  restart on @session.picture
+
+  saved = Saved.of(@session.picture)
+  if saved != @store.value { @store.set(saved) }
 }

@@ -1,0 +1,45 @@
+// The picture as it's kept between visits. Only the marks are saved, since the residents will make
+// the same of them again.
+import json { Json }
+import ./block { balcony_in }
+import ./geometry { Point }
+import ./mark { Mark }
+import ./picture { Picture }
+import ./tale { Tale }
+
+// `runs` has how long the button was held each time, in milliseconds.
+pub data SavedRumor { bay: Int, floor: Int, line: List<(F64, F64)>, runs: List<u32> }
+pub data Saved { rumors: List<SavedRumor> = [] }
+pub Saved is Json
+
+pub fn Saved.of(picture: Picture) -> Saved {
+  rumors = picture.rumors.map(rumor => {
+    mark = rumor.tale.mark
+    stops = rumor.starts + [rumor.distance]
+    SavedRumor {
+      bay: mark.home.bay,
+      floor: mark.home.floor,
+      line: mark.line.points.map(point => (point.x, point.y)),
+      runs: List.filled_by(rumor.starts.size, i => u32(stops[i + 1] - stops[i])),
+    }
+  })
+
+  Saved { rumors }
+}
+
+// Does it all again, so Undo still works afterward. A mark that nobody could have drawn is left
+// out.
+pub fn Saved.replay(self) -> Picture {
+  var picture = Picture()
+  for rumor in @rumors {
+    home = balcony_in(rumor.bay, rumor.floor) else continue
+    mark = Mark.of(home, rumor.line.map(((x, y)) => Point(x, y))) else continue
+    picture.whisper(Tale(mark))
+    for time in rumor.runs {
+      picture.set_off()
+      picture.creep(time)
+    }
+  }
+
+  picture
+}
