@@ -1,6 +1,7 @@
 // The buttons.
 import icons { Icon }
 import widgets/dialog
+import ./download { download_picture }
 import ./keyboard
 import ./rules/narration { narrate }
 import ./state
@@ -29,6 +30,13 @@ pub view Controls() {
       <button class="ghost" on.click={state.doodle()}><Icon name={icons.pencil}/>"Doodle"</button>
       <button class="ghost" disabled={@is_blank} on.click={await ask_to_clear()}>
         <Icon name={icons.eraser}/>"Clear"
+      </button>
+      <button
+        class="ghost"
+        disabled={@is_blank}
+        on.click={await download_picture(state.session.picture)}
+      >
+        <Icon name={icons.download}/>"Save"
       </button>
       <button class="ghost" on.click={keyboard.show_help(true)}>
         <Icon name={icons.info}/>"Help"

@@ -1,0 +1,25 @@
+import test_tabs { BrowserTab, becomes_true }
+import ./gestures { flat_2f, flat_3c, hold_for, open_page, whisper }
+
+with test_tabs
+
+fn save(tab: BrowserTab) -> List<u8> {
+  count = tab.downloads().size
+  tab.click("Save")
+  expect becomes_true(10s, () => tab.downloads().size > count)
+  tab.downloads()[count].body
+}
+
+test "Save gives a PNG, which is the same byte for byte after an Undo" {
+  set_time_limit(120s)
+  tab = open_page()
+  whisper(tab, flat_2f)
+  hold_for(tab, 1800ms)
+  before = save(tab)
+  expect before[1..4] == "PNG".bytes and before.be32(16) == 2900 and before.be32(20) == 2260
+
+  whisper(tab, flat_3c)
+  expect save(tab) != before
+  tab.click("Undo")
+  expect save(tab) == before
+}
