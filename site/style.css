@@ -70,3 +70,24 @@ canvas, .hold { -webkit-user-select: none; user-select: none; -webkit-touch-call
 .nameplate small { color: var(--wire); font: 600 0.75rem var(--font-sans); letter-spacing: 0.12em }
 .nameplate strong { font-size: 1.6em; font-weight: 400 }
 .nameplate em { color: var(--muted-foreground) }
+
+.toasts { --toasts-inset: 1rem 1rem auto auto }
+
+/* On an upright screen, the block is above the controls. */
+@media (max-aspect-ratio: 1) {
+  main { grid-template: "header" auto "canvas" minmax(0, 1fr) "lineage" 150px "controls" auto / minmax(0, 1fr) }
+  main > header { padding: 18px 18px 6px }
+  main > header p { display: none }
+  h1 { font-size: 1.9rem }
+  .controls { gap: 8px; padding: 0 18px 8px }
+  .narration { align-content: center; text-align: center }
+  .nameplate { margin: 4px 18px; font-size: 0.85rem }
+}
+
+/* A phone on its side has room for little but the block and the buttons. */
+@media (max-height: 520px) and (min-aspect-ratio: 1) {
+  main > header { padding-block: 14px 0 }
+  main > header p { display: none }
+  h1 { font-size: 1.6rem }
+  .controls { gap: 6px; padding-block: 0 4px }
+}

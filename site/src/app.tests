@@ -79,3 +79,15 @@ test "a rumor that's held long enough comes home, and goes no further" {
   expect tab.attribute(hold_button, "aria-disabled") == "true"
   expect tale_from(tab, flat_3c).tellings.all(telling => shows_wire(tab, telling.on_rail()))
 }
+
+test "it fits a phone, and a line lands under the finger there" {
+  set_time_limit(120s)
+  tab = open_page()
+  (width, height) = each((390, 760), (760, 390))
+  tab.resize(width, height, pixel_ratio: 2.0)
+  whisper(tab, flat_2f)
+  expect tab.texts(css("h2")) == ["The rumor from 2F"]
+  expect not tab.overflows_horizontally(css("html"))
+  tools = tab.bounding_box(css(".tools"))
+  expect tools.y + tools.height <= F64(height)
+}

@@ -1,4 +1,10 @@
-.lineage { grid-area: lineage; overflow-y: auto; padding: 0 8px 8px 28px; scrollbar-width: thin }
+.lineage {
+  grid-area: lineage;
+  overflow-y: auto;
+  padding: 0 8px 20px 28px;
+  scrollbar-width: thin;
+  mask-image: linear-gradient(to top, transparent, black 20px);
+}
 
 .instructions { display: grid; gap: 14px; margin: 14px 0 0; padding: 18px 0 0; border-top: 1px solid #cdc9c1; list-style: none }
 .instructions li { margin: 0; color: var(--muted-foreground) }
@@ -14,3 +20,12 @@ h2 { margin: 12px 0 8px; font: italic 1.05rem var(--font-heading) }
 svg { width: 100%; height: auto; background: #fffefb; box-shadow: 2px 1.5px 0 #cbc9cb }
 polyline { fill: none; stroke: var(--wire); stroke-width: 1.2; stroke-linecap: round; stroke-linejoin: round }
 button:hover svg { box-shadow: 0 0 0 1.5px var(--wire) }
+
+@media (max-aspect-ratio: 1) {
+  .lineage { padding: 0 18px }
+  .instructions { gap: 4px; margin: 0; padding: 0; border: 0; font-size: 0.82rem; line-height: 1.3 }
+  .instructions strong { font-size: 1rem }
+  h2 { margin: 0 0 4px }
+  .family { grid-template-columns: repeat(auto-fill, minmax(44px, 1fr)); gap: 5px; margin-bottom: 12px }
+  .family span { display: none }
+}

@@ -5,13 +5,7 @@ import ../rules/geometry { Point }
 // The size is in CSS pixels, and `density` is how many of the canvas's own go across each of those.
 pub data Camera { width: F64, height: F64, density: F64 = 1.0 }
 
-// A narrow screen gives up this much of the margin on each side, so that the balconies are larger.
-const spare_margin = 50.0
-
-pub fn Camera.scale(self) -> F64 {
-  margin = if @width < 600.0 { spare_margin } else { 0.0 }
-  min(@width / (stage.width() - 2.0 * margin), @height / stage.height())
-}
+pub fn Camera.scale(self) -> F64 { min(@width / stage.width(), @height / stage.height()) }
 
 pub fn Camera.to_screen(self, point: Point) -> Point {
   (point - stage.center()) * @scale() + Point(@width, @height) / 2.0

@@ -22,7 +22,7 @@ pub data Scene {
 }
 
 pub fn paint_scene(pen: Pen, edit sheets: Sheets, scene: Scene) {
-  latest = scene.rumors.last()
+  latest: read Rumor? = scene.rumors.last()
   living = if latest is some(rumor) { creature_of(rumor, scene.clock) } else { none }
   sheets.put_on_front(scene.rumors[..scene.rumors.size - (if living is none { 0 } else { 1 })])
   reactions = balconies.map(balcony => reaction_at(balcony, scene.rumors, living, scene.clock))
