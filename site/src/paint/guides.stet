@@ -10,12 +10,12 @@ import ./wires { paint_pencil }
 
 const graphite = "#45464e"
 
-// Crop marks at the corners of a balcony's piece of wall.
+// Crop marks round the place where a line can start on this balcony.
 pub fn paint_corners(pen: Pen, balcony: Balcony) {
-  wall = balcony.wall()
+  target = balcony.target()
   pen.begin_path()
-  for (x, inward) in [(wall.left + 3.0, 13.0), (wall.right - 3.0, -13.0)] {
-    for (y, downward) in [(wall.top + 18.0, 13.0), (wall.bottom + 21.0, -13.0)] {
+  for (x, inward) in [(target.left, 13.0), (target.right, -13.0)] {
+    for (y, downward) in [(target.top, 13.0), (target.bottom, -13.0)] {
       add_line(pen, [Point(x + inward, y), Point(x, y), Point(x, y + downward)])
     }
   }

@@ -40,9 +40,8 @@ pub fn balcony_in(bay: Int, floor: Int) -> Balcony? {
   if 1 <= floor <= floors_in(bay) { Balcony { bay, floor } } else { none }
 }
 
-// Each balcony answers for its whole piece of wall, so that it's easy to hit with a finger.
 pub fn balcony_at(point: Point) -> Balcony? {
-  balconies.first_where(balcony => balcony.wall().contains(point))
+  balconies.first_where(balcony => balcony.target().contains(point))
 }
 
 // The number on the door, such as "3C".
@@ -51,6 +50,13 @@ pub fn Balcony.number(self) -> Text { "{@floor}{"ABCDEFG"[@bay..@bay + 1]}" }
 pub fn Balcony.wall(self) -> Bounds {
   (left, bottom) = (F64(@bay) * bay_width, -F64(@floor) * floor_height)
   Bounds { left, top: bottom - floor_height, right: left + bay_width, bottom }
+}
+
+// Where a line can start on this balcony. It's a whole piece of wall, so that a finger can hit it,
+// and is set a little lower because the balcony's front is seen below its own floor.
+pub fn Balcony.target(self) -> Bounds {
+  wall = @wall()
+  Bounds { ..wall, top: wall.top + 20.0, bottom: wall.bottom + 20.0 }
 }
 
 // Where the middle of the handrail is seen.

@@ -16,3 +16,9 @@ test "neighbors share a wall or a ceiling" {
   expect Balcony { bay: 2, floor: 3 }.neighbors().map(it => it.number()) == ["2C", "3B", "3D", "4C"]
   expect Balcony { bay: 5, floor: 5 }.neighbors().map(it => it.number()) == ["4F", "5E"]
 }
+
+test "the bottom edge of a balcony's front isn't taken for the balcony below" {
+  for balcony in balconies {
+    expect balcony_at(balcony.rail() + Point(0.0, 35.0)) == balcony
+  }
+}
