@@ -41,7 +41,7 @@ pub fn hold_by_key(event: KeyEvent) {
 }
 
 pub fn key_up(event: KeyEvent) {
-  if event.key is not (" " | "Enter") or @shows_help { return }
+  if event.key is not (" " | "Enter") or not state.session.grips.has(:key) { return }
   event.prevent_default()
   state.let_go(:key)
 }

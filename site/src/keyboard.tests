@@ -50,3 +50,11 @@ test "the help opens and closes" {
   tab.click("Close")
   expect not tab.is_visible(role(:dialog))
 }
+
+test "Space still presses a dialog's buttons" {
+  tab = open_page()
+  tab.click("Doodle")
+  tab.click("Clear")
+  tab.press_in("Hush it all up", "space")
+  expect tab.count(css(".family")) == 0
+}

@@ -49,6 +49,15 @@ test "a pen that rests stands its line up and holds the button, until it's lifte
   expect distances(session) == [300]
 }
 
+test "someone who hesitates before their first line can still draw it" {
+  var session = Session(Picture())
+  session.press_pen(start)
+  session.advance(5000)
+  session.move_pen(start + Point(30.0, 0.0))
+  session.lift_pen()
+  expect session.picture.has_creature()
+}
+
 test "a slow hand isn't taken to be resting" {
   var session = pen_down_after_a_tick_mark()
   for step in 0..40 {
