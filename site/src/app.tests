@@ -91,3 +91,10 @@ test "it fits a phone, and a line lands under the finger there" {
   tools = tab.bounding_box(css(".tools"))
   expect tools.y + tools.height <= F64(height)
 }
+
+test "clicking and typing at random never breaks the page" {
+  set_time_limit(180s)
+  tab = open_page()
+  tab.set_frame_rate(2)
+  tab.run_random_steps(40)
+}

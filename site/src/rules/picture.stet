@@ -37,6 +37,7 @@ pub spec fn undone(rumors: [Rumor]) -> [Rumor] {
 
 pub fn Picture.whisper(edit self, take tale: Tale) {
   claim @rumors.size == old @rumors.size + 1
+  claim @rumors.last() is some(added) and identical(added.tale.value, tale) and added.distance == 0
   claim identical(undone(@rumors), old @rumors[..])
 
   @rumors.push(Rumor { tale: Frozen.of(tale) })
@@ -53,6 +54,9 @@ pub fn Picture.set_off(edit self) {
 // Carries the latest run further.
 pub fn Picture.creep(edit self, time: Size) {
   claim identical(undone(@rumors), undone(old @rumors))
+  claim if (old @rumors).last() is some(was) {
+    @rumors[@rumors.size - 1].distance == min(was.distance + time, was.full_distance())
+  }
 
   // A creature never disturbs what earlier rumors left.
   claim @rumors.size == old @rumors.size
