@@ -75,6 +75,7 @@ fn paint_until_resized(canvas: HTMLCanvasElement) {
 fn scene_at(clock: F64) -> Scene {
   rumors = state.session.shown()
   is_still = (rumors.last()?.is_home() else false)
+    or state.singled_out is not none
     or Window.matches_media("(prefers-reduced-motion: reduce)")
   Scene {
     rumors,

@@ -1,7 +1,16 @@
-import test_tabs { css, role, wait }
+import test_tabs { BrowserTab, css, role, wait }
+import ./rules/features { loops }
+import ./rules/geometry { Point }
 import ./gestures { flat_2f, flat_3c, hold_for, open_page, shows_wire, tale_from, whisper }
 
 with test_tabs
+
+// The line in one of the latest rumor's portraits, counting from 1.
+fn portrait(tab: BrowserTab, place: Int) -> Wire {
+  text = tab.attribute(css(".family:first-of-type li:nth-child({place}) polyline"), "points")
+  numbers = (text else "").replace(",", " ").split(' ').list().filter_map(it => it.to_float())
+  Wire(List.filled_by(numbers.size / 2, i => Point(numbers[2 * i], numbers[2 * i + 1])))
+}
 
 test "the copies are listed in order, with the latest rumor first, until they're undone" {
   set_time_limit(120s)
@@ -14,6 +23,9 @@ test "the copies are listed in order, with the latest rumor first, until they're
   expect tab.texts(css("h2")) == ["The rumor from 3C", "The rumor from 2F"]
   expect tab.texts(css(".family li")) == ["You", "Mr Banerjee", "Auntie Bo", "You"]
   expect tab.texts(css(".narration")) == ["Second balcony: Auntie Bo embroidered it."]
+
+  // Auntie Bo's portrait is the first to have a loop in it.
+  expect [1, 2, 3].map(place => loops(portrait(tab, place).resampled(600)).size) == [0, 0, 1]
 
   tab.click("Undo")
   tab.click("Undo")

@@ -9,8 +9,8 @@ import ../rules/tale { Telling }
 import ./guides { paint_corners, paint_invitation, paint_sketch }
 import ./households { paint_blind, paint_resident }
 import ./pen { Pen }
-import ./sheets { Sheets, lay, wash }
-import ./wires { paint_living_rumor, paint_wire }
+import ./sheets { Sheets, lay }
+import ./wires { paint_living_rumor, paint_rumor, paint_wire }
 
 // All that a frame depends on. `clock` is in milliseconds.
 pub data Scene {
@@ -22,26 +22,33 @@ pub data Scene {
 }
 
 pub fn paint_scene(pen: Pen, edit sheets: Sheets, scene: Scene) {
-  latest: read Rumor? = scene.rumors.last()
-  living = if latest is some(rumor) { creature_of(rumor, scene.clock) } else { none }
-  sheets.put_on_front(scene.rumors[..scene.rumors.size - (if living is none { 0 } else { 1 })])
-  reactions = balconies.map(balcony => reaction_at(balcony, scene.rumors, living, scene.clock))
+  if scene.singled_out is some(telling) {
+    paint_picture(pen, edit sheets, [], scene.clock)
+    pen.global_alpha = 0.09
+    for rumor in scene.rumors { paint_rumor(pen, rumor) }
+    pen.global_alpha = 1.0
+    paint_wire(pen, telling.on_rail())
+  } else {
+    paint_picture(pen, edit sheets, scene.rumors, scene.clock)
+  }
+
+  paint_guides(pen, scene)
+}
+
+fn paint_picture(pen: Pen, edit sheets: Sheets, rumors: [Rumor], clock: F64) {
+  living = if rumors.last() is some(rumor) { creature_of(rumor, clock) } else { none }
+  reactions = balconies.map(balcony => reaction_at(balcony, rumors, living, clock))
+  sheets.put_on_front(if living is none { rumors } else { rumors[..rumors.size - 1] })
 
   lay(pen, sheets.walls)
   for i, balcony in balconies { paint_blind(pen, balcony, reactions[i]) }
   lay(pen, sheets.floors)
   for i, balcony in balconies { paint_resident(pen, balcony, reactions[i]) }
   lay(pen, sheets.front)
-  if latest is some(rumor) and living is some(creature) { paint_living_rumor(pen, rumor, creature) }
-  paint_overlays(pen, scene)
+  if living is some(creature) { paint_living_rumor(pen, rumors[rumors.size - 1], creature) }
 }
 
-fn paint_overlays(pen: Pen, scene: Scene) {
-  if scene.singled_out is some(telling) {
-    wash(pen, "rgb(231 228 222 / 0.82)")
-    paint_wire(pen, telling.on_rail())
-  }
-
+fn paint_guides(pen: Pen, scene: Scene) {
   if scene.chosen is some(balcony) { paint_corners(pen, balcony) }
   if scene.sketch is some(sketch) {
     paint_sketch(pen, sketch)

@@ -56,7 +56,7 @@ pub fn pen_for(canvas: HTMLCanvasElement, camera: Camera) -> Pen {
 }
 
 // Covers the whole canvas.
-pub fn wash(pen: Pen, color: Str) {
+fn wash(pen: Pen, color: Str) {
   pen.fill_style = color
   in_pixels(pen, () => pen.fill_rect(0, 0, pen.canvas.width, pen.canvas.height))
 }
