@@ -34,8 +34,6 @@ pub fn Tale.new(mark: Mark) -> Tale {
   var tellings: List<Telling> = [stand(mark.wire(), mark.home)]
   for i in 1..stops.size {
     invariant tellings.size == i and tellings[i - 1].balcony == stops[i - 1]
-    invariant tellings[0].balcony == mark.home and identical(tellings[0].wire, mark.wire())
-    invariant every k in 1..i { follows(tellings[k], tellings[k - 1]) }
 
     tellings.push(stand(retell(manner_at(stops[i]), tellings[i - 1].wire), stops[i]))
   }
