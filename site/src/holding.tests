@@ -1,0 +1,81 @@
+// The rules prove that nothing creeps once they're told of a release. These tests are about whether
+// the page tells them, when a hold ends in some other way than the usual one.
+import test_tabs { BrowserTab, css, wait }
+import ./gestures { camera_of, flat_3c, hold_button, open_page, point_to, whisper }
+
+with test_tabs
+
+fn page_with_creature() -> BrowserTab {
+  tab = open_page()
+  whisper(tab, flat_3c)
+  tab
+}
+
+fn is_creeping(tab: BrowserTab) -> Bool {
+  wait(300ms)
+  tab.texts(css(".narration")) == ["It creeps next door…"]
+}
+
+// A creature that was still creeping would reach the first neighbor during this wait.
+fn has_stopped(tab: BrowserTab) -> Bool {
+  wait(1500ms)
+  tab.texts(css(".family li")) == ["You"]
+    and tab.texts(css(".narration")) == ["It waits, trembling. Keep the button held down."]
+}
+
+test "it stops when the window loses the focus, though the page still shows" {
+  set_time_limit(120s)
+  tab = page_with_creature()
+  tab.focus(hold_button)
+  tab.key_down("space")
+  tab.pointer_down()
+  expect is_creeping(tab)
+
+  // The red button is the page's first control, so this leaves for the browser's own.
+  tab.press("shift+tab")
+  expect has_stopped(tab)
+}
+
+test "it stops when a touch on the red button is canceled" {
+  set_time_limit(120s)
+  tab = page_with_creature()
+  tab.finger_down(hold_button, 40.0, 20.0)
+  expect is_creeping(tab)
+  tab.cancel_touch()
+  expect has_stopped(tab)
+}
+
+test "it stops when the touch of a finger that's resting on the block is canceled" {
+  set_time_limit(120s)
+  tab = page_with_creature()
+  place = camera_of(tab).to_screen(flat_3c.rail())
+  tab.finger_down(css("canvas"), place.x, place.y)
+  wait(1s)
+  expect is_creeping(tab)
+  tab.cancel_touch()
+  expect has_stopped(tab)
+}
+
+test "it stops when a resting pen slides off the canvas and is lifted there" {
+  set_time_limit(120s)
+  tab = page_with_creature()
+  point_to(tab, flat_3c.rail())
+  tab.pointer_down()
+  wait(1s)
+  tab.hover(css("h1"))
+  expect is_creeping(tab)
+  tab.pointer_up()
+  expect has_stopped(tab)
+}
+
+test "it stops when Space is let go in a dialog" {
+  set_time_limit(120s)
+  (opener, closer) = each(("Clear", "Keep them"), ("Help", "Close"))
+  tab = page_with_creature()
+  tab.key_down("space")
+  expect is_creeping(tab)
+  tab.click(opener)
+  tab.key_up("space")
+  tab.click(closer)
+  expect has_stopped(tab)
+}
