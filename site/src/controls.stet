@@ -56,7 +56,7 @@ view HoldButton() {
     on.pointermove={}
     on.pointerup={state.let_go(:button)}
     on.pointercancel={state.let_go(:button)}
-    on.keydown.enter={keyboard.hold_by_key(event)}
+    on.keydown.enter={keyboard.hold_by_key(event, :enter)}
     on.contextmenu.prevent={}
   >
     "Hold to let it spread"

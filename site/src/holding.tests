@@ -79,3 +79,14 @@ test "it stops when Space is let go in a dialog" {
   tab.click(closer)
   expect has_stopped(tab)
 }
+
+test "it goes on for as long as Space is held, even if Enter is pressed and let go" {
+  set_time_limit(120s)
+  tab = page_with_creature()
+  tab.focus(hold_button)
+  tab.key_down("space")
+  tab.press("enter")
+  expect is_creeping(tab)
+  tab.key_up("space")
+  expect has_stopped(tab)
+}

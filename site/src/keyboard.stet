@@ -1,5 +1,6 @@
 // The keyboard.
 import widgets/shortcuts { Command, Listener }
+import ./rules/session { Grip }
 import ./state
 
 pub type Action = doodle | step(bays: Int, floors: Int) | undo | help
@@ -25,7 +26,7 @@ pub fn show_help(is_shown: Bool) {
 // Space holds the button wherever the focus is. Otherwise, after a click on Undo, it would undo
 // again.
 pub fn key_down(event: KeyEvent) {
-  if event.key == " " { return hold_by_key(event) }
+  if event.key == " " { return hold_by_key(event, :space) }
   match @listener.press(event, commands) else return {
     :doodle => state.doodle()
     :step(bays, floors) => state.step(bays, floors)
@@ -35,13 +36,19 @@ pub fn key_down(event: KeyEvent) {
 }
 
 // A key that repeats mustn't take hold again after Undo has let go of it.
-pub fn hold_by_key(event: KeyEvent) {
+pub fn hold_by_key(event: KeyEvent, grip: Grip) {
   event.prevent_default()
-  if not event.repeat { state.hold(:key) }
+  if not event.repeat { state.hold(grip) }
 }
 
 pub fn key_up(event: KeyEvent) {
-  if event.key is not (" " | "Enter") or not state.session.grips.has(:key) { return }
+  grip = match event.key {
+    " " => Grip.space
+    "Enter" => Grip.enter
+    else => return
+  }
+
+  if not state.session.grips.has(grip) { return }
   event.prevent_default()
-  state.let_go(:key)
+  state.let_go(grip)
 }

@@ -8,7 +8,7 @@ import ./sketch { Sketch, rest_time }
 import ./tale { Tale }
 
 // The ways to hold the button. The creature creeps while any of them is held.
-pub type Grip = button | key | pen
+pub type Grip = button | space | enter | pen
 
 pub type Phase = waiting | rising(time_left: Int) | running | rewinding(shown: List<Rumor>)
 

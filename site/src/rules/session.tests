@@ -31,11 +31,11 @@ test "a line stands up, and then waits for as long as nothing is held" {
 test "it creeps until the last grip is let go" {
   var session = standing()
   session.hold(:button)
-  session.hold(:key)
+  session.hold(:space)
   session.advance(100)
   session.let_go(:button)
   session.advance(100)
-  session.let_go(:key)
+  session.let_go(:space)
   session.advance(100)
   expect distances(session) == [200]
   expect session.picture.rumors[0].starts == [0]
@@ -130,7 +130,7 @@ test "a second Undo during the walk back goes on to lay the mark down" {
 
 test "Undo lets go of the button, so the creature doesn't set off again" {
   var session = standing()
-  session.hold(:key)
+  session.hold(:space)
   session.advance(500)
   session.undo()
   for _ in 0..20 { session.advance(100) }
