@@ -1,8 +1,11 @@
 // What the page tests do with the canvas, and how they read it back.
+import json
 import test_tabs { BrowserTab, css, open_blank_tab, wait }
 import ./paint/camera { Camera }
 import ./rules/block { Balcony }
 import ./rules/geometry { Point }
+import ./rules/picture { Picture }
+import ./rules/saved { Saved }
 import ./rules/sketch { Sketch }
 import ./rules/tale { Tale }
 import ./rules/wire { Wire }
@@ -17,6 +20,12 @@ pub fn open_page() -> BrowserTab {
   tab.visit("/")
   wait(200ms)
   tab
+}
+
+// Hands the page a picture as another tab would, so that a test knows just where its creature is.
+pub fn put_up(tab: BrowserTab, picture: Picture) {
+  tab.store(:local, "picture", json.encode(Saved.of(picture)))
+  wait(200ms)
 }
 
 pub fn camera_of(tab: BrowserTab) -> Camera {
