@@ -1,7 +1,8 @@
 import test_tabs { BrowserTab, css, role, wait }
 import ./rules/features { loops }
 import ./rules/geometry { Point }
-import ./gestures { flat_2f, flat_3c, hold_for, open_page, shows_wire, tale_from, whisper }
+import ./rules/picture { Picture }
+import ./gestures { flat_2f, flat_3c, hold_for, open_page, put_up, shows_wire, tale_from, whisper }
 
 with test_tabs
 
@@ -46,4 +47,21 @@ test "pointing at a portrait picks its copy out on the wall" {
   tab.hover(css("h1"))
   wait(200ms)
   expect copies.all(wire => shows_wire(tab, wire))
+}
+
+test "a copy that's picked out doesn't stay on the wall once Undo or another tab has taken it" {
+  set_time_limit(120s)
+  tab = open_page()
+  is_undone = each(true, false)
+  first_copy = tale_from(tab, flat_3c).tellings[1].on_rail()
+  whisper(tab, flat_3c)
+  hold_for(tab, 4s)
+  if is_undone { tab.click("Undo") }
+  tab.hover(role(:button, "Mr Banerjee put a hook on the end"))
+  wait(100ms)
+  expect shows_wire(tab, first_copy) and tab.is_visible(css(".nameplate"))
+
+  if not is_undone { put_up(tab, Picture()) }
+  wait(1s)
+  expect not shows_wire(tab, first_copy) and not tab.is_visible(css(".nameplate"))
 }

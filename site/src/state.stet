@@ -78,7 +78,12 @@ pub fn clear() {
   @session = Session(Picture())
 }
 
-pub fn advance(time: Size) { @session.advance(time) }
+pub fn advance(time: Size) {
+  @session.advance(time)
+
+  // A portrait that's removed from under the pointer never hears the pointer leave.
+  if @singled_out is some(telling) and not @session.shows(telling) { single_out(none) }
+}
 
 // A key or a button that's let go in another window is never reported.
 task interrupt_on_leaving {

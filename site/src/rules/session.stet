@@ -5,7 +5,7 @@ import ./mark { Mark }
 import ./picture { Picture, Rumor, rise_time, undone }
 import ./rewind { step_back }
 import ./sketch { Sketch, rest_time }
-import ./tale { Tale }
+import ./tale { Tale, Telling }
 
 // The ways to hold the button. The creature creeps while any of them is held.
 pub type Grip = button | space | enter | pen
@@ -27,6 +27,10 @@ pub fn Session.shown(self) -> List<Rumor> {
   var rumors = @picture.rumors
   if @phase is :rising(time_left) { rumors[rumors.size - 1].distance = -time_left }
   rumors
+}
+
+pub fn Session.shows(self, telling: Telling) -> Bool {
+  @shown().any(rumor => rumor.copies().has(telling))
 }
 
 pub fn Session.is_pen_down(self) -> Bool { @sketch is not none or @grips.has(:pen) }
