@@ -7,15 +7,17 @@ test "a slight wobble spans three floors by the ninth balcony, wherever it start
   }
 }
 
+fn expect_on_rail_and_stage(telling: Telling) {
+  rail = telling.balcony.rail()
+  points = telling.on_rail().resampled(120).points
+  expect points.any(it => it.y.is_near(rail.y, 0.01) and it.x.is_near(rail.x, 50.0))
+  expect telling.on_rail().bounds().overflow(stage) < 1.0
+}
+
 test "every copy touches its rail, and stays on the stage" {
   line = each(wobble(), knot(), straight())
   for home in balconies {
-    for telling in Tale(mark_on(home, line)).tellings {
-      rail = telling.balcony.rail()
-      points = telling.on_rail().resampled(120).points
-      expect points.any(it => it.y.is_near(rail.y, 0.01) and it.x.is_near(rail.x, 50.0))
-      expect telling.on_rail().bounds().overflow(stage) < 1.0
-    }
+    for telling in Tale(mark_on(home, line)).tellings { expect_on_rail_and_stage(telling) }
   }
 }
 
@@ -32,4 +34,14 @@ test "a line that's drawn there and back again is retold like any other" {
     tale = Tale(mark_on(home, through([(0, 0), (0, 40), (0, 0)])))
     expect tale.tellings[9].wire.span() > 300.0
   }
+}
+
+test "any scribble spans three floors by the ninth balcony, and stays on its rails and the stage" (
+  zigzag: [(i8, i8); 4],
+  place: u8,
+) {
+  line = through([(0, 0), (9, 0)] + zigzag.map(((x, y)) => (Int(x), Int(y))))
+  tellings = Tale(mark_on(balconies[Int(place) % balconies.size], line)).tellings
+  expect tellings[9].wire.span() >= 3.0 * floor_height
+  for telling in tellings { expect_on_rail_and_stage(telling) }
 }
