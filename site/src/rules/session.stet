@@ -10,6 +10,7 @@ import ./tale { Tale, Telling }
 // The ways to hold the button. The creature creeps while any of them is held.
 pub type Grip = button | space | enter | pen
 
+// It's running from the first step of a hold until that hold ends, even if it gets home first.
 pub type Phase = waiting | rising(time_left: Int) | running | rewinding(shown: List<Rumor>)
 
 pub type Session {
@@ -66,12 +67,14 @@ pub fn Session.let_go(edit self, grip: Grip) {
   claim not @grips.has(grip)
 
   @grips.retain(held => held != grip)
+  if @grips.is_empty() and @phase is :running { @phase = :waiting }
 }
 
 // Lets go of everything, and drops a line that's half drawn.
 pub fn Session.interrupt(edit self) {
   @sketch = none
   @grips.clear()
+  if @phase is :running { @phase = :waiting }
 }
 
 // While a line is being drawn, that line is all that's taken back.
@@ -122,11 +125,7 @@ fn Session.rest_pen(edit self, time: Size) {
 }
 
 fn Session.creep_if_held(edit self, time: Size) {
-  if @grips.is_empty() or not @picture.has_creature() {
-    @phase = :waiting
-    return
-  }
-
+  if @grips.is_empty() or time == 0 or not @picture.has_creature() { return }
   if @phase is :waiting { @picture.set_off() }
   @phase = :running
   @picture.creep(time)

@@ -1,3 +1,6 @@
+import ./block { Balcony }
+import ./doodles { Doodle }
+
 // This is on balcony 3C.
 const start = Point(340.0, -400.0)
 
@@ -135,6 +138,64 @@ test "Undo lets go of the button, so the creature doesn't set off again" {
   session.undo()
   for _ in 0..20 { session.advance(100) }
   expect session == standing()
+}
+
+test "two holds are undone one at a time, even if no frame came between them" {
+  var session = standing()
+  session.hold(:button)
+  session.advance(300)
+  if each(true, false) { session.let_go(:button) } else { session.interrupt() }
+  run_for(edit session, 500)
+  session.undo()
+  settle(edit session)
+  expect distances(session) == [300]
+}
+
+// The first frame after the window is resized takes no time.
+test "a hold that gets it nowhere doesn't use up an Undo" {
+  var session = standing()
+  run_for(edit session, 0)
+  expect session == standing()
+}
+
+type Move = hold(Grip) | let_go(Grip) | leave | frame | long_wait | doodle | undo
+
+test "Undo agrees with a plain pile of pictures, one for each line and each hold" (
+  moves: [Move; 40],
+) {
+  var session = standing(), pile: List<Picture> = [Picture()]
+  var held = Set<Grip>(), is_hold_on_pile = false
+  for move in moves {
+    before = copy session.picture
+    match move {
+      :hold(grip) => {
+        session.hold(grip)
+        held.add(grip)
+      }
+      :let_go(grip) => {
+        session.let_go(grip)
+        held.swap_remove(grip)
+      }
+      :leave => session.interrupt()
+      :frame => session.advance(16)
+      :long_wait => for _ in 0..6 { session.advance(2000) }
+      :doodle => session.whisper(Doodle.curl.on(Balcony { bay: 1, floor: 1 }))
+      :undo => session.undo()
+    }
+
+    if move == :undo {
+      expect session.picture == (pile.pop() else Picture())
+    } else if move == :doodle {
+      pile.push(before)
+    } else if session.picture != before {
+      expect not held.is_empty()
+      if not is_hold_on_pile { pile.push(before) }
+      is_hold_on_pile = true
+    }
+
+    if move is :leave | :undo { held.clear() }
+    if held.is_empty() or move == :doodle { is_hold_on_pile = false }
+  }
 }
 
 type Step = draw(u8) | press | lift | hold(Grip) | let_go(Grip) | wait(u8) | undo
