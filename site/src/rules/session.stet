@@ -19,6 +19,29 @@ pub type Session {
   pub readonly sketch: Sketch? = none,
   pub readonly grips: List<Grip> = [],
 }
+  // One hold is one run. None is under way when a hold begins, and no second one begins during it.
+  claim if @grips.is_empty() { @phase is not :running }
+  claim every method { is_one_run(old self, self) }
+  // Unless something is held, only Undo moves a creature.
+  claim every method except [undo] {
+    if old @grips.is_empty() { are_kept(old @picture.rumors, @picture.rumors) }
+  }
+
+// The rumors as they were when the hold began. If it has changed them, one Undo gives these back.
+spec fn before_hold(session: Session) -> [Rumor] {
+  if session.phase is :running { undone(session.picture.rumors) } else { session.picture.rumors }
+}
+
+// A line that stands up during a hold is a step of its own, and the hold counts afresh from there.
+spec fn is_one_run(was: Session, now: Session) -> Bool {
+  now.grips.is_empty()
+    or now.picture.rumors.size > was.picture.rumors.size
+    or identical(before_hold(now), before_hold(was))
+}
+
+spec fn are_kept(rumors: [Rumor], later: [Rumor]) -> Bool {
+  later.size >= rumors.size and every i in 0..rumors.size { identical(later[i], rumors[i]) }
+}
 
 pub fn Session.new(take picture: Picture) -> Session { Session { picture } }
 
@@ -48,23 +71,40 @@ pub fn Session.move_pen(edit self, to: Point) {
 
 // Stands the line up. It returns false if one was begun, but is too small to count.
 pub fn Session.lift_pen(edit self) -> ignorable Bool {
+  claim not @is_pen_down()
+  claim if old @sketch is none { identical(@picture, old @picture) }
+
   @let_go(:pen)
+  @finish_line()
+}
+
+fn Session.finish_line(edit self) -> ignorable Bool {
   finished = @sketch.take() else return true
   @whisper(finished.mark() else return false)
   true
 }
 
 pub fn Session.whisper(edit self, mark: Mark) {
+  claim identical(undone(@picture.rumors), old @picture.rumors[..]) and @phase is :rising(_)
+
   @picture.whisper(Tale(mark))
   @phase = :rising(rise_time)
 }
 
 pub fn Session.hold(edit self, grip: Grip) {
+  claim every other: Grip {
+    @grips.has(other) == (other == grip or old @grips.has(other))
+  }
+
   if not @grips.has(grip) { @grips.push(grip) }
 }
 
 pub fn Session.let_go(edit self, grip: Grip) {
-  claim not @grips.has(grip)
+  claim every other: Grip {
+    @grips.has(other) == (other != grip and old @grips.has(other))
+  }
+
+  claim identical(@picture, old @picture)
 
   @grips.retain(held => held != grip)
   if @grips.is_empty() and @phase is :running { @phase = :waiting }
@@ -72,6 +112,8 @@ pub fn Session.let_go(edit self, grip: Grip) {
 
 // Lets go of everything, and drops a line that's half drawn.
 pub fn Session.interrupt(edit self) {
+  claim @grips.is_empty() and @sketch is none and identical(@picture, old @picture)
+
   @sketch = none
   @grips.clear()
   if @phase is :running { @phase = :waiting }
@@ -79,6 +121,7 @@ pub fn Session.interrupt(edit self) {
 
 // While a line is being drawn, that line is all that's taken back.
 pub fn Session.undo(edit self) {
+  claim @grips.is_empty() and @sketch is none
   claim if old @sketch is none {
     identical(@picture.rumors[..], undone(old @picture.rumors))
   } else {
@@ -100,6 +143,16 @@ pub fn Session.advance(edit self, time: Size) {
     identical(@picture, old @picture) and @grips.is_empty() and @sketch is none
   }
 
+  // While anything is held, a creature that's on its feet goes as far as the time allows.
+  claim if not old @grips.is_empty() and old @phase is (:waiting | :running) {
+    if (old @picture.rumors).last() is some(was) and not was.is_home() {
+      @picture.rumors[old @picture.rumors.size - 1].distance
+        == min(was.distance + time, was.full_distance())
+    }
+  }
+
+  claim every grip in old @grips { @grips.has(grip) }
+
   match @phase {
     :rising(left) => @phase = if left > time { :rising(left - time) } else { :waiting }
     :waiting | :running => @creep_if_held(time)
@@ -110,6 +163,8 @@ pub fn Session.advance(edit self, time: Size) {
 }
 
 fn Session.rewind(edit self, time: Size) {
+  proved require @phase is :rewinding(_)
+
   if edit @phase is :rewinding(shown) and step_back(edit shown, @picture.rumors, time) { return }
   @phase = :waiting
 }
@@ -120,11 +175,13 @@ fn Session.rest_pen(edit self, time: Size) {
   if not @picture.has_creature() and current.mark() is none { return }
   current.rested += time
   if current.rested < rest_time { return }
-  @lift_pen()
+  @finish_line()
   @hold(:pen)
 }
 
 fn Session.creep_if_held(edit self, time: Size) {
+  proved require @phase is (:waiting | :running)
+
   if @grips.is_empty() or time == 0 or not @picture.has_creature() { return }
   if @phase is :waiting { @picture.set_off() }
   @phase = :running
