@@ -18,11 +18,27 @@ pub fn Rumor.is_home(self) -> Bool { @distance >= @full_distance() }
 pub fn Rumor.hops(self) -> Int { max(@distance, 0) / hop_time }
 
 // The wires that it has left, starting with the mark's own.
-pub fn Rumor.copies(self) -> [Telling] { @tale.tellings[..=@hops()] }
+pub fn Rumor.copies(self) -> [Telling] {
+  // There's one at each rail that it has reached, and at no other.
+  claim every i in 1..@tale.tellings.size { (i < result.size) == (i * hop_time <= @distance) }
+  claim result.size >= 1 and identical(result, @tale.tellings[..result.size])
+
+  @tale.tellings[..=@hops()]
+}
+
 pub fn Rumor.latest(self) -> read Telling { @tale.tellings[@hops()] }
 
 // Only the last rumor has a creature. The others are just their copies.
 pub type Picture { pub readonly rumors: List<Rumor> }
+  claim every rumor in @rumors { has_only_gone_forward(rumor) }
+
+// It's somewhere on its route, and each run began no further along than the next.
+spec fn has_only_gone_forward(rumor: Rumor) -> Bool {
+  0 <= rumor.distance <= rumor.full_distance() and every i in 0..rumor.starts.size {
+    0 <= rumor.starts[i] <= rumor.distance
+      and every j in 0..i { rumor.starts[j] <= rumor.starts[i] }
+  }
+}
 
 pub fn Picture.new() -> Picture { Picture { rumors: [] } }
 pub fn Picture.has_creature(self) -> Bool { @rumors.last() is some(rumor) and not rumor.is_home() }

@@ -5,9 +5,53 @@ import ./picture { Rumor, rise_time }
 const retreat_speed = 4
 const sinking_speed = 2
 
+// The same rumors, each at the same place. Where their runs began isn't something that's painted.
+pub spec fn look_alike(shown: [Rumor], goal: [Rumor]) -> Bool {
+  shown.size == goal.size and every i in 0..goal.size {
+    identical(shown[i].tale, goal[i].tale) and shown[i].distance == goal[i].distance
+  }
+}
+
+// What's shown is the goal, except that its last rumor may be further on, and others may follow.
+pub spec fn leads_back(shown: [Rumor], goal: [Rumor]) -> Bool {
+  shown.size >= goal.size and every i in 0..goal.size {
+    identical(shown[i].tale, goal[i].tale)
+      and shown[i].distance >= goal[i].distance
+      and (i == goal.size - 1 or shown[i].distance == goal[i].distance)
+  }
+}
+
+// Nothing goes forward or jumps, and a rumor only vanishes once it's lying flat.
+pub spec fn walks_back(was: [Rumor], now: [Rumor], time: Int) -> Bool {
+  now.size <= was.size
+    and every i in now.size..was.size { was[i].distance <= -rise_time }
+    and every i in 0..now.size {
+      identical(now[i].tale, was[i].tale)
+        and was[i].distance - retreat_speed * time <= now[i].distance <= was[i].distance
+    }
+}
+
+// A rumor has gone, or the last is nearer to lying flat. That can't go on forever.
+pub spec fn is_nearer(was: [Rumor], now: [Rumor]) -> Bool {
+  now.size < was.size
+    or (now.size == was.size
+      and now.size > 0
+      and -rise_time <= now[now.size - 1].distance < was[now.size - 1].distance)
+}
+
 // Plays the last of the shown rumors backward for this many milliseconds, toward the goal. It
 // returns false if there was nothing left to take back.
 pub fn step_back(edit shown: List<Rumor>, goal: [Rumor], time: Size) -> Bool {
+  proved require leads_back(shown, goal) and every rumor in goal { rumor.distance >= 0 }
+
+  claim leads_back(shown, goal) and walks_back(old shown, shown, time)
+  claim result == not look_alike(old shown, goal)
+  claim if not result {
+    identical(shown, old shown)
+  } else {
+    time == 0 or is_nearer(old shown, shown)
+  }
+
   last = shown.size - 1
   edit rumor = shown.last() else return false
   end = goal.get(last)?.distance else -rise_time

@@ -3,7 +3,7 @@ import ./block { balcony_at }
 import ./geometry { Point }
 import ./mark { Mark }
 import ./picture { Picture, Rumor, rise_time, undone }
-import ./rewind { step_back }
+import ./rewind { is_nearer, leads_back, look_alike, step_back, walks_back }
 import ./sketch { Sketch, rest_time }
 import ./tale { Tale, Telling }
 
@@ -26,6 +26,11 @@ pub type Session {
   claim every method except [undo] {
     if old @grips.is_empty() { are_kept(old @picture.rumors, @picture.rumors) }
   }
+  // Whatever is shown can be walked back to the picture, even after one more Undo.
+  claim if @phase is :rewinding(shown) { leads_back(shown, @picture.rumors) }
+  claim if @phase is :rising(time_left) {
+    0 < time_left <= rise_time and @picture.rumors.last() is some(rumor) and rumor.starts.is_empty()
+  }
 
 // The rumors as they were when the hold began. If it has changed them, one Undo gives these back.
 spec fn before_hold(session: Session) -> [Rumor] {
@@ -47,6 +52,8 @@ pub fn Session.new(take picture: Picture) -> Session { Session { picture } }
 
 // The rumors as they're to be painted. A negative distance is a mark that isn't yet fully upright.
 pub fn Session.shown(self) -> List<Rumor> {
+  claim if @phase is (:waiting | :running) { identical(result, @picture.rumors) }
+
   if @phase is :rewinding(shown) { return shown }
   var rumors = @picture.rumors
   if @phase is :rising(time_left) { rumors[rumors.size - 1].distance = -time_left }
@@ -128,6 +135,11 @@ pub fn Session.undo(edit self) {
     identical(@picture, old @picture)
   }
 
+  // The walk back begins from just what was being shown.
+  claim if old @sketch is none {
+    @phase is :rewinding(_) and identical(@shown(), old @shown())
+  }
+
   if @sketch is none {
     @phase = :rewinding(@shown())
     @picture.undo()
@@ -152,6 +164,17 @@ pub fn Session.advance(edit self, time: Size) {
   }
 
   claim every grip in old @grips { @grips.has(grip) }
+
+  // After Undo, what's shown walks backward, and stops just when it looks like the picture.
+  claim if old @phase is :rewinding(_) and old @sketch is none {
+    identical(@picture, old @picture)
+      and walks_back(old @shown(), @shown(), time)
+      and if look_alike(old @shown(), @picture.rumors) {
+        @phase is :waiting
+      } else {
+        @phase is :rewinding(_) and (time == 0 or is_nearer(old @shown(), @shown()))
+      }
+  }
 
   match @phase {
     :rising(left) => @phase = if left > time { :rising(left - time) } else { :waiting }
