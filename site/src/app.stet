@@ -5,6 +5,10 @@ import ./easel { Easel }
 import ./help { Help }
 import ./keyboard
 import ./lineage { Lineage }
+import ./state
+
+// Clear can't be undone, so no handler does it without a yes.
+claim before state.clear() { dialog.confirm returned true }
 
 view Page() {
   <main class="light" on.keydown={keyboard.key_down(event)} on.keyup={keyboard.key_up(event)}>

@@ -88,9 +88,16 @@ pub fn advance(time: Size) {
 // A key or a button that's let go in another window is never reported.
 task interrupt_on_leaving {
   loop {
-    await Window.wait_for(["blur", "visibilitychange"])
+    await leaving()
     interrupt()
   }
+}
+
+fn leaving() {
+  // A phone may hide a page without a blur. A test's tab always sends both, so it can't check this.
+  claim before Window.wait_for(events) { events.has("visibilitychange") }
+
+  await Window.wait_for(["blur", "visibilitychange"])
 }
 
 fn load() { @session = Session(@store.value.replay()) }
