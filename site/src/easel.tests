@@ -54,3 +54,13 @@ test "leaving the tab lets go of the button" {
   wait(2s)
   expect tab.texts(css(".family li")) == ["You"]
 }
+
+test "a creature doesn't leap ahead when the page stalls" {
+  set_time_limit(120s)
+  tab = open_page()
+  gestures.whisper(tab, flat_3c)
+  tab.set_frame_rate(1)
+  tab.pointer_down()
+  wait(4s)
+  expect tab.is_visible("It creeps next door…") and tab.texts(css(".family li")) == ["You"]
+}

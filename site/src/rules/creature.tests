@@ -38,6 +38,15 @@ test "the copy that it sheds is its own body, and settles on the rail" {
   }
 }
 
+test "it never jumps, as it stands up, walks or changes shape" {
+  set_time_limit(120s)
+  rumor = new_rumor()
+  for distance in -rise_time..rumor.full_distance() - 10 by 10 {
+    (now, next) = (pose(rumor, distance).body, pose(rumor, distance + 10).body)
+    expect gap(now, next) < 0.1 * now.span()
+  }
+}
+
 test "it always has at least two feet planted as it walks" {
   rumor = new_rumor()
   for distance in 1..900 by 7 {

@@ -45,3 +45,10 @@ test "any scribble spans three floors by the ninth balcony, and stays on its rai
   expect tellings[9].wire.span() >= 3.0 * floor_height
   for telling in tellings { expect_on_rail_and_stage(telling) }
 }
+
+test "it calls first on the neighbor that the pen was traveling toward" {
+  for (end, neighbor) in [((40, 9), "3D"), ((-40, 9), "3B"), ((9, -40), "4C"), ((9, 40), "2C")] {
+    tale = Tale(mark_on(Balcony { bay: 2, floor: 3 }, through([(0, 0), (5, 5), end])))
+    expect tale.tellings[1].balcony.number() == neighbor
+  }
+}
