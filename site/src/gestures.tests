@@ -53,6 +53,15 @@ pub fn tale_from(tab: BrowserTab, home: Balcony) -> Tale {
   Tale(sketch.mark() else panic("a tick is a mark"))
 }
 
+// A picture of one rumor, which has gone this far.
+pub fn picture_of(tale: Tale, distance: Size) -> Picture {
+  var picture = Picture()
+  picture.whisper(tale)
+  picture.set_off()
+  picture.creep(distance)
+  picture
+}
+
 pub fn draw_without_lifting(tab: BrowserTab, home: Balcony) {
   for i, corner in tick_on(tab, home) {
     point_to(tab, corner)

@@ -1,6 +1,10 @@
 import test_tabs { BrowserTab, TestColor, css, wait }
-import ../gestures { camera_of, flat_2f, flat_3c, hold_for, open_page, tale_from, whisper }
+import ../gestures {
+  camera_of, flat_2f, flat_3c, hold_for, open_page, picture_of, put_up, shows_wire, tale_from,
+  whisper,
+}
 import ../rules/geometry { Point }
+import ../rules/picture { hop_time }
 
 with test_tabs
 
@@ -50,4 +54,49 @@ test "Undo restores the very pixels that a rumor covered, and the creature befor
   for _ in 0..3 { tab.click("Undo") }
   wait(3s)
   expect colors_at(tab, places) == before
+}
+
+test "every balcony has a figure in its doorway, a rail, and a long shadow" {
+  set_time_limit(120s)
+  tab = open_page()
+  tab.resize(1280, 800, pixel_ratio: 2.0)
+
+  // A press on the block puts away the pencil that shows what to do.
+  gestures.point_to(tab, flat_3c.rail())
+  tab.pointer_down()
+  wait(200ms)
+  for balcony in balconies {
+    places = [
+      (-12.0, -52.0), (-12.0, -8.0), (-4.0, -8.0), (-26.0, 1.5), (85.0, 45.0), (85.0, -30.0),
+    ]
+    [door, figure, twin, rail, shadow, wall] = colors_at(
+      tab,
+      places.map(((x, y)) => balcony.rail() + Point(x, y)),
+    ).map(color => color.r) else panic("there are six")
+    expect door < 235 and max(figure, twin) > 250 and rail > 250
+    expect shadow < 235 and wall > 250
+  }
+}
+
+test "dots join each copy to the one before, both on the way and once it's home" {
+  set_time_limit(120s)
+  tab = open_page()
+  tale = tale_from(tab, flat_3c)
+  (from, to) = (tale.tellings[1].perch, tale.tellings[2].perch)
+  places = List.filled_by(40, i => from.toward(to, 0.1 + 0.25 * F64(i) / 40.0))
+  for (distance, is_joined) in [(0, false), (4 * hop_time, true), (20 * hop_time, true)] {
+    put_up(tab, picture_of(tale, distance))
+    stripes = colors_at(tab, places).chunks_by(color => color.r > color.g + 15).map(it => it.size)
+    expect (stripes.size >= 6) == is_joined
+  }
+}
+
+test "a finished rumor is wiped off when another tab puts a different one in its place" {
+  set_time_limit(120s)
+  tab = open_page()
+  tales = [flat_3c, flat_2f].map(home => tale_from(tab, home))
+  for i, tale in tales {
+    put_up(tab, picture_of(tale, 20 * hop_time))
+    expect tales.map(it => shows_wire(tab, it.tellings[9].on_rail())) == [i == 0, i == 1]
+  }
 }

@@ -1,19 +1,17 @@
 // The rules' tests say what a pose should be. These read that pose back from the canvas.
 import test_tabs { BrowserTab, css, wait }
 import ../gestures {
-  camera_of, draw_without_lifting, flat_3c, open_page, put_up, shows_wire, tale_from, tick_on,
+  camera_of, draw_without_lifting, flat_3c, open_page, picture_of, put_up, shows_wire, tale_from,
+  tick_on,
 }
 import ../rules/creature { Leg, creature_of }
-import ../rules/picture { Picture, hop_time }
+import ../rules/picture { hop_time }
 
 with test_tabs
 
 // Puts up a rumor that has gone this far, and gives its creature as it is when it's not trembling.
 fn creature_at(tab: BrowserTab, distance: Size) -> Creature {
-  var picture = Picture()
-  picture.whisper(tale_from(tab, flat_3c))
-  picture.set_off()
-  picture.creep(distance)
+  picture = picture_of(tale_from(tab, flat_3c), distance)
   put_up(tab, picture)
   creature_of(picture.rumors[0], 0.0) else panic("it isn't home yet")
 }
