@@ -26,6 +26,10 @@ pub type Session {
   claim every method except [undo] {
     if old @grips.is_empty() { are_kept(old @picture.rumors, @picture.rumors) }
   }
+  // Only a press, or a pen that rests, takes hold of the button.
+  claim every method except [hold, advance, rest_pen] {
+    every grip in @grips { (old @grips).has(grip) }
+  }
   // Whatever is shown can be walked back to the picture, even after one more Undo.
   claim if @phase is :rewinding(shown) { leads_back(shown, @picture.rumors) }
   claim if @phase is :rising(time_left) {
@@ -40,7 +44,7 @@ spec fn before_hold(session: Session) -> [Rumor] {
 // A line that stands up during a hold is a step of its own, and the hold counts afresh from there.
 spec fn is_one_run(was: Session, now: Session) -> Bool {
   now.grips.is_empty()
-    or now.picture.rumors.size > was.picture.rumors.size
+    or (now.picture.rumors.size == was.picture.rumors.size + 1 and now.phase is :rising(_))
     or identical(before_hold(now), before_hold(was))
 }
 
