@@ -27,19 +27,25 @@ It's a web page written in Stet, whose pages are experimental. It has only been 
 
 ## The rules
 
-**Proved,** for calls that return:
+**Proved,** for calls that return, and where each proof stops:
 
-- Each copy is made from the one before, next door to it, and the first is made from the mark. A copy depends only on its resident's manner and on the wire that they heard. A route's shape is checked each time one is planned, and a test plans every possible one. (tale.stet, route.stet)
-- Undo gives back exactly the rumors that there were before the latest line or run, however long the run was. Neither creeping nor Undo changes an earlier rumor. That one hold makes one run is only tested. (picture.stet)
-- A creature goes just as far as the time that it's given, and stops at home. (picture.stet)
-- While nothing is held and no line is being drawn, the passing of time doesn't change the rumors. Noticing that a button was let go is only tested. (session.stet)
+- Each copy is made from the one before, next door to it, and the first is made from the mark. A copy depends only on its resident's manner and on the wire that they heard. That it looks like that wire, and who counts as next door, are only tested. (tale.stet, route.stet)
+- A rumor has a copy at each rail that it has reached, and at no other. Painting them is only tested. (picture.stet)
+- While anything is held, a creature that isn't still standing up or walking back goes just as far as the time that it's given, and stops at home. While nothing is held, only Undo moves it. Only a press or a resting pen takes hold, and letting go of one key or button leaves the others held. That the page notices each press and release, and times its frames, is only tested. (session.stet, picture.stet)
+- A hold that moves the creature is one step for Undo, however long it lasts and however soon the next begins. A line is one step too, and one that stands up during a hold divides that hold in two. Undo gives back exactly the rumors that there were before the latest step, or drops the line that's being drawn. Neither creeping nor Undo changes an earlier rumor. That the steps outlast a reload is only tested. (session.stet, picture.stet)
+- After Undo, the rumors that are shown start from where they were and only go backward. They get nearer whenever time passes, and stop just when they match the restored picture. That holds if Undo is pressed again on the way, but a new line cuts the walk short. Its speed, the creature's poses and the pixels are only tested. (session.stet, rewind.stet)
+- Nothing calls Clear without a yes in a dialog, and the page listens for being hidden. These two rely on Stet's experimental model of a page. (app.stet, state.stet)
+
+**Checked each time that a route is planned:** it passes at least nine neighbors, tells nobody twice and comes home. The first proof above relies on that check, and a test plans every possible route.
 
 **Only tested:**
 
-- Each manner does what its name says. Every retelling is larger, a wobble spans three floors at the ninth balcony, and the copies of some sample marks touch their rails and stay in the picture.
-- The creature trembles, keeps its feet planted, and walks back along its route on Undo. Blinds twitch when it's near.
-- The canvas shows the copies that the rules give, and sampled pixels are the same after Undo. The portraits, names and sentences match.
-- Keys, touch, interrupted gestures, a phone's screen, reloading, a second tab and the PNG.
+- The family resemblance. Among five doodles' families, each copy looks most like its own parent. That's tried for every manner at every stage, and along routes from every balcony. Likeness is the test's own measure of two lines. (resemblance.tests)
+- Each manner does what its name says. On generated scribbles, every retelling is larger, the ninth spans three floors, and the copies touch their rails and stay in the picture.
+- The creature sets off the way that the pen went, never jumps, and keeps its feet planted.
+- At sampled pixels, the canvas shows the figures, rails and shadows, the pencil line, the copies and their tracks, and the creature with its six legs. It trembles unless motion is reduced, blinds twitch when it's near, and the pixels are the same after Undo. (paint/)
+- It stops when the window loses the focus, the tab is hidden, a touch is canceled, or a key is let go in a dialog. (holding.tests, easel.tests)
+- The portraits, names and sentences, the keys, touch, a phone's screen, reloading, a second tab and the PNG.
 
 ## The code
 
