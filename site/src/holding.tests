@@ -90,3 +90,25 @@ test "it goes on for as long as Space is held, even if Enter is pressed and let 
   tab.key_up("space")
   expect has_stopped(tab)
 }
+
+test "it goes on while one finger is on the red button, though a second is lifted" {
+  set_time_limit(120s)
+  tab = page_with_creature()
+  tab.finger_down(hold_button, 40.0, 20.0)
+  tab.finger_down(hold_button, 90.0, 20.0, finger: 2)
+  tab.finger_up(finger: 2)
+  expect is_creeping(tab)
+  tab.finger_up()
+  expect has_stopped(tab)
+}
+
+test "it goes on for as long as Space is held, even if a touch on the block is canceled" {
+  set_time_limit(120s)
+  tab = page_with_creature()
+  tab.key_down("space")
+  tab.finger_down(css("canvas"), 20.0, 20.0)
+  tab.cancel_touch()
+  expect is_creeping(tab)
+  tab.key_up("space")
+  expect has_stopped(tab)
+}
