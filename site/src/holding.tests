@@ -112,3 +112,61 @@ test "it goes on for as long as Space is held, even if a touch on the block is c
   tab.key_up("space")
   expect has_stopped(tab)
 }
+
+type Holder = space | enter | mouse | finger | thumb | resting_palm
+
+fn Holder.take_hold(self, tab: BrowserTab) {
+  match self {
+    :space | :enter => {
+      tab.focus(hold_button)
+      tab.key_down(@name)
+    }
+    :mouse => {
+      tab.hover(hold_button)
+      tab.pointer_down()
+    }
+    :finger => tab.finger_down(hold_button, 40.0, 20.0)
+    :thumb => tab.finger_down(hold_button, 90.0, 20.0, finger: 2)
+    :resting_palm => {
+      place = camera_of(tab).to_screen(flat_3c.rail())
+      tab.finger_down(css("canvas"), place.x, place.y, finger: 3)
+      wait(1s)
+    }
+  }
+}
+
+fn Holder.let_go(self, tab: BrowserTab) {
+  match self {
+    :space | :enter => tab.key_up(@name)
+    :mouse => tab.pointer_up()
+    :finger => tab.finger_up()
+    :thumb => tab.finger_up(finger: 2)
+    :resting_palm => tab.finger_up(finger: 3)
+  }
+}
+
+test "whichever two things hold the button, it's held until both have let go" {
+  set_time_limit(120s)
+  (steady, tab) = (each(Holder.all), page_with_creature())
+  for brief in Holder.all.filter(holder => holder != steady) {
+    steady.take_hold(tab)
+    brief.take_hold(tab)
+    brief.let_go(tab)
+    expect tab.is_visible(css(".held"))
+    steady.let_go(tab)
+    expect not tab.is_visible(css(".held"))
+  }
+}
+
+test "whichever touch is canceled, a key or the mouse goes on holding the button" {
+  set_time_limit(120s)
+  (steady, tab) = (each(Holder.space, Holder.enter, Holder.mouse), page_with_creature())
+  for touch in [Holder.finger, Holder.resting_palm] {
+    steady.take_hold(tab)
+    touch.take_hold(tab)
+    tab.cancel_touch()
+    expect tab.is_visible(css(".held"))
+    steady.let_go(tab)
+    expect not tab.is_visible(css(".held"))
+  }
+}
