@@ -52,11 +52,11 @@ view HoldButton() {
     class="hold"
     class.held={not state.session.grips.is_empty()}
     aria-disabled={not state.session.picture.has_creature()}
-    on.pointerdown={if event.button == 0 { state.hold(:button) }}
+    on.pointerdown={if event.button == 0 { state.hold(:pointer(event.id)) }}
     on.pointermove={}
-    on.pointerup={state.let_go(:button)}
-    on.pointercancel={state.let_go(:button)}
-    on.keydown.enter={keyboard.hold_by_key(event, :enter)}
+    on.pointerup={state.let_go(:pointer(event.id))}
+    on.pointercancel={state.let_go(:pointer(event.id))}
+    on.keydown.enter={keyboard.hold_by_key(event)}
     on.contextmenu.prevent={}
   >
     "Hold to let it spread"

@@ -33,7 +33,7 @@ pub view Easel() {
     on.pointermove={move(event)}
     on.pointerleave={state.point_at(none)}
     on.pointerup={if @pen_id == event.id { state.lift_pen() }}
-    on.pointercancel={if @pen_id == event.id { state.interrupt() }}
+    on.pointercancel={if @pen_id == event.id { state.drop_pen() }}
     on.contextmenu={if state.session.is_pen_down() { event.prevent_default() }}
     on.mount={await keep_painted(element)}
   ></canvas>

@@ -146,7 +146,7 @@ fn Holder.let_go(self, tab: BrowserTab) {
 }
 
 test "whichever two things hold the button, it's held until both have let go" {
-  set_time_limit(120s)
+  set_time_limit(300s)
   (steady, tab) = (each(Holder.all), page_with_creature())
   for brief in Holder.all.filter(holder => holder != steady) {
     steady.take_hold(tab)

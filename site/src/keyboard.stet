@@ -26,7 +26,7 @@ pub fn show_help(is_shown: Bool) {
 // Space holds the button wherever the focus is. Otherwise, after a click on Undo, it would undo
 // again.
 pub fn key_down(event: KeyEvent) {
-  if event.key == " " { return hold_by_key(event, :space) }
+  if event.key == " " { return hold_by_key(event) }
   match @listener.press(event, commands) else return {
     :doodle => state.doodle()
     :step(bays, floors) => state.step(bays, floors)
@@ -36,18 +36,13 @@ pub fn key_down(event: KeyEvent) {
 }
 
 // A key that repeats mustn't take hold again after Undo has let go of it.
-pub fn hold_by_key(event: KeyEvent, grip: Grip) {
+pub fn hold_by_key(event: KeyEvent) {
   event.prevent_default()
-  if not event.repeat { state.hold(grip) }
+  if not event.repeat { state.hold(:key(event.code)) }
 }
 
 pub fn key_up(event: KeyEvent) {
-  grip = match event.key {
-    " " => Grip.space
-    "Enter" => Grip.enter
-    else => return
-  }
-
+  grip = Grip.key(event.code)
   if not state.session.grips.has(grip) { return }
   event.prevent_default()
   state.let_go(grip)

@@ -53,6 +53,7 @@ pub fn press_pen(at: Point) {
 }
 
 pub fn move_pen(to: Point) { @session.move_pen(to) }
+pub fn drop_pen() { @session.drop_pen() }
 
 pub fn lift_pen() {
   if not @session.lift_pen() {

@@ -7,8 +7,9 @@ import ./rewind { is_nearer, leads_back, look_alike, step_back, walks_back }
 import ./sketch { Sketch, rest_time }
 import ./tale { Tale, Telling }
 
-// The ways to hold the button. The creature creeps while any of them is held.
-pub type Grip = button | space | enter | pen
+// The ways to hold the button. The creature creeps while any of them is held. Each pointer on the
+// red button and each key is a grip of its own, so that none can let go for another.
+pub type Grip = pointer(id: Int) | key(code: Text) | pen
 
 // It's running from the first step of a hold until that hold ends, even if it gets home first.
 pub type Phase = waiting | rising(time_left: Int) | running | rewinding(shown: List<Rumor>)
@@ -87,6 +88,15 @@ pub fn Session.lift_pen(edit self) -> ignorable Bool {
 
   @let_go(:pen)
   @finish_line()
+}
+
+// The pen is taken away, and its line with it. Whatever else holds the button goes on holding it.
+pub fn Session.drop_pen(edit self) {
+  claim not @is_pen_down() and identical(@picture, old @picture)
+  claim every grip in old @grips { grip == :pen or @grips.has(grip) }
+
+  @sketch = none
+  @let_go(:pen)
 }
 
 fn Session.finish_line(edit self) -> ignorable Bool {

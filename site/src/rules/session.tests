@@ -4,6 +4,13 @@ import ./doodles { Doodle }
 // This is on balcony 3C.
 const start = Point(340.0, -400.0)
 
+const mouse = Grip.pointer(1)
+const space = Grip.key("Space")
+
+// Generated steps choose among a few grips, so that they often let go of one that's held.
+const some_grips: List<Grip> = [mouse, :pointer(2), space, :key("Enter"), :pen]
+type GripIndex = Int where 0 <= it < 5
+
 fn pen_down_after_a_tick_mark() -> Session {
   var session = Session(Picture())
   session.press_pen(start)
@@ -33,12 +40,12 @@ test "a line stands up, and then waits for as long as nothing is held" {
 
 test "it creeps until the last grip is let go" {
   var session = standing()
-  session.hold(:button)
-  session.hold(:space)
+  session.hold(mouse)
+  session.hold(space)
   session.advance(100)
-  session.let_go(:button)
+  session.let_go(mouse)
   session.advance(100)
-  session.let_go(:space)
+  session.let_go(space)
   session.advance(100)
   expect distances(session) == [200]
   expect session.picture.rumors[0].starts == [0]
@@ -91,9 +98,9 @@ test "a line that strays off the stage keeps the part that's on it" {
 }
 
 fn run_for(edit session: Session, time: Size) {
-  session.hold(:button)
+  session.hold(mouse)
   session.advance(time)
-  session.let_go(:button)
+  session.let_go(mouse)
   session.advance(1)
 }
 
@@ -133,7 +140,7 @@ test "a second Undo during the walk back goes on to lay the mark down" {
 
 test "Undo lets go of the button, so the creature doesn't set off again" {
   var session = standing()
-  session.hold(:space)
+  session.hold(space)
   session.advance(500)
   session.undo()
   for _ in 0..20 { session.advance(100) }
@@ -142,9 +149,9 @@ test "Undo lets go of the button, so the creature doesn't set off again" {
 
 test "two holds are undone one at a time, even if no frame came between them" {
   var session = standing()
-  session.hold(:button)
+  session.hold(mouse)
   session.advance(300)
-  if each(true, false) { session.let_go(:button) } else { session.interrupt() }
+  if each(true, false) { session.let_go(mouse) } else { session.interrupt() }
   run_for(edit session, 500)
   session.undo()
   settle(edit session)
@@ -158,7 +165,7 @@ test "a hold that gets it nowhere doesn't use up an Undo" {
   expect session == standing()
 }
 
-type Move = hold(Grip) | let_go(Grip) | leave | frame | long_wait | doodle | undo
+type Move = hold(GripIndex) | let_go(GripIndex) | leave | frame | long_wait | doodle | undo
 
 test "Undo agrees with a plain pile of pictures, one for each line and each hold" (
   moves: [Move; 40],
@@ -168,13 +175,13 @@ test "Undo agrees with a plain pile of pictures, one for each line and each hold
   for move in moves {
     before = copy session.picture
     match move {
-      :hold(grip) => {
-        session.hold(grip)
-        held.add(grip)
+      :hold(i) => {
+        session.hold(some_grips[i])
+        held.add(some_grips[i])
       }
-      :let_go(grip) => {
-        session.let_go(grip)
-        held.swap_remove(grip)
+      :let_go(i) => {
+        session.let_go(some_grips[i])
+        held.swap_remove(some_grips[i])
       }
       :leave => session.interrupt()
       :frame => session.advance(16)
@@ -198,7 +205,7 @@ test "Undo agrees with a plain pile of pictures, one for each line and each hold
   }
 }
 
-type Step = draw(u8) | press | lift | hold(Grip) | let_go(Grip) | wait(u8) | undo
+type Step = draw(u8) | press | lift | hold(GripIndex) | let_go(GripIndex) | wait(u8) | undo
 
 test "whatever is done, Undo never skips or moves forward, and ends on the picture" (
   steps: [Step; 12],
@@ -209,8 +216,8 @@ test "whatever is done, Undo never skips or moves forward, and ends on the pictu
       :draw(reach) => session.move_pen(start + Point(F64(reach), 20.0))
       :press => session.press_pen(start)
       :lift => session.lift_pen()
-      :hold(grip) => session.hold(grip)
-      :let_go(grip) => session.let_go(grip)
+      :hold(i) => session.hold(some_grips[i])
+      :let_go(i) => session.let_go(some_grips[i])
       :wait(tenths) => for _ in 0..tenths { session.advance(100) }
       :undo => session.undo()
     }
