@@ -58,3 +58,14 @@ test "Space still presses a dialog's buttons" {
   tab.press_in("Hush it all up", "space")
   expect tab.count(css(".family")) == 0
 }
+
+test "Ctrl+Z takes back one step, however long it's held down" {
+  set_time_limit(120s)
+  tab = open_page()
+  for _ in 0..3 { tab.press("d") }
+  for key in ["ctrl", "z"] { tab.key_down(key) }
+  for _ in 0..5 { tab.key_repeat("z") }
+  for key in ["z", "ctrl"] { tab.key_up(key) }
+  tab.reload()
+  expect tab.count(css(".family")) == 2
+}
