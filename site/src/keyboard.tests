@@ -69,3 +69,25 @@ test "Ctrl+Z takes back one step, however long it's held down" {
   tab.reload()
   expect tab.count(css(".family")) == 2
 }
+
+test "no shortcut changes the picture by repeating" {
+  set_time_limit(120s)
+  tab = open_page()
+  for _ in 0..3 { tab.click("Doodle") }
+  for command in commands {
+    chord = command.keys.replace("mod", "ctrl")
+    keys = chord.split('+').list()
+    for key in keys { tab.key_down(key) }
+    pressed_once = tab.stored(:local, "picture")
+    tab.key_repeat(keys[keys.size - 1])
+    for key in keys { tab.key_up(key) }
+    expect pressed_once is not none and tab.stored(:local, "picture") == pressed_once
+  }
+}
+
+test "an arrow that's held goes on along the block" {
+  tab = open_page()
+  tab.key_down("right")
+  for _ in 0..2 { tab.key_repeat("right") }
+  expect tab.texts(css(".nameplate small")) == ["3F"]
+}
