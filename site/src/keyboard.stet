@@ -27,7 +27,11 @@ pub fn show_help(is_shown: Bool) {
 // again.
 pub fn key_down(event: KeyEvent) {
   if event.key == " " { return hold_by_key(event) }
-  match @listener.press(event, commands) else return {
+  command = @listener.press(event, commands) else return
+
+  // Only the arrows repeat. There's no Redo, and a held Ctrl+Z would soon erase the whole picture.
+  if event.repeat and command is not :step(_, _) { return }
+  match command {
     :doodle => state.doodle()
     :step(bays, floors) => state.step(bays, floors)
     :undo => state.undo()
