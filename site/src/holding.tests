@@ -170,3 +170,18 @@ test "whichever touch is canceled, a key or the mouse goes on holding the button
     expect not tab.is_visible(css(".held"))
   }
 }
+
+test "whatever holds the button can let go while a dialog covers it" {
+  set_time_limit(120s)
+  tab = page_with_creature()
+  for holder in [Holder.space, Holder.mouse, Holder.finger, Holder.resting_palm] {
+    holder.take_hold(tab)
+
+    // Chromium doesn't see the test's clock, and would take a still palm for a tap on the dialog.
+    if holder == :resting_palm { tab.finger_move(css("canvas"), 20.0, 20.0, finger: 3) }
+    tab.press_in("Clear", "enter")
+    holder.let_go(tab)
+    tab.click("Keep them")
+    expect not tab.is_visible(css(".held"))
+  }
+}
