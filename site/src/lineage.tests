@@ -65,3 +65,16 @@ test "a copy that's picked out doesn't stay on the wall once Undo or another tab
   wait(1s)
   expect not shows_wire(tab, first_copy) and not tab.is_visible(css(".nameplate"))
 }
+
+test "the creature stays in sight when a new portrait appears under a mouse that's keeping still" {
+  set_time_limit(120s)
+  tab = open_page()
+  copies = tale_from(tab, flat_3c).tellings[..3].map(telling => telling.on_rail())
+  whisper(tab, flat_3c)
+
+  // This is where the second portrait will be.
+  tab.point_at(css(".lineage"), 125.0, 70.0)
+  tab.key_down("space")
+  wait(3300ms)
+  expect copies.map(wire => shows_wire(tab, wire)) == [true, true, true]
+}
