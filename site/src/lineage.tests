@@ -78,3 +78,29 @@ test "the creature stays in sight when a new portrait appears under a mouse that
   wait(3300ms)
   expect copies.map(wire => shows_wire(tab, wire)) == [true, true, true]
 }
+
+type Shuffle = doodle | undo | other_tab
+
+test "however the portraits are shuffled, none is picked out until the mouse moves" {
+  set_time_limit(120s)
+  (tab, list, nameplate) = (open_page(), css(".lineage"), css(".nameplate"))
+  picture = gestures.picture_of(tale_from(tab, flat_3c), 5 * hop_time)
+  shuffle = each(Shuffle.all)
+  if shuffle != :other_tab { put_up(tab, picture) }
+  if shuffle == :undo { tab.press("d") }
+
+  // There's no portrait here yet.
+  (x, y) = (260.0, if shuffle == :doodle { 180.0 } else { 70.0 })
+  tab.point_at(list, x, y)
+  expect not tab.is_visible(nameplate)
+  match shuffle {
+    :doodle => tab.press("d")
+    :undo => tab.press("ctrl+z")
+    :other_tab => put_up(tab, picture)
+  }
+
+  wait(1s)
+  expect not tab.is_visible(nameplate)
+  tab.point_at(list, x + 1.0, y)
+  expect tab.is_visible(nameplate)
+}
