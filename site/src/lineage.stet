@@ -29,6 +29,8 @@ view Instructions() {
   </ol>
 }
 
+// A portrait waits for the pointer to move. One that appears under a still mouse is entered too,
+// and picking that out would hide the creature unasked.
 view Family(rumor: Rumor) {
   <h2>"The rumor from {rumor.tale.mark.home.number()}"</h2>
   <ol class="family">
@@ -37,7 +39,7 @@ view Family(rumor: Rumor) {
         <button
           class="plain"
           aria-label={describe(rumor, hop)}
-          on.pointerenter={state.single_out(telling)}
+          on.pointermove={state.single_out(telling)}
           on.focus={state.single_out(telling)}
           on.click={state.single_out(telling)}
           on.pointerleave={state.single_out(none)}
