@@ -1,5 +1,5 @@
 import json
-import test_tabs { css, wait }
+import test_tabs { BrowserTab, css, wait }
 import ./gestures {
   draw_without_lifting, flat_2f, flat_3c, hold_for, open_page, picture_of, put_up, shows_wire,
   tale_from, whisper,
@@ -63,4 +63,79 @@ test "a line that's being drawn isn't lost when another tab saves" {
   put_up(tab, picture_of(tale_from(tab, flat_2f), 100))
   tab.pointer_up()
   expect tab.texts(css("h2")) == ["The rumor from 3C", "The rumor from 2F"]
+}
+
+// What this tab is doing when another saves, and the rumors that it would have left by itself.
+table Errand     | homes: Str | copy_count: Int {
+  about_to_undo  | ""         | 0
+  drawing        | "3C 2F"    | 2
+  resting_pen    | "3C 2F"    | 2
+  holding        | "2F"       | 2
+  unable_to_save | "3C 2F"    | 3
+}
+
+fn Errand.begin(self, tab: BrowserTab) {
+  match self {
+    :about_to_undo => tab.hover("Undo")
+    :drawing => draw_without_lifting(tab, flat_3c)
+    :resting_pen => {
+      draw_without_lifting(tab, flat_3c)
+      wait(1200ms)
+    }
+    :holding => {
+      tab.key_down("space")
+      wait(500ms)
+    }
+    :unable_to_save => {
+      tab.set_storage_full(true)
+      whisper(tab, flat_3c)
+      hold_for(tab, 800ms)
+      tab.set_storage_full(false)
+    }
+  }
+}
+
+fn Errand.finish(self, tab: BrowserTab) {
+  match self {
+    :about_to_undo => tab.click("Undo")
+    :drawing | :resting_pen => tab.pointer_up()
+    :holding => {
+      wait(1s)
+      tab.key_up("space")
+    }
+    :unable_to_save => hold_for(tab, 800ms)
+  }
+}
+
+test "whatever a tab is doing when another saves, and whether or not it hears, neither loses work" {
+  set_time_limit(300s)
+  (errand, is_heard, tab) = (each(Errand.all), each(true, false), open_page())
+  var picture = Picture()
+  picture.whisper(tale_from(tab, flat_2f))
+  put_up(tab, picture)
+  errand.begin(tab)
+
+  // The other tab's rumor goes underneath, so that this tab's creature stays the latest.
+  var elsewhere = picture_of(tale_from(tab, Balcony { bay: 0, floor: 1 }), 100)
+  elsewhere.whisper(tale_from(tab, flat_2f))
+  tab.store(:local, "picture", json.encode(Saved.of(elsewhere)), is_heard: is_heard)
+  errand.finish(tab)
+  wait(1s)
+
+  headings = "{errand.homes} 1A".words().list().map(home => "The rumor from {home}")
+  for is_reloaded in [false, true] {
+    if is_reloaded { tab.reload() }
+    expect tab.texts(css("h2")) == headings
+    expect tab.count(css(".family li")) == errand.copy_count + 1
+  }
+}
+
+test "what couldn't be saved stays on the block, and is saved once when there's room" {
+  set_time_limit(120s)
+  tab = open_page()
+  whisper(tab, flat_2f)
+  Errand.unable_to_save.begin(tab)
+  Errand.unable_to_save.finish(tab)
+  tab.reload()
+  expect tab.texts(css(".family li")) == ["You", "Mr Banerjee", "You"]
 }
