@@ -1,15 +1,21 @@
 // What the page knows, and the only ways to change it.
+import json
 import storage
 import widgets/toasts
 import ./rules/block { Balcony, balconies, balcony_in }
 import ./rules/doodles { Doodle }
 import ./rules/geometry { Point }
 import ./rules/picture { Picture }
-import ./rules/saved { Saved }
+import ./rules/saved { Saved, merge }
 import ./rules/session { Grip, Session }
 import ./rules/tale { Telling }
 
-live store = storage.slot("picture", Saved {}, on.outside_change: load())
+const storage_key = "picture"
+
+live store = storage.slot(storage_key, Saved {}, on.outside_change: load())
+
+// The saved picture that this tab's own has grown from. Any difference is this tab's unsaved work.
+var base = @store.value
 
 pub var session = Session(@store.value.replay())
 
@@ -101,13 +107,26 @@ fn leaving() {
   await Window.wait_for(["blur", "visibilitychange"])
 }
 
-fn load() { @session = Session(@store.value.replay()) }
+fn load() {
+  merged = merge(@base, ours: Saved.of(@session.picture), theirs: @store.value)
+  @base = @store.value
+  @session = @session.with_picture(merged.replay())
+}
 
 // The picture changes on every frame of a run, so that's saved only when the button is let go.
 task save {
   run while @session.grips.is_empty()
   restart on @session.picture
 
-  saved = Saved.of(@session.picture)
-  if saved != @store.value { @store.set(saved) }
+  ours = Saved.of(@session.picture)
+  if ours == @base and not @store.has_failed { return }
+  theirs = really_saved() else @base
+  merged = merge(@base, ours, theirs)
+  @store.set(merged)
+  @base = if @store.has_failed { theirs } else { merged }
+  if merged != ours { @session = @session.with_picture(merged.replay()) }
 }
+
+// The slot misses another tab's save while this one is frozen, or after a save of its own has
+// failed. In that second case its `change` would never save again, so the storage is read directly.
+fn really_saved() -> Saved? { json.try_decode<Saved>(try Storage.get(:local, storage_key)) }

@@ -27,6 +27,27 @@ pub fn Saved.of(picture: Picture) -> Saved {
   Saved { rumors }
 }
 
+// Puts together what this tab and another have each made of the same picture. If both have moved
+// one rumor, both of its versions are kept.
+pub fn merge(base: Saved, ours: Saved, theirs: Saved) -> Saved {
+  // Whatever either has added is kept, and a rumor only goes if one of them has taken it away.
+  claim every rumor: SavedRumor {
+    result.rumors.has(rumor)
+      == if base.rumors.has(rumor) {
+        ours.rumors.has(rumor) and theirs.rumors.has(rumor)
+      } else {
+        ours.rumors.has(rumor) or theirs.rumors.has(rumor)
+      }
+  }
+
+  claim if theirs == base { identical(result, ours) }
+
+  if theirs == base { return ours }
+  kept = theirs.rumors.filter(it => ours.rumors.has(it) or not base.rumors.has(it))
+  added = ours.rumors.filter(it => not base.rumors.has(it) and not theirs.rumors.has(it))
+  Saved { rumors: kept + added }
+}
+
 // Does it all again, so Undo still works afterward. A mark that nobody could have drawn is left
 // out.
 pub fn Saved.replay(self) -> Picture {

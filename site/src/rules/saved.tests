@@ -19,3 +19,10 @@ test "damaged marks are left out, and a run that's too long ends at home" {
   rumors = [SavedRumor { ..good, floor: 9 }, good, SavedRumor { ..good, line: [] }]
   expect Saved { rumors }.replay().rumors.map(rumor => rumor.is_home()) == [true]
 }
+
+test "a merge puts this tab's work last, and keeps both versions of a rumor that both have moved" {
+  shared = SavedRumor { bay: 0, floor: 1, line: [(9.0, -150.0), (50.0, -160.0)], runs: [] }
+  (near, far) = (SavedRumor { ..shared, runs: [100] }, SavedRumor { ..shared, runs: [900] })
+  merged = merge(Saved { rumors: [shared] }, Saved { rumors: [near] }, Saved { rumors: [far] })
+  expect merged.rumors == [far, near]
+}

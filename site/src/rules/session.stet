@@ -55,6 +55,11 @@ spec fn are_kept(rumors: [Rumor], later: [Rumor]) -> Bool {
 
 pub fn Session.new(take picture: Picture) -> Session { Session { picture } }
 
+// Carries on over another picture, with the same line half drawn and the same things held.
+pub fn Session.with_picture(self, take picture: Picture) -> Session {
+  Session { picture, sketch: @sketch, grips: @grips }
+}
+
 // The rumors as they're to be painted. A negative distance is a mark that isn't yet fully upright.
 pub fn Session.shown(self) -> List<Rumor> {
   claim if @phase is (:waiting | :running) { identical(result, @picture.rumors) }
