@@ -96,3 +96,8 @@ test "every resident alters the shape, and it comes home less like the mark than
     expect unlikeness(wires[0], wires[wires.size - 1]) > unlikeness(wires[0], wires[1])
   }
 }
+
+test "a ruled line is exaggerated even if the pen slipped back along it at the end" {
+  heard = through([(0, 0), (0, 50), (0, 44)])
+  expect Manner.all.filter(manner => unlikeness(heard, retell(manner, heard)) <= 0.02) == []
+}
