@@ -1,5 +1,6 @@
 // The family resemblance. A claim says that each resident is given the copy before, and these tests
 // say that it can be recognized in what they make of it, as in a police lineup.
+import math
 import ./block { balconies }
 import ./doodles { Doodle }
 import ./geometry { Point }
@@ -100,4 +101,24 @@ test "every resident alters the shape, and it comes home less like the mark than
 test "a ruled line is exaggerated even if the pen slipped back along it at the end" {
   heard = through([(0, 0), (0, 50), (0, 44)])
   expect Manner.all.filter(manner => unlikeness(heard, retell(manner, heard)) <= 0.02) == []
+}
+
+// How far a wire strays from the straight line through its two most distant points, for a span
+// of 1.
+fn thickness(wire: Wire) -> F64 {
+  points = wire.scaled_to(1.0).points
+  one_end = points.max_by(it => it.distance_to(points[0])) else panic("a wire has points")
+  other_end = points.max_by(it => it.distance_to(one_end)) else panic("a wire has points")
+  along = (other_end - one_end).unit()
+  points.map(it => along.cross(it - one_end).abs()).max() else panic("a wire has points")
+}
+
+test "nobody passes on a straight line, at any slope and however the pen went to and fro on it" (
+  stops: [i8; 3],
+  eighths: u8,
+  manner: Manner,
+) {
+  places = [0, 50].list() + stops.map(stop => Int(stop))
+  heard = Wire(places.map(x => Point(F64(x), 0.0).rotated(F64(eighths) * math.pi / 8.0)))
+  expect thickness(retell(manner, heard.scaled_to(50.0))) > 0.02
 }
