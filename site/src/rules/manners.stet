@@ -24,6 +24,9 @@ pub const largest_span = 370.0
 const working_span = 100.0
 const point_count = 600
 
+// At that span, a wire that strays less than this from a ruler is straight.
+const least_bend = 2.0
+
 // The wire that a resident of this manner passes on, with its middle at the origin.
 pub fn retell(manner: Manner, heard: Wire) -> Wire {
   wire = bowed_if_straight(heard.scaled_to(working_span).resampled(point_count))
@@ -51,11 +54,23 @@ fn grown(span: F64) -> F64 {
 // What share of the wire this length is, within limits that suit a short wire and a tangled one.
 fn share_for(length: F64, wire: Wire) -> F64 { (length / wire.length()).clamp(0.05, 0.24) }
 
-// A ruled line would give most of the residents nothing to work on, so they hear a slight bend.
+// A ruled line would give most of the residents nothing to work on, so they hear a slight bend. If
+// the pen doubled back, each stroke bends to its own left, and so they part.
 fn bowed_if_straight(wire: Wire) -> Wire {
-  if wire.farthest_between(0, point_count - 1).1 > 2.0 { return wire }
-  side = (wire.points[0] - wire.points[point_count - 1]).unit().quarter_turned()
-  each_point(i => wire.points[i] + side * 6.0 * (pi * F64(i) / F64(point_count - 1)).sin())
+  start = wire.points[0]
+  farthest = wire.points.max_by(it => it.distance_to(start)) else panic("a wire has points")
+  along = (farthest - start).unit()
+  if wire.points.any(it => along.cross(it - start).abs() > least_bend) { return wire }
+
+  turns = wire.corners(least_bend)
+  strokes = List.filled_by(turns.size - 1, k => Stretch { from: turns[k], to: turns[k + 1] })
+  longest = strokes.map(it => it.to - it.from).max() else panic("a wire has two ends")
+  each_point(i => {
+    Stretch { from, to } = strokes[strokes.partition_point(it => it.to < i)]
+    side = (wire.points[from] - wire.points[to]).unit().quarter_turned()
+    depth = 6.0 * F64(to - from) / F64(longest)
+    wire.points[i] + side * depth * (pi * F64(i - from) / F64(to - from)).sin()
+  })
 }
 
 fn each_point(place: fn(Int) -> Point) -> Wire { Wire(List.filled_by(point_count, i => place(i))) }
