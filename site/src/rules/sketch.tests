@@ -1,3 +1,5 @@
+import random
+
 const home = Balcony { bay: 2, floor: 3 }
 
 fn line_from(points: [Point]) -> Wire {
@@ -9,4 +11,19 @@ fn line_from(points: [Point]) -> Wire {
 test "a patch of shading stands up as tall as it was drawn" {
   shading = List.filled_by(121, i => home.rail() + Point(0.5 * F64(i), -60.0 * F64(i % 2)))
   expect line_from(shading).bounds().height() > 55.0
+}
+
+test "however long a line is, its mark passes by each of its corners, and is small enough to save" (
+  seed: Int,
+  stroke_count: u8,
+) {
+  var rng = random.new(seed), corners: List<Point> = [home.rail(), home.rail() + Point(90.0, 0.0)]
+  for _ in 0..stroke_count {
+    corners.push(home.rail() + Point(rng.float(), -rng.float()) * 90.0)
+  }
+
+  line = line_from(corners)
+  passed = line.resampled(line.length().to_int_clamped()).points
+  expect corners.all(corner => passed.any(point => point.distance_to(corner) < tremor))
+  expect line.points.size <= 600
 }
