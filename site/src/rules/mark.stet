@@ -5,7 +5,7 @@ import ./route { Whim, whim_count }
 import ./wire { Wire }
 
 // Anything smaller than this is a click, and not a line.
-const least_span = 8.0
+pub const least_span = 8.0
 
 // A mark stands up at a size between these. So a finger can draw large on a small screen, and a
 // tiny mark can still be seen.

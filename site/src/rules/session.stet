@@ -214,7 +214,7 @@ fn Session.rewind(edit self, time: Size) {
 // Keeping the pen down is one more way to hold the button, if there's anything to spread.
 fn Session.rest_pen(edit self, time: Size) {
   edit current = @sketch else return
-  if not @picture.has_creature() and current.mark() is none { return }
+  if not @picture.has_creature() and not current.is_line() { return }
   current.rested += time
   if current.rested < rest_time { return }
   @finish_line()

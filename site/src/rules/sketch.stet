@@ -1,7 +1,7 @@
 // A line while it's being drawn.
 import ./block { Balcony, stage }
 import ./geometry { Point }
-import ./mark { Mark }
+import ./mark { Mark, least_span }
 import ./wire { Wire }
 
 // A pen that stays down and still for this many milliseconds has finished its line.
@@ -9,6 +9,12 @@ pub const rest_time = 900
 
 // A hand that's keeping still wanders this far.
 const tremor = 4.0
+
+// A line is smoothed in steps of one unit. Past this many they lengthen, so that it's never slow.
+const most_steps = 30_000
+
+// A mark is saved, so it keeps no more points than this.
+const most_points = 600
 
 pub data Sketch { home: Balcony, points: List<Point>, resting_place: Point, rested: Int = 0 }
 
@@ -21,10 +27,23 @@ pub fn Sketch.extend(edit self, to: Point) {
   if to.distance_to(@resting_place) > tremor { (@resting_place, @rested) = (to, 0) }
 }
 
+// Whether it would make a mark. That's asked on every frame, so a line that's far too large to be
+// smoothed away isn't smoothed to find out.
+pub fn Sketch.is_line(self) -> Bool {
+  (@points.size >= 2 and Wire(@points).span() > 2.0 * least_span) or @mark() is not none
+}
+
 // A mouse moves in whole pixels. Those steps are smoothed away, or they'd be exaggerated too.
 pub fn Sketch.mark(self) -> Mark? {
   if @points.size < 2 { return none }
   line = Wire(@points)
-  count = line.length().to_int_clamped(2, 600)
-  Mark.of(@home, line.resampled(count).smoothed(2).smoothed(2).simplified(0.05).points)
+  count = line.length().to_int_clamped(2, most_steps)
+  var tolerance = 0.05
+  var kept = line.resampled(count).smoothed(2).smoothed(2).simplified(tolerance)
+  while kept.points.size > most_points {
+    tolerance *= 2.0
+    kept = kept.simplified(tolerance)
+  }
+
+  Mark.of(@home, kept.points)
 }
