@@ -91,6 +91,13 @@ pub fn Session.lift_pen(edit self) -> ignorable Bool {
   claim not @is_pen_down()
   claim if old @sketch is none { identical(@picture, old @picture) }
 
+  // A finished line is never thrown away, or swapped for another.
+  claim if old @sketch is some(sketch) and sketch.mark() is some(mark) {
+    @picture.rumors.last() is some(added)
+      and identical(added.tale.mark, mark)
+      and identical(undone(@picture.rumors), old @picture.rumors[..])
+  }
+
   @let_go(:pen)
   @finish_line()
 }
@@ -183,6 +190,12 @@ pub fn Session.advance(edit self, time: Size) {
   }
 
   claim every grip in old @grips { @grips.has(grip) }
+
+  // Time takes hold of nothing but a pen that has rested for long enough.
+  claim every grip in @grips {
+    (old @grips).has(grip)
+      or (grip == :pen and old @sketch is some(sketch) and sketch.rested + time >= rest_time)
+  }
 
   // After Undo, what's shown walks backward, and stops just when it looks like the picture.
   claim if old @phase is :rewinding(_) and old @sketch is none {
