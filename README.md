@@ -1,12 +1,21 @@
 # By the Ninth Balcony
 
-Draw a small mark on a balcony of a white card apartment block. It stands up as red wire, grows six legs and visits the neighbors, and each of them makes a little more of it. By the ninth balcony it's the size of three floors, and on its way home.
+Draw a small mark on a balcony of a white card apartment block. It stands up as red wire, grows six legs and visits the neighbors, and each of them makes a little more of it. By the ninth balcony it's three floors tall or wide, and on its way home.
 
 It's a web page written in Stet, whose pages are experimental. It has only been tried in Chromium.
 
     stet run --watch    # serves it at http://127.0.0.1:8080, and needs Node 22.15 or later
     stet test           # the page's tests need Chromium
     stet prove
+
+## Questions for the owner
+
+- **Must it always be three floors tall?** Size here means width or height, whichever is more. So about one ninth copy in four is three floors wide but not that tall. The alternative is to stand a wide copy on end, which makes the resemblance harder to see.
+- **Should a pause with the pen count as holding the button?** After 0.9 seconds it does. So if you hesitate before a second line, the old creature sets off and nothing is drawn, and a pause partway ends a line. The alternative is to hold only by the red button and Space.
+- **Should the keyboard be able to draw?** It chooses the balcony, but the doodle is random, and so is the way that it sets off. The alternative is a pen that the arrows steer.
+- **Should there be a Redo?** An Undo is final, and quick presses get ahead of the walk back that's shown.
+- **Must the picture outlast a crash?** It outlasts a reload or a closed tab. A browser that's killed loses the hold that's under way, with any line drawn during it, and may lose its last minute of saves. The alternative is to save during holds, in Stet's `:unsent` storage.
+- **Must a saved picture outlast a change to the manners or the routes?** Only the marks and the holds are saved, so it would be retold in the new way. The alternative is to save every copy.
 
 ## Using it
 
@@ -22,7 +31,8 @@ It's a web page written in Stet, whose pages are experimental. It has only been 
 - A rumor calls first on the neighbor that the pen was traveling toward. The line settles the rest of its route, which passes nine or eleven neighbors. At home it's retold once more, and sits down.
 - A mark of any size stands up at about half a floor, so a finger can draw large on a phone. Size means width or height, whichever is more.
 - There's one creature at a time. A new line ends the last rumor where it stands, and undoing that line brings its creature back.
-- Outside a dialog, Space always holds the red button. Enter presses the others.
+- Outside a dialog, Space always holds the red button. Enter presses the others. Only the arrows repeat when they're held.
+- Tabs share one picture, and their changes are merged. If two move the same rumor before hearing of each other, both versions are kept. Clear removes only what its tab has heard of.
 - If the device asks for reduced motion, nothing trembles or twitches.
 
 ## The rules
@@ -31,21 +41,25 @@ It's a web page written in Stet, whose pages are experimental. It has only been 
 
 - Each copy is made from the one before, next door to it, and the first is made from the mark. A copy depends only on its resident's manner and on the wire that they heard. That it looks like that wire, and who counts as next door, are only tested. (tale.stet, route.stet)
 - A rumor has a copy at each rail that it has reached, and at no other. Painting them is only tested. (picture.stet)
-- While anything is held, a creature that isn't still standing up or walking back goes just as far as the time that it's given, and stops at home. While nothing is held, only Undo moves it. Only a press or a resting pen takes hold, and letting go of one key or button leaves the others held. That the page notices each press and release, and times its frames, is only tested. (session.stet, picture.stet)
-- A hold that moves the creature is one step for Undo, however long it lasts and however soon the next begins. A line is one step too, and one that stands up during a hold divides that hold in two. Undo gives back exactly the rumors that there were before the latest step, or drops the line that's being drawn. Neither creeping nor Undo changes an earlier rumor. That the steps outlast a reload is only tested. (session.stet, picture.stet)
+- While anything is held, a creature that isn't still standing up or walking back goes just as far as the time that it's given, and stops at home. While nothing is held, only Undo moves it. Only a press or a pen that has rested takes hold, and letting go of one key or finger leaves the others held. That the page notices each press and release, tells them apart, sees that a pen is moving and times its frames is only tested. (session.stet, picture.stet)
+- A hold that moves the creature is one step for Undo, however long it lasts and however soon the next begins. Lifting the pen stands up its line's mark, if it makes one, and that's one step too. A line that stands up during a hold divides that hold in two. Undo gives back exactly the rumors that there were before the latest step, or drops the line that's being drawn. Neither creeping nor Undo changes an earlier rumor. That the steps outlast a reload is only tested. (session.stet, picture.stet)
 - After Undo, the rumors that are shown start from where they were and only go backward. They get nearer whenever time passes, and stop just when they match the restored picture. That holds if Undo is pressed again on the way, but a new line cuts the walk short. Its speed, the creature's poses and the pixels are only tested. (session.stet, rewind.stet)
-- Nothing calls Clear without a yes in a dialog, and the page listens for being hidden. These two rely on Stet's experimental model of a page. (app.stet, state.stet)
+- Merging two tabs' pictures keeps each rumor that either has added or moved, and drops only what one of them has taken away or replaced. Their order, and that the page merges the right pictures, are only tested. (saved.stet)
+- Nothing calls Clear without a yes in a dialog, and the page listens for being hidden. These two rely on Stet's experimental model of a page. That no other control wipes the picture is only tested. (app.stet, state.stet)
+
+The proofs about holding and Undo are about one tab's own steps. Another tab's save can also change the picture, divide a hold in two, or cut a walk back short.
 
 **Checked each time that a route is planned:** it passes at least nine neighbors, tells nobody twice and comes home. The first proof above relies on that check, and a test plans every possible route.
 
 **Only tested:**
 
 - The family resemblance. Among five doodles' families, each copy looks most like its own parent. That's tried for every manner at every stage, and along routes from every balcony. Likeness is the test's own measure of two lines. (resemblance.tests)
-- Each manner does what its name says. On generated scribbles, every retelling is larger, the ninth spans three floors, and the copies touch their rails and stay in the picture.
+- A mark follows the line that was drawn, even a long scribble. (sketch.tests)
+- Each manner does what its name says, and none leaves a ruled line straight. On generated scribbles, every retelling is larger, the ninth spans three floors, and the copies touch their rails and stay in the picture.
 - The creature sets off the way that the pen went, never jumps, and keeps its feet planted.
 - At sampled pixels, the canvas shows the figures, rails and shadows, the pencil line, the copies and their tracks, and the creature with its six legs. It trembles unless motion is reduced, blinds twitch when it's near, and the pixels are the same after Undo. (paint/)
-- It stops when the window loses the focus, the tab is hidden, a touch is canceled, or a key is let go in a dialog. (holding.tests, easel.tests)
-- The portraits, names and sentences, the keys, touch, a phone's screen, reloading, a second tab and the PNG.
+- It stops when the window loses the focus, the tab is hidden, its touch is canceled, or it's let go under a dialog. (holding.tests, easel.tests)
+- The portraits, names and sentences, the keys, touch, a phone's screen, reloading, a second tab, full storage and the PNG.
 
 ## The code
 
