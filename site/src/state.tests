@@ -1,9 +1,10 @@
 import json
-import test_tabs { BrowserTab, css, wait }
+import test_tabs { BrowserTab, css, open_blank_tab, wait }
 import ./gestures {
   draw_without_lifting, flat_2f, flat_3c, hold_for, open_page, picture_of, put_up, shows_wire,
   tale_from, whisper,
 }
+import ./rules/keepsakes { five_doodles, opened }
 
 with test_tabs
 
@@ -19,6 +20,23 @@ test "the picture outlasts a reload, and can still be undone" {
   tab.click("Undo")
   wait(1s)
   expect tab.texts(css(".family li")) == ["You", "Mr Banerjee"]
+}
+
+test "a picture from an earlier version opens with all its copies, and all its steps for Undo" {
+  set_time_limit(120s)
+  tab = open_blank_tab()
+  tab.set_frame_rate(10)
+  tab.store(:local, "picture", five_doodles)
+  tab.visit("/")
+  wait(200ms)
+  copies = opened(five_doodles).rumors.flat_map(rumor => rumor.copies().list())
+  expect tab.count(css(".family li")) == 59 and copies.all(it => shows_wire(tab, it.on_rail()))
+  for _ in 0..15 {
+    expect tab.is_enabled("Undo")
+    tab.click("Undo")
+  }
+
+  expect tab.is_disabled("Undo")
 }
 
 test "two tabs add to the same picture" {

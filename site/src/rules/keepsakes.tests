@@ -1,0 +1,79 @@
+// A saved picture looks the same in every later version, and undoes by the same steps. In
+// keepsakes/, each .json is a saved picture, and its .txt is a `survey` of how that opened on
+// 2027-01-08. If they disagree, a change has redrawn people's pictures. Take the change back, or
+// have it apply only to new rumors, and never record the files again.
+import json
+import ./creature { creature_of }
+import ./geometry { Point }
+import ./picture { Picture }
+import ./saved { Saved }
+import ./wire { Wire }
+
+pub const five_doodles: Str = embed "keepsakes/doodles.json"
+const doodles_survey: Str = embed "keepsakes/doodles.txt"
+
+pub fn opened(text: Str) -> Picture { json.decode<Saved>(text).replay() }
+
+// Every copy, and then what's left before each Undo, with the creature where it waits.
+fn survey(take picture: Picture) -> List<Text> {
+  var lines = List<Text>()
+  for rumor in picture.rumors {
+    for it in rumor.copies() {
+      lines.push("copy on {it.balcony.number()} at {places([it.perch])} {outline(it.on_rail())}")
+    }
+  }
+
+  while picture.rumors.last() is some(rumor) {
+    lines.push("undo from rumor {picture.rumors.size} with {rumor.copies().size} copies")
+    if creature_of(rumor, 0.0) is some(creature) {
+      lines.push("creature on {places(creature.legs.map(it => it.foot))} {outline(creature.body)}")
+    }
+
+    picture.undo()
+  }
+
+  lines
+}
+
+// The points are evenly spaced, so a change between two of them moves the others too.
+fn outline(wire: Wire) -> Text {
+  "is {wire.length().to_fixed(2)} long through {places(wire.resampled(12).points)}"
+}
+
+fn places(points: [Point]) -> Text {
+  points.map(it => "{it.x.to_fixed(2)} {it.y.to_fixed(2)}").join(" ")
+}
+
+// A number's last digit may have been rounded the other way.
+fn agree(line: Str, recorded: Str) -> Bool {
+  (now, was) = (line.words().list(), recorded.words().list())
+  now.size == was.size and every i in 0..now.size {
+    if (now[i].to_float(), was[i].to_float()) is (some(a), some(b)) {
+      a.is_near(b, 0.015)
+    } else {
+      now[i] == was[i]
+    }
+  }
+}
+
+fn expect_unchanged(saved: Str, recorded: Str) {
+  (now, was) = (survey(opened(saved)), recorded.lines())
+  for i in 0..min(now.size, was.size) { expect agree(now[i], was[i]) }
+  expect now.size == was.size
+}
+
+test "five saved doodles have the same copies in the same places, and undo by the same steps" {
+  expect_unchanged(five_doodles, doodles_survey)
+}
+
+test "the saved wobble takes its old way home, and fifteen Undos empty the picture" {
+  var picture = opened(five_doodles)
+  expect picture.rumors[0].copies().map(it => it.balcony.number()).join(" ")
+    == "1A 1B 1C 2C 2D 3D 3C 3B 3A 2A 1A"
+  for _ in 0..15 {
+    expect not picture.rumors.is_empty()
+    picture.undo()
+  }
+
+  expect picture.rumors.is_empty()
+}
