@@ -2,15 +2,25 @@
 // keepsakes/, each .json is a saved picture, and its .txt is a `survey` of how that opened on
 // 2027-01-08. If they disagree, a change has redrawn people's pictures. Take the change back, or
 // have it apply only to new rumors, and never record the files again.
+import codec
 import json
+import sha256
+import ./block { balconies }
 import ./creature { creature_of }
 import ./geometry { Point }
 import ./picture { Picture }
+import ./residents { manner_at }
+import ./route { plan, whim_count }
 import ./saved { Saved }
 import ./wire { Wire }
 
 pub const five_doodles: Str = embed "keepsakes/doodles.json"
 const doodles_survey: Str = embed "keepsakes/doodles.txt"
+
+// These reach what the doodles don't: lines that are ruled, retraced, barely bent, tiny, huge and
+// tangled, copies at the stage's edges, and holds that end just short of a rail, on it and past it.
+const oddities: Str = embed "keepsakes/oddities.json"
+const oddities_survey: Str = embed "keepsakes/oddities.txt"
 
 pub fn opened(text: Str) -> Picture { json.decode<Saved>(text).replay() }
 
@@ -76,4 +86,24 @@ test "the saved wobble takes its old way home, and fifteen Undos empty the pictu
   }
 
   expect picture.rumors.is_empty()
+}
+
+test "odd saved lines have the same copies in the same places, and undo by the same steps" {
+  expect_unchanged(oddities, oddities_survey)
+}
+
+test "every route that a saved rumor could have taken passes the same rails and manners" {
+  set_time_limit(120s)
+  var routes = ""
+  for home in balconies {
+    for first in home.neighbors() {
+      for whim in 0..whim_count {
+        for stop in plan(home, first.rail() - home.rail(), whim) {
+          routes.add("{stop.number()} {manner_at(stop).name} ")
+        }
+      }
+    }
+  }
+
+  expect codec.hex(sha256.sha256(routes)[..8]) == "7d14b810bc5ac8b5"
 }
