@@ -8,14 +8,13 @@ It's a web page written in Stet, whose pages are experimental. It has only been 
     stet test           # the page's tests need Chromium
     stet prove
 
-## Questions for the owner
+## The owner's decisions and limits
 
-- **Must it always be three floors tall?** Size here means width or height, whichever is more. So about one ninth copy in four is three floors wide but not that tall. The alternative is to stand a wide copy on end, which makes the resemblance harder to see.
-- **Should a pause with the pen count as holding the button?** After 0.9 seconds it does. So if you hesitate before a second line, the old creature sets off and nothing is drawn, and a pause partway ends a line. The alternative is to hold only by the red button and Space.
-- **Should the keyboard be able to draw?** It chooses the balcony, but the doodle is random, and so is the way that it sets off. The alternative is a pen that the arrows steer.
-- **Should there be a Redo?** An Undo is final, and quick presses get ahead of the walk back that's shown.
-- **Must the picture outlast a crash?** It outlasts a reload or a closed tab. A browser that's killed loses the hold that's under way, with any line drawn during it, and may lose its last minute of saves. The alternative is to save during holds, in Stet's `:unsent` storage.
-- **Must a saved picture outlast a change to the manners or the routes?** Only the marks and the holds are saved, so it would be retold in the new way. The alternative is to save every copy.
+- **A saved picture looks the same in every later version,** and undoes by the same steps. Only the marks and the holds are saved, so the manners, the routes and the block mustn't change for a rumor that's already saved.
+- **Three floors tall or wide is enough.** The resemblance matters more, so a copy is never stood on end.
+- **Doodle is enough for drawing by keyboard.** The keys choose the balcony, but not the shape or the way that it sets off.
+- **There's no Redo** for now.
+- **A killed browser may lose its latest work:** the hold that's under way, any line drawn during it, and its last minute of saves. The picture outlasts a reload or a closed tab.
 
 ## Using it
 
@@ -54,6 +53,7 @@ The proofs about holding and Undo are about one tab's own steps. Another tab's s
 **Only tested:**
 
 - The family resemblance. Among five doodles' families, each copy looks most like its own parent. That's tried for every manner at every stage, and along routes from every balcony. Likeness is the test's own measure of two lines. (resemblance.tests)
+- Two pictures saved on 2027-01-08 open with the same copies in the same places, and undo by the same steps. Every possible route passes the same rails and manners as it did then. Their colors and strokes aren't compared. (keepsakes.tests)
 - A mark follows the line that was drawn, even a long scribble. (sketch.tests)
 - Each manner does what its name says, and none leaves a ruled line straight. On generated scribbles, every retelling is larger, the ninth spans three floors, and the copies touch their rails and stay in the picture.
 - The creature sets off the way that the pen went, never jumps, and keeps its feet planted.

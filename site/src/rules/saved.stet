@@ -1,5 +1,5 @@
 // The picture as it's kept between visits. Only the marks are saved, since the residents will make
-// the same of them again.
+// the same of them again. That has to stay so in every later version, as keepsakes.tests checks.
 import json { Json }
 import ./block { balcony_in }
 import ./geometry { Point }
