@@ -1,7 +1,8 @@
 // The rules prove that nothing creeps once they're told of a release. These tests are about whether
 // the page tells them, when a hold ends in some other way than the usual one.
 import test_tabs { BrowserTab, css, wait }
-import ./gestures { camera_of, flat_3c, hold_button, open_page, point_to, whisper }
+import ./gestures { camera_of, flat_2f, flat_3c, hold_button, open_page, point_to, whisper }
+import ./rules/shapes { knot }
 
 with test_tabs
 
@@ -184,4 +185,19 @@ test "whatever holds the button can let go while a dialog covers it" {
     tab.click("Keep them")
     expect not tab.is_visible(css(".held"))
   }
+}
+
+test "a pen that hesitates on another balcony still draws, and the old creature stays put" {
+  set_time_limit(120s)
+  tab = page_with_creature()
+  before = tab.stored(:local, "picture")
+  point_to(tab, flat_2f.rail())
+  tab.pointer_down()
+  wait(5s)
+  for corner in knot().moved(flat_2f.rail()).points { point_to(tab, corner) }
+  tab.pointer_up()
+  expect tab.texts(css("h2")) == ["The rumor from 2F", "The rumor from 3C"]
+  expect tab.texts(css(".family li")) == ["You", "You"]
+  tab.click("Undo")
+  expect has_stopped(tab) and tab.stored(:local, "picture") == before
 }
