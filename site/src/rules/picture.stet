@@ -1,4 +1,5 @@
 // The rumors on the block, and Undo.
+import ./block { Balcony }
 import ./tale { Tale, Telling }
 
 // Distance along a route is measured in milliseconds of creeping. Whole numbers let Undo put a
@@ -27,6 +28,12 @@ pub fn Rumor.copies(self) -> [Telling] {
 }
 
 pub fn Rumor.latest(self) -> read Telling { @tale.tellings[@hops()] }
+
+// It's at the balcony that it last reached, or at both if it's between two rails.
+pub fn Rumor.is_at(self, balcony: Balcony) -> Bool {
+  is_between = @distance > @hops() * hop_time
+  @latest().balcony == balcony or (is_between and @tale.tellings[@hops() + 1].balcony == balcony)
+}
 
 // Only the last rumor has a creature. The others are just their copies.
 pub type Picture { pub readonly rumors: List<Rumor> }

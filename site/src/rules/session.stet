@@ -1,8 +1,8 @@
 // What drawing, holding and the passing of time do to the picture.
-import ./block { balcony_at }
+import ./block { Balcony, balcony_at }
 import ./geometry { Point }
 import ./mark { Mark }
-import ./picture { Picture, Rumor, rise_time, undone }
+import ./picture { Picture, Rumor, hop_time, rise_time, undone }
 import ./rewind { is_nearer, leads_back, look_alike, step_back, walks_back }
 import ./sketch { Sketch, rest_time }
 import ./tale { Tale, Telling }
@@ -31,6 +31,19 @@ pub type Session {
   claim every method except [hold, advance, rest_pen] {
     every grip in @grips { (old @grips).has(grip) }
   }
+  // A pen only takes hold of a creature that it was pressed beside, or that it has just stood up.
+  claim every method except [hold] {
+    if @grips.has(:pen) and not old @grips.has(:pen) {
+      old @sketch is some(sketch)
+        and (sketch.is_by_creature or @picture.rumors.size == old @picture.rumors.size + 1)
+    }
+  }
+  // That's settled at the press, wherever the pen or the creature goes afterward.
+  claim every method except [press_pen] {
+    if @sketch is some(now) {
+      old @sketch is some(was) and now.is_by_creature == was.is_by_creature
+    }
+  }
   // Whatever is shown can be walked back to the picture, even after one more Undo.
   claim if @phase is :rewinding(shown) { leads_back(shown, @picture.rumors) }
   claim if @phase is :rising(time_left) {
@@ -51,6 +64,16 @@ spec fn is_one_run(was: Session, now: Session) -> Bool {
 
 spec fn are_kept(rumors: [Rumor], later: [Rumor]) -> Bool {
   later.size >= rumors.size and every i in 0..rumors.size { identical(later[i], rumors[i]) }
+}
+
+// The creature is shown less than one hop from this balcony's rail, along its route.
+spec fn is_creatures_balcony(session: Session, balcony: Balcony) -> Bool {
+  if not session.picture.has_creature() { return false }
+  rumor = session.shown()[session.picture.rumors.size - 1]
+  any i in 0..rumor.tale.tellings.size {
+    rumor.tale.tellings[i].balcony == balcony
+      and -hop_time < i * hop_time - max(rumor.distance, 0) < hop_time
+  }
 }
 
 pub fn Session.new(take picture: Picture) -> Session { Session { picture } }
@@ -78,8 +101,17 @@ pub fn Session.is_pen_down(self) -> Bool { @sketch is not none or @grips.has(:pe
 
 // Starts a line. It returns false if there's no balcony there.
 pub fn Session.press_pen(edit self, at: Point) -> ignorable Bool {
-  @sketch = balcony_at(at).map(home => Sketch(home, at))
+  claim if @sketch is some(sketch) {
+    sketch.is_by_creature == is_creatures_balcony(old self, sketch.home)
+  }
+
+  @sketch = balcony_at(at).map(home => Sketch(home, at, is_by_creature: @has_creature_at(home)))
   @sketch is not none
+}
+
+// While Undo walks the creature back, this goes by where it's seen.
+fn Session.has_creature_at(self, balcony: Balcony) -> Bool {
+  @picture.has_creature() and @shown()[@picture.rumors.size - 1].is_at(balcony)
 }
 
 pub fn Session.move_pen(edit self, to: Point) {
@@ -195,6 +227,20 @@ pub fn Session.advance(edit self, time: Size) {
   claim every grip in @grips {
     (old @grips).has(grip)
       or (grip == :pen and old @sketch is some(sketch) and sketch.rested + time >= rest_time)
+  }
+
+  // On the creature's balcony, such a pen always does take hold.
+  claim if old @sketch is some(sketch) and sketch.is_by_creature and @picture.has_creature() {
+    sketch.rested + time < rest_time or @grips.has(:pen)
+  }
+
+  // Anywhere else, no amount of waiting takes away a line that hasn't started.
+  claim if old @sketch is some(was) and not was.is_by_creature and not was.is_line() {
+    @sketch is some(now)
+      and now.home == was.home
+      and identical(now.points, was.points)
+      and @grips == old @grips
+      and if @grips.is_empty() { identical(@picture, old @picture) }
   }
 
   // After Undo, what's shown walks backward, and stops just when it looks like the picture.

@@ -1,4 +1,4 @@
-import ./block { Balcony }
+import ./block { balconies }
 import ./doodles { Doodle }
 
 // This is on balcony 3C.
@@ -66,6 +66,39 @@ test "someone who hesitates before their first line can still draw it" {
   session.move_pen(start + Point(30.0, 0.0))
   session.lift_pen()
   expect session.picture.has_creature()
+}
+
+fn wait_for(edit session: Session, time: Size) {
+  for _ in 0..time / 100 { session.advance(100) }
+}
+
+type Hops = Int where 0 <= it < 10
+
+test "wherever the creature is, a still pen holds on its balcony, and draws later on any other" (
+  doodle: Doodle,
+  place: u8,
+  hops: Hops,
+  extra_wait: u8,
+) {
+  var waiting = Session(Picture())
+  waiting.whisper(doodle.on(balconies[Int(place) % balconies.size]))
+  waiting.advance(rise_time)
+  beyond = each(0, 1, 700, 1399)
+  run_for(edit waiting, hops * 1400 + beyond)
+  route = waiting.picture.rumors[0].tale.tellings.map(it => it.balcony)
+  for balcony in balconies {
+    var session = copy waiting
+    session.press_pen(balcony.rail())
+    wait_for(edit session, 1000 + 20 * Int(extra_wait))
+    session.move_pen(balcony.rail() + Point(30.0, -9.0))
+    session.lift_pen()
+    (rumors, before) = (session.picture.rumors, waiting.picture.rumors[0])
+    if balcony == route[hops] or (beyond > 0 and balcony == route[hops + 1]) {
+      expect rumors.size == 1 and rumors[0].distance > before.distance
+    } else {
+      expect rumors.size == 2 and rumors[0] == before and rumors[1].tale.mark.home == balcony
+    }
+  }
 }
 
 test "a slow hand isn't taken to be resting" {

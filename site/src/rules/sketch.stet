@@ -16,10 +16,17 @@ const most_steps = 30_000
 // A mark is saved, so it keeps no more points than this.
 const most_points = 600
 
-pub data Sketch { home: Balcony, points: List<Point>, resting_place: Point, rested: Int = 0 }
+pub data Sketch {
+  home: Balcony,
+  // Whether that was the creature's balcony when the pen was pressed.
+  is_by_creature: Bool = false,
+  points: List<Point>,
+  resting_place: Point,
+  rested: Int = 0,
+}
 
-pub fn Sketch.new(home: Balcony, start: Point) -> Sketch {
-  Sketch { home, points: [start], resting_place: start }
+pub fn Sketch.new(home: Balcony, start: Point, is_by_creature: Bool = false) -> Sketch {
+  Sketch { home, is_by_creature, points: [start], resting_place: start }
 }
 
 pub fn Sketch.extend(edit self, to: Point) {
