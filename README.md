@@ -19,7 +19,9 @@ It's a web page written in Stet, whose pages are experimental. It has only been 
 ## Using it
 
 - **Draw** one line on any balcony. Or press Doodle, or choose a balcony with the arrows and press D.
-- **Hold** the red button or Space, or keep the pen pressed and still. Let go, and it waits where it is.
+- **Hold** the red button or Space. Let go, and it waits where it is.
+- **Rest the pen** for 0.9 seconds after drawing a line, and it stands the line up and holds the button.
+- **A pen that has drawn no line** holds the button after 0.9 seconds only if it was pressed on the creature's balcony. That's the one that the creature last reached, or either of the two if it's between rails, as things stood at the press. On any other balcony the pen waits for as long as you like, and then draws. After 0.9 seconds of that, the sentence tells you to draw, or to hold the red button.
 - **Point** at a balcony to see how its resident exaggerates. There are 36 residents, and nine manners among them. Point at one of the small portraits to pick that copy out on the wall.
 - **Undo** (Ctrl+Z or ⌘Z) takes back one hold at a time, and then the line itself.
 - **Save** downloads a PNG. The picture is also kept in the browser, until you **Clear** it.
@@ -30,6 +32,8 @@ It's a web page written in Stet, whose pages are experimental. It has only been 
 - A rumor calls first on the neighbor that the pen was traveling toward. The line settles the rest of its route, which passes nine or eleven neighbors. At home it's retold once more, and sits down.
 - A mark of any size stands up at about half a floor, so a finger can draw large on a phone. Size means width or height, whichever is more.
 - There's one creature at a time. A new line ends the last rumor where it stands, and undoing that line brings its creature back.
+- While Undo is walking the creature back, its balcony is where it's seen, and not where it will stop.
+- If there's no creature, a waiting pen is only told to draw, since the red button would do nothing.
 - Outside a dialog, Space always holds the red button. Enter presses the others. Only the arrows repeat when they're held.
 - Tabs share one picture, and their changes are merged. If two move the same rumor before hearing of each other, both versions are kept. Clear removes only what its tab has heard of.
 - If the device asks for reduced motion, nothing trembles or twitches.
@@ -41,12 +45,13 @@ It's a web page written in Stet, whose pages are experimental. It has only been 
 - Each copy is made from the one before, next door to it, and the first is made from the mark. A copy depends only on its resident's manner and on the wire that they heard. That it looks like that wire, and who counts as next door, are only tested. (tale.stet, route.stet)
 - A rumor has a copy at each rail that it has reached, and at no other. Painting them is only tested. (picture.stet)
 - While anything is held, a creature that isn't still standing up or walking back goes just as far as the time that it's given, and stops at home. While nothing is held, only Undo moves it. Only a press or a pen that has rested takes hold, and letting go of one key or finger leaves the others held. That the page notices each press and release, tells them apart, sees that a pen is moving and times its frames is only tested. (session.stet, picture.stet)
+- A pen only takes hold if it was pressed on the creature's balcony, or has just stood a new line up. On that balcony it does take hold once it has rested, unless the creature has got home. On any other, until it has drawn a line, waiting keeps what it has drawn, takes hold of nothing and moves nothing. Finding the balcony under the pen, telling a line from a dot, and timing the rest are only tested. (session.stet)
 - A hold that moves the creature is one step for Undo, however long it lasts and however soon the next begins. Lifting the pen stands up its line's mark, if it makes one, and that's one step too. A line that stands up during a hold divides that hold in two. Undo gives back exactly the rumors that there were before the latest step, or drops the line that's being drawn. Neither creeping nor Undo changes an earlier rumor. That the steps outlast a reload is only tested. (session.stet, picture.stet)
 - After Undo, the rumors that are shown start from where they were and only go backward. They get nearer whenever time passes, and stop just when they match the restored picture. That holds if Undo is pressed again on the way, but a new line cuts the walk short. Its speed, the creature's poses and the pixels are only tested. (session.stet, rewind.stet)
 - Merging two tabs' pictures keeps each rumor that either has added or moved, and drops only what one of them has taken away or replaced. Their order, and that the page merges the right pictures, are only tested. (saved.stet)
 - Nothing calls Clear without a yes in a dialog, and the page listens for being hidden. These two rely on Stet's experimental model of a page. That no other control wipes the picture is only tested. (app.stet, state.stet)
 
-The proofs about holding and Undo are about one tab's own steps. Another tab's save can also change the picture, divide a hold in two, or cut a walk back short.
+The proofs about holding and Undo are about one tab's own steps. Another tab's save can also change the picture, divide a hold in two, hand the hold a different creature, or cut a walk back short.
 
 **Checked each time that a route is planned:** it passes at least nine neighbors, tells nobody twice and comes home. The first proof above relies on that check, and a test plans every possible route.
 

@@ -6,7 +6,10 @@ pub view Help() {
   <Dialog aria-label="How it works" on.close={keyboard.show_help(false)}>
     <h2>"How it works"</h2>
     <p>
-      "Draw one line on a balcony. Then hold the red button, hold Space, or just keep the pen pressed and still. It creeps for as long as you do."
+      "Draw one line on a balcony. Then hold the red button or Space. It creeps for as long as you do."
+    </p>
+    <p>
+      "A pen that rests after drawing a line stands it up, and holds the button too. Before it has drawn, a still pen only holds if you pressed it on the creature's balcony, or on either of the two that it's between. On any other, it waits until you draw."
     </p>
     <p>
       "Every resident exaggerates in one way, and always will. Point at a balcony to learn how, or at a small portrait to find that copy on the wall."

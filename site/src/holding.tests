@@ -201,3 +201,17 @@ test "a pen that hesitates on another balcony still draws, and the old creature 
   tab.click("Undo")
   expect has_stopped(tab) and tab.stored(:local, "picture") == before
 }
+
+test "a pen that hesitates gets a hint, and leaves no step for Undo if it's lifted" {
+  set_time_limit(120s)
+  tab = page_with_creature()
+  before = tab.stored(:local, "picture")
+  point_to(tab, flat_2f.rail())
+  tab.pointer_down()
+  wait(5s)
+  expect tab.is_visible("Draw a line, or hold the red button to spread the rumor.")
+  tab.pointer_up()
+  expect has_stopped(tab) and tab.stored(:local, "picture") == before
+  tab.click("Undo")
+  expect tab.is_disabled("Undo")
+}

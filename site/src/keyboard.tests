@@ -47,6 +47,8 @@ test "the help opens and closes" {
   tab = open_page()
   tab.click("Help")
   expect tab.has_text(role(:dialog), "Doodle on it")
+  expect tab.has_text(role(:dialog), "A pen that rests after drawing a line stands it up")
+  expect tab.has_text(role(:dialog), "only holds if you pressed it on the creature's balcony")
   tab.click("Close")
   expect not tab.is_visible(role(:dialog))
 }

@@ -9,7 +9,12 @@ const ordinals: List<Text> = [
 ]
 
 pub fn narrate(session: Session) -> Text {
-  if session.sketch is not none { return "Let go, and it will stand up." }
+  if session.sketch is some(sketch) {
+    if not sketch.is_hesitant() { return "Let go, and it will stand up." }
+    if not session.picture.has_creature() { return "Draw a line when you're ready." }
+    return "Draw a line, or hold the red button to spread the rumor."
+  }
+
   if session.phase is :rewinding(_) { return "Taking it back…" }
   rumor = session.picture.rumors.last() else return "Draw one small line on any balcony."
   if rumor.is_home() {

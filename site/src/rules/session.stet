@@ -270,14 +270,19 @@ fn Session.rewind(edit self, time: Size) {
   @phase = :waiting
 }
 
-// Keeping the pen down is one more way to hold the button, if there's anything to spread.
+// Keeping the pen down is one more way to hold the button, after a line or on the creature's
+// balcony.
 fn Session.rest_pen(edit self, time: Size) {
   edit current = @sketch else return
-  if not @picture.has_creature() and not current.is_line() { return }
+  has_creature = current.is_by_creature and @picture.has_creature()
+  if not has_creature and not current.is_line() {
+    current.hesitated += time
+    return
+  }
+
   current.rested += time
   if current.rested < rest_time { return }
-  @finish_line()
-  @hold(:pen)
+  if @finish_line() or has_creature { @hold(:pen) }
 }
 
 fn Session.creep_if_held(edit self, time: Size) {

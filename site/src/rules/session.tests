@@ -1,8 +1,14 @@
 import ./block { balconies }
 import ./doodles { Doodle }
+import ./narration { narrate }
 
 // This is on balcony 3C.
 const start = Point(340.0, -400.0)
+
+// These are on the balconies that they name.
+const on_3b = Point(190.0, -400.0)
+const on_3d = Point(490.0, -400.0)
+const on_2f = Point(790.0, -288.0)
 
 const mouse = Grip.pointer(1)
 const space = Grip.key("Space")
@@ -74,17 +80,24 @@ fn wait_for(edit session: Session, time: Size) {
 
 type Hops = Int where 0 <= it < 10
 
+table Pause    | beyond: Int {
+  on_rail      | 0
+  just_past    | 1
+  halfway      | 700
+  nearly_there | 1399
+}
+
 test "wherever the creature is, a still pen holds on its balcony, and draws later on any other" (
   doodle: Doodle,
   place: u8,
   hops: Hops,
+  pause: Pause,
   extra_wait: u8,
 ) {
   var waiting = Session(Picture())
   waiting.whisper(doodle.on(balconies[Int(place) % balconies.size]))
   waiting.advance(rise_time)
-  beyond = each(0, 1, 700, 1399)
-  run_for(edit waiting, hops * 1400 + beyond)
+  run_for(edit waiting, hops * 1400 + pause.beyond)
   route = waiting.picture.rumors[0].tale.tellings.map(it => it.balcony)
   for balcony in balconies {
     var session = copy waiting
@@ -93,12 +106,88 @@ test "wherever the creature is, a still pen holds on its balcony, and draws late
     session.move_pen(balcony.rail() + Point(30.0, -9.0))
     session.lift_pen()
     (rumors, before) = (session.picture.rumors, waiting.picture.rumors[0])
-    if balcony == route[hops] or (beyond > 0 and balcony == route[hops + 1]) {
+    if balcony == route[hops] or (pause != :on_rail and balcony == route[hops + 1]) {
       expect rumors.size == 1 and rumors[0].distance > before.distance
     } else {
       expect rumors.size == 2 and rumors[0] == before and rumors[1].tale.mark.home == balcony
     }
   }
+}
+
+test "a still pen sets its creature off after 0.9 seconds, and goes on holding as it leaves" {
+  var session = standing()
+  session.press_pen(start)
+  wait_for(edit session, 900)
+  expect distances(session) == [0]
+  wait_for(edit session, 5100)
+  session.lift_pen()
+  wait_for(edit session, 1000)
+  expect distances(session) == [5100] and session.shown()[0].hops() == 3
+  session.undo()
+  expect session.picture == standing().picture
+}
+
+fn would_hold(take session: Session, at: Point) -> Bool {
+  session.press_pen(at)
+  wait_for(edit session, 5000)
+  session.grips.has(:pen)
+}
+
+test "between two rails a still pen holds on either, but not on one that's been left behind" {
+  var session = standing()
+  run_for(edit session, 700)
+  expect [on_3b, start, on_3d].map(at => would_hold(session, at)) == [false, true, true]
+  run_for(edit session, 701)
+  expect [on_3b, start, on_3d].map(at => would_hold(session, at)) == [false, false, true]
+}
+
+test "what counts is where the creature was seen at the press, and not where it goes next" {
+  var session = standing()
+  session.hold(space)
+  expect not would_hold(session, on_3d)
+  session.advance(1300)
+  expect would_hold(session, start)
+  session.advance(100)
+  session.undo()
+  expect would_hold(session, on_3d) and not would_hold(session, start)
+}
+
+test "a line that's begun late stands up 0.9 seconds after the pen stops, and then creeps" {
+  var session = standing()
+  session.press_pen(on_2f)
+  wait_for(edit session, 2000)
+  session.move_pen(on_2f + Point(30.0, 0.0))
+  wait_for(edit session, 800)
+  expect distances(session) == [0]
+  session.advance(100)
+  expect distances(session) == [0, -rise_time]
+  wait_for(edit session, rise_time + 300)
+  expect distances(session) == [0, 300]
+}
+
+test "a wait doesn't count as a rest, even if the move that makes a line is as slight as a tremor" {
+  var session = standing()
+  session.press_pen(on_2f)
+  session.move_pen(on_2f + Point(6.0, 0.0))
+  wait_for(edit session, 2000)
+  session.move_pen(on_2f + Point(9.0, 0.0))
+  wait_for(edit session, 800)
+  expect session.sketch?.is_line() == true and distances(session) == [0]
+}
+
+test "a pen that has waited 0.9 seconds is told what it can do, until it draws" {
+  (before, hint) = each(
+    (standing(), "Draw a line, or hold the red button to spread the rumor."),
+    (Session(Picture()), "Draw a line when you're ready."),
+  )
+  var session = copy before
+  session.press_pen(on_2f)
+  session.advance(899)
+  expect narrate(session) == "Let go, and it will stand up."
+  session.advance(1)
+  expect narrate(session) == hint
+  session.move_pen(on_2f + Point(30.0, 0.0))
+  expect narrate(session) == "Let go, and it will stand up."
 }
 
 test "a slow hand isn't taken to be resting" {

@@ -22,7 +22,10 @@ pub data Sketch {
   is_by_creature: Bool = false,
   points: List<Point>,
   resting_place: Point,
+  // How long the pen has been still, counting only while that could hold the button.
   rested: Int = 0,
+  // How long it has been down with no line to stand up, and no creature to spread.
+  hesitated: Int = 0,
 }
 
 pub fn Sketch.new(home: Balcony, start: Point, is_by_creature: Bool = false) -> Sketch {
@@ -39,6 +42,8 @@ pub fn Sketch.extend(edit self, to: Point) {
 pub fn Sketch.is_line(self) -> Bool {
   (@points.size >= 2 and Wire(@points).span() > 2.0 * least_span) or @mark() is not none
 }
+
+pub fn Sketch.is_hesitant(self) -> Bool { @hesitated >= rest_time and not @is_line() }
 
 // A mouse moves in whole pixels. Those steps are smoothed away, or they'd be exaggerated too.
 pub fn Sketch.mark(self) -> Mark? {
