@@ -1,7 +1,10 @@
 // What fits in the window, and how large the block is.
 import test_tabs { BoundingBox, BrowserTab, css, wait }
-import ./gestures { camera_of, hold_button, open_page, whisper }
+import ./gestures { camera_of, hold_button, open_page, put_up, whisper }
+import ./paint/camera { Camera }
 import ./rules/block { Balcony, bay_width, floor_height }
+import ./rules/keepsakes { five_doodles, opened }
+import ./rules/picture { Picture }
 
 with test_tabs
 
@@ -47,4 +50,67 @@ test "on a short phone a balcony is large enough for a finger, and keeps still a
 
   expect tab.texts(css("h2")) == ["The rumor from 2D"]
   expect tab.attribute(hold_button, "aria-disabled") == "true"
+}
+
+// These have the smallest phone, squares, and both sides of each height at which the styles change.
+const widths = [320, 360, 414, 500, 521, 660, 820]
+const heights = [500, 520, 521, 600, 660, 661, 740, 1180]
+
+test "any upright window has a large block that stays put, the buttons and the newest portrait" {
+  set_time_limit(300s)
+  (width, tab) = (each(widths), open_page())
+  var canvases = Map<Int, BoundingBox>()
+  for picture in [Picture(), opened(five_doodles)] {
+    put_up(tab, picture)
+    for height in heights.filter(it => it >= width).reversed() {
+      tab.resize(width, height)
+      expect_fits(tab, width, height)
+      canvas = tab.bounding_box(css("canvas"))
+      expect canvases.get_or_insert(height, canvas) == canvas
+      expect picture.rumors.is_empty() or shows_portrait(tab, newest_portrait)
+    }
+  }
+}
+
+test "every portrait can be scrolled to, and the next new one still shows" {
+  set_time_limit(120s)
+  (width, height) = each((320, 500), (375, 550), (320, 740))
+  (tab, list) = (open_page(), css(".lineage"))
+  tab.resize(width, height)
+  put_up(tab, opened(five_doodles))
+  frame = tab.bounding_box(list)
+  var seen = Set<Int>()
+  tab.scroll_by(list, -5000.0, -5000.0)
+  for _ in 0..25 {
+    for i, box in tab.bounding_boxes(css(".family li")) {
+      if is_within(box, frame) { seen.add(i) }
+    }
+
+    tab.scroll_by(list, 200.0, 70.0)
+  }
+
+  expect seen.size == 59 and not shows_portrait(tab, newest_portrait)
+  tab.click("Doodle")
+  expect shows_portrait(tab, newest_portrait)
+}
+
+// The canvas that a window had on 2027-01-08.
+fn first_camera(width: Int, height: Int) -> Camera {
+  if width > height {
+    return Camera { width: F64(width - 300), height: F64(height) }
+  }
+
+  taken = if width == height and height <= 520 { 358.53125 } else { 381.34375 }
+  Camera { width: F64(width), height: F64(height) - taken }
+}
+
+test "no window's block is smaller than it first was, whether it's upright or not" {
+  set_time_limit(300s)
+  tab = open_page()
+  for width in widths.list() + [1280] {
+    for height in heights.list() + [390] {
+      tab.resize(width, height)
+      expect camera_of(tab).scale() >= first_camera(width, height).scale()
+    }
+  }
 }
