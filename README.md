@@ -11,6 +11,7 @@ It's a web page written in Stet, whose pages are experimental. It has only been 
 ## The owner's decisions and limits
 
 - **A saved picture looks the same in every later version,** and undoes by the same steps. Only the marks and the holds are saved, so the manners, the routes and the block mustn't change for a rumor that's already saved.
+- **In any upright window of 320 by 500 or more,** a balcony is at least 32 by 24 pixels. The block, the sentence and the buttons show without scrolling, and the block keeps its place and size as portraits and sentences come and go.
 - **Three floors tall or wide is enough.** The resemblance matters more, so a copy is never stood on end.
 - **Doodle is enough for drawing by keyboard.** The keys choose the balcony, but not the shape or the way that it sets off.
 - **There's no Redo** for now.
@@ -36,6 +37,7 @@ It's a web page written in Stet, whose pages are experimental. It has only been 
 - If there's no creature, a waiting pen is only told to draw, since the red button would do nothing.
 - Outside a dialog, Space always holds the red button. Enter presses the others. Only the arrows repeat when they're held.
 - Tabs share one picture, and their changes are merged. If two move the same rumor before hearing of each other, both versions are kept. Clear removes only what its tab has heard of.
+- An upright window scrolls its portraits to the newest whenever they change or it's resized. If it's 660 pixels high or less, the title is smaller, and the portraits or the instructions are one row that scrolls sideways.
 - If the device asks for reduced motion, nothing trembles or twitches.
 
 ## The rules
@@ -64,6 +66,7 @@ The proofs about holding and Undo are about one tab's own steps. Another tab's s
 - The creature sets off the way that the pen went, never jumps, and keeps its feet planted.
 - At sampled pixels, the canvas shows the figures, rails and shadows, the pencil line, the copies and their tracks, and the creature with its six legs. It trembles unless motion is reduced, blinds twitch when it's near, and the pixels are the same after Undo. (paint/)
 - It stops when the window loses the focus, the tab is hidden, its touch is canceled, or it's let go under a dialog. (holding.tests, easel.tests)
+- At sampled window sizes, a balcony is large enough, everything fits, the newest portrait shows and all can be reached, and no block has shrunk. (layout.tests)
 - The portraits, names and sentences, the keys, touch, a phone's screen, reloading, a second tab, full storage and the PNG.
 
 ## The code

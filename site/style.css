@@ -91,3 +91,15 @@ canvas, .hold { -webkit-user-select: none; user-select: none; -webkit-touch-call
   h1 { font-size: 1.6rem }
   .controls { gap: 6px; padding-block: 0 4px }
 }
+
+/* On a short upright screen, the title and the portraits give up room. The canvas needs 230px for a
+   balcony to be 32 by 24. */
+@media (max-aspect-ratio: 1) and (max-height: 660px) {
+  main { grid-template-rows: auto minmax(0, 1fr) 58px auto }
+  main > header { padding-block: 6px 4px }
+  h1 { font-size: 1.25rem }
+
+  /* These move up to keep off the top balconies. */
+  .nameplate { margin-top: -22px }
+  .toasts { --toasts-inset: 0 1rem auto auto }
+}

@@ -15,7 +15,7 @@ fn is_within(box: BoundingBox, frame: BoundingBox) -> Bool {
     and box.y + box.height <= frame.y + frame.height
 }
 
-fn shows_portrait(tab: BrowserTab, selector: Str) -> Bool {
+fn is_in_sight(tab: BrowserTab, selector: Str) -> Bool {
   is_within(tab.bounding_box(css(selector)), tab.bounding_box(css(".lineage")))
 }
 
@@ -44,7 +44,7 @@ test "on a short phone a balcony is large enough for a finger, and keeps still a
   tab.pointer_down()
   for _ in 0..18 {
     expect_fits(tab, width, height)
-    expect tab.bounding_box(css("canvas")) == canvas and shows_portrait(tab, newest_portrait)
+    expect tab.bounding_box(css("canvas")) == canvas and is_in_sight(tab, newest_portrait)
     wait(1s)
   }
 
@@ -67,7 +67,7 @@ test "any upright window has a large block that stays put, the buttons and the n
       expect_fits(tab, width, height)
       canvas = tab.bounding_box(css("canvas"))
       expect canvases.get_or_insert(height, canvas) == canvas
-      expect picture.rumors.is_empty() or shows_portrait(tab, newest_portrait)
+      expect picture.rumors.is_empty() or is_in_sight(tab, newest_portrait)
     }
   }
 }
@@ -89,9 +89,19 @@ test "every portrait can be scrolled to, and the next new one still shows" {
     tab.scroll_by(list, 200.0, 70.0)
   }
 
-  expect seen.size == 59 and not shows_portrait(tab, newest_portrait)
+  expect seen.size == 59 and not is_in_sight(tab, newest_portrait)
   tab.click("Doodle")
-  expect shows_portrait(tab, newest_portrait)
+  expect is_in_sight(tab, newest_portrait)
+}
+
+test "after Clear, a short phone shows the first instruction again" {
+  set_time_limit(120s)
+  tab = open_page()
+  tab.resize(320, 500)
+  put_up(tab, opened(five_doodles))
+  tab.click("Clear")
+  tab.click("Hush it all up")
+  expect is_in_sight(tab, ".instructions li:first-child")
 }
 
 // The canvas that a window had on 2027-01-08.

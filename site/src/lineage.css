@@ -22,10 +22,28 @@ polyline { fill: none; stroke: var(--wire); stroke-width: 1.2; stroke-linecap: r
 button:hover svg { box-shadow: 0 0 0 1.5px var(--wire) }
 
 @media (max-aspect-ratio: 1) {
-  .lineage { padding: 0 18px }
+  .lineage { padding: 0 18px; scroll-padding: 28px 0 20px }
   .instructions { gap: 4px; margin: 0; padding: 0; border: 0; font-size: 0.82rem; line-height: 1.3 }
   .instructions strong { font-size: 1rem }
   h2 { margin: 0 0 4px }
   .family { grid-template-columns: repeat(auto-fill, minmax(44px, 1fr)); gap: 5px; margin-bottom: 12px }
+  .family:last-child { margin-bottom: 20px }
   .family span { display: none }
+}
+
+/* On a short upright screen, it's one row that scrolls sideways. */
+@media (max-aspect-ratio: 1) and (max-height: 660px) {
+  .lineage {
+    display: flex;
+    align-items: center;
+    gap: 8px;
+    overflow: auto hidden;
+    scroll-padding: 0 18px 0 90px;
+    mask-image: linear-gradient(to right, transparent, black 16px calc(100% - 16px), transparent);
+  }
+
+  .lineage > * { flex: none; grid-auto-flow: column }
+  .lineage h2 { width: 64px; margin: 0; font-size: 0.8rem }
+  .lineage .family { grid-template-columns: none; grid-auto-columns: 44px; margin: 0 }
+  .instructions { grid-auto-columns: 256px; gap: 12px }
 }

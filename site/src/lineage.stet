@@ -9,10 +9,24 @@ import ./state
 live families =
   state.session.shown().map(rumor => Rumor { tale: rumor.tale, distance: rumor.hops() * hop_time })
 
+const newest_id = "newest-portrait"
+
 pub view Lineage() {
-  <section class="lineage" aria-label="Family resemblance">
+  // An upright screen has room for only a few portraits.
+  task show_newest {
+    run while Window.matches_media("(max-aspect-ratio: 1)")
+    restart on @families, Window.size()
+
+    await next_draw()
+    if not @families.is_empty() { Window.scroll_into_view(newest_id) }
+  }
+
+  // The key has the instructions start at their beginning, however far the portraits were scrolled.
+  <section class="lineage" aria-label="Family resemblance" key={@families.is_empty()}>
     if @families.is_empty() { <Instructions/> }
-    for i, rumor in reverse @families key i { <Family rumor={rumor}/> }
+    for i, rumor in reverse @families key i {
+      <Family rumor={rumor} is_latest={i == @families.size - 1}/>
+    }
   </section>
 }
 
@@ -31,11 +45,11 @@ view Instructions() {
 
 // A portrait waits for the pointer to move. One that appears under a still mouse is entered too,
 // and picking that out would hide the creature unasked.
-view Family(rumor: Rumor) {
+view Family(rumor: Rumor, is_latest: Bool) {
   <h2>"The rumor from {rumor.tale.mark.home.number()}"</h2>
   <ol class="family">
     for hop, telling in rumor.copies() key hop {
-      <li>
+      <li id={if is_latest and hop == rumor.hops() { some(newest_id) } else { none }}>
         <button
           class="plain"
           aria-label={describe(rumor, hop)}
