@@ -104,6 +104,14 @@ test "after Clear, a short phone shows the first instruction again" {
   expect is_in_sight(tab, ".instructions li:first-child")
 }
 
+test "on a short phone, the help opens at its top" {
+  tab = open_page()
+  tab.resize(320, 500)
+  tab.click("Help")
+  wait(500ms)
+  expect is_within(tab.bounding_box(css("dialog h2")), tab.bounding_box(css("dialog")))
+}
+
 // The canvas that a window had on 2027-01-08.
 fn first_camera(width: Int, height: Int) -> Camera {
   if width > height {
