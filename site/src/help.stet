@@ -3,7 +3,13 @@ import widgets/shortcuts
 import ./keyboard
 
 pub view Help() {
-  <Dialog aria-label="How it works" on.close={keyboard.show_help(false)}>
+  // The focus starts on Close, which would leave a short screen scrolled to the end.
+  task show_top {
+    await next_draw()
+    Window.scroll("help", 0, 0)
+  }
+
+  <Dialog id="help" aria-label="How it works" on.close={keyboard.show_help(false)}>
     <h2>"How it works"</h2>
     <p>
       "Draw one line on a balcony. Then hold the red button or Space. It creeps for as long as you do."
