@@ -83,6 +83,20 @@ test "a line that's being drawn isn't lost when another tab saves" {
   expect tab.texts(css("h2")) == ["The rumor from 3C", "The rumor from 2F"]
 }
 
+test "a still pen doesn't move a creature that another tab has just put on another balcony" {
+  set_time_limit(120s)
+  tab = open_page()
+  var picture = picture_of(tale_from(tab, flat_3c), 100)
+  put_up(tab, picture)
+  gestures.point_to(tab, flat_3c.rail())
+  tab.pointer_down()
+  picture.whisper(tale_from(tab, flat_2f))
+  put_up(tab, picture)
+  wait(3s)
+  tab.pointer_up()
+  expect tab.texts(css(".family li")) == ["You", "You"]
+}
+
 // What this tab is doing when another saves, and the rumors that it would have left by itself.
 table Errand     | homes: Str | copy_count: Int {
   about_to_undo  | ""         | 0
