@@ -80,6 +80,14 @@ pub fn Session.new(take picture: Picture) -> Session { Session { picture } }
 
 // Carries on over another picture, with the same line half drawn and the same things held.
 pub fn Session.with_picture(self, take picture: Picture) -> Session {
+  claim identical(result.picture, picture) and identical(result.sketch?.points, @sketch?.points)
+  claim every grip in @grips { grip == :pen or result.grips.has(grip) }
+
+  // A pen that was pressed for one creature isn't handed another.
+  claim if picture.rumors.last()?.tale.mark != @picture.rumors.last()?.tale.mark {
+    not result.grips.has(:pen) and result.sketch?.is_by_creature != true
+  }
+
   Session { picture, sketch: @sketch, grips: @grips }
 }
 
