@@ -53,7 +53,7 @@ It's a web page written in Stet, whose pages are experimental. It has only been 
 - Merging two tabs' pictures keeps each rumor that either has added or moved, and drops only what one of them has taken away or replaced. Their order, and that the page merges the right pictures, are only tested. (saved.stet)
 - Nothing calls Clear without a yes in a dialog, and the page listens for being hidden. These two rely on Stet's experimental model of a page. That no other control wipes the picture is only tested. (app.stet, state.stet)
 
-The proofs about holding and Undo are about one tab's own steps. Another tab's save can also change the picture, divide a hold in two, hand the hold a different creature, or cut a walk back short.
+The proofs about holding and Undo are about one tab's own steps. Another tab's save can also change the picture, divide a hold in two, or cut a walk back short. If it brings a different creature, it's proved that the pen lets go, and no longer counts as pressed on the creature's balcony.
 
 **Checked each time that a route is planned:** it passes at least nine neighbors, tells nobody twice and comes home. The first proof above relies on that check, and a test plans every possible route.
 

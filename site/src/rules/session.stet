@@ -86,9 +86,17 @@ pub fn Session.with_picture(self, take picture: Picture) -> Session {
   // A pen that was pressed for one creature isn't handed another.
   claim if picture.rumors.last()?.tale.mark != @picture.rumors.last()?.tale.mark {
     not result.grips.has(:pen) and result.sketch?.is_by_creature != true
+  } else {
+    identical(result.sketch, @sketch) and result.grips == @grips
   }
 
-  Session { picture, sketch: @sketch, grips: @grips }
+  var sketch = @sketch, grips = @grips
+  if picture.rumors.last()?.tale.mark != @picture.rumors.last()?.tale.mark {
+    if edit sketch is some(line) { line.is_by_creature = false }
+    grips.retain(grip => grip != :pen)
+  }
+
+  Session { picture, sketch, grips }
 }
 
 // The rumors as they're to be painted. A negative distance is a mark that isn't yet fully upright.
