@@ -10,33 +10,46 @@ It's a web page written in Stet, whose pages are experimental. It has only been 
 
 ## The owner's decisions and limits
 
-- **A saved picture looks the same in every later version,** and undoes by the same steps. Only the marks and the holds are saved, so the manners, the routes and the block mustn't change for a rumor that's already saved.
+- **A saved picture looks the same in every later version,** and undoes by the same steps. Only the marks, the holds and the invitations are saved, so the manners, the routes, the way that ties are broken and the block mustn't change for a rumor that's already saved.
 - **In any upright window of 320 by 500 or more,** a balcony is at least 32 by 24 pixels. The block, the sentence and the buttons show without scrolling, and the block keeps its place and size as portraits and sentences come and go.
 - **Three floors tall or wide is enough.** The resemblance matters more, so a copy is never stood on end.
 - **Doodle is enough for drawing by keyboard.** The keys choose the balcony, but not the shape or the way that it sets off.
 - **There's no Redo** for now.
-- **A killed browser may lose its latest work:** the hold that's under way, any line drawn during it, and its last minute of saves. The picture outlasts a reload or a closed tab.
+- **A killed browser may lose its latest work:** the hold that's under way, any line drawn or invitation made during it, and its last minute of saves. The picture outlasts a reload or a closed tab.
 
 ## Using it
 
-- **Draw** one line on any balcony. Or press Doodle, or choose a balcony with the arrows and press D.
+- **Draw** one line on any balcony. Or press Doodle, or choose a balcony with the arrows and press D. A pen that has stayed within 6 screen pixels of its press has drawn no line.
 - **Hold** the red button or Space. Let go, and it waits where it is.
+- **Follow the pencil guide** to see the rest of the creature's route, which way it runs and who's invited. Earlier rumors are paler meanwhile.
+- **Invite** a resident by tapping their balcony, or choose it with the arrows and press I. A tap is a press that's lifted within 0.9 seconds, having drawn no line. Nobody can be invited while a line is being drawn, or while Undo is walking the creature back.
 - **Rest the pen** for 0.9 seconds after drawing a line, and it stands the line up and holds the button.
 - **A pen that has drawn no line** holds the button after 0.9 seconds only if it was pressed on the creature's balcony. That's the one that the creature last reached, or either of the two if it's between rails, as things stood at the press. On any other balcony the pen waits for as long as you like, and then draws. After 0.9 seconds of that, the sentence tells you to draw, or to hold the red button.
-- **Point** at a balcony to see how its resident exaggerates. There are 36 residents, and nine manners among them. Point at one of the small portraits to pick that copy out on the wall.
-- **Undo** (Ctrl+Z or ⌘Z) takes back one hold at a time, and then the line itself.
-- **Save** downloads a PNG. The picture is also kept in the browser, until you **Clear** it.
+- **Point** at a balcony to see how its resident exaggerates. There are 36 residents, and nine manners among them. If they could be invited, the nameplate also shows the copy that they'd make. On a phone, keep a finger on the balcony for a second to look without inviting. Point at one of the small portraits to pick that copy out on the wall.
+- **Undo** (Ctrl+Z or ⌘Z) takes back one hold or invitation at a time, and then the line itself. An invitation during a hold divides that hold in two.
+- **Save** downloads a PNG, with no guide and nothing paled. The picture is also kept in the browser, until you **Clear** it.
+
+## Where an invitation sends it
+
+- Every route goes from neighbor to neighbor, passes nine to fifteen of them, tells nobody twice, and comes home.
+- The route is settled as far as the rail that the creature is at or making for, or else the last invited balcony, if that's further on. An invitation changes only what comes after that, so guests are visited in order.
+- From there it goes to the new guest in the fewest hops that still allow such a route, and then home in the fewest.
+- An invitation is refused if the balcony is home or in the settled part, or if no such route can reach it. The page says which. A refusal changes nothing, and isn't a step for Undo.
 
 ## What was decided here
 
 - The brief's "button" could be the mouse's or one on the page, so both work.
-- A rumor calls first on the neighbor that the pen was traveling toward. The line settles the rest of its route, which passes nine or eleven neighbors. At home it's retold once more, and sits down.
+- A rumor calls first on the neighbor that the pen was traveling toward. Until someone is invited, the line decides the rest of its route, which passes nine or eleven neighbors. At home it's retold once more, and sits down.
+- Of the shortest ways to a guest, a rumor takes one that has the shortest way home. If there are still several, each hop goes down if it can, or else left, right or up, in that order.
+- The sentence names a guest until the creature sets off, and for one hop's time while it creeps.
+- The I key does nothing while the pen is down and could still draw. Once a resting pen is holding the button, the key invites, and so does a second finger's tap.
+- While Undo is walking the creature back, the guide shows the route that it's walking on. Invitations that are undone on the way leave the guide when it stops.
 - A mark of any size stands up at about half a floor, so a finger can draw large on a phone. Size means width or height, whichever is more.
 - There's one creature at a time. A new line ends the last rumor where it stands, and undoing that line brings its creature back.
 - While Undo is walking the creature back, its balcony is where it's seen, and not where it will stop.
 - If there's no creature, a waiting pen is only told to draw, since the red button would do nothing.
 - Outside a dialog, Space always holds the red button. Enter presses the others. Only the arrows repeat when they're held.
-- Tabs share one picture, and their changes are merged. If two move the same rumor before hearing of each other, both versions are kept. Clear removes only what its tab has heard of.
+- Tabs share one picture, and their changes are merged. If two move or steer the same rumor before hearing of each other, both versions are kept. Clear removes only what its tab has heard of.
 - An upright window scrolls its portraits to the newest whenever they change or it's resized. If it's 660 pixels high or less, the title is smaller, and the portraits or the instructions are one row that scrolls sideways.
 - If the device asks for reduced motion, nothing trembles or twitches.
 
