@@ -6,6 +6,7 @@ import ./paint/sheets { Sheets, pen_for }
 import ./rules/block { Balcony, balcony_at }
 import ./rules/geometry { Point }
 import ./rules/residents { manner_at, name_at }
+import ./rules/sketch { longest_slip }
 import ./state
 
 // A hidden tab gets no frames, so a longer gap between two counts as this many milliseconds.
@@ -18,7 +19,7 @@ pub view Easel() {
   fn press(event: PointerEvent) {
     if event.button != 0 or state.session.is_pen_down() { return }
     @pen_id = event.id
-    state.press_pen(on_wall(event))
+    state.press_pen(on_wall(event), slack_for(event))
   }
 
   fn move(event: PointerEvent) {
@@ -48,9 +49,12 @@ view Nameplate(balcony: Balcony) {
   </p>
 }
 
-fn on_wall(event: PointerEvent) -> Point {
-  Camera { width: event.width, height: event.height }.to_wall(Point(event.x, event.y))
+fn camera_under(event: PointerEvent) -> Camera {
+  Camera { width: event.width, height: event.height }
 }
+
+fn on_wall(event: PointerEvent) -> Point { camera_under(event).to_wall(Point(event.x, event.y)) }
+fn slack_for(event: PointerEvent) -> F64 { longest_slip / camera_under(event).scale() }
 
 fn keep_painted(canvas: HTMLCanvasElement) {
   loop { await paint_until_resized(canvas) }

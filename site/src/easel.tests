@@ -64,3 +64,16 @@ test "a creature doesn't leap ahead when the page stalls" {
   wait(4s)
   expect tab.is_visible("It creeps next door…") and tab.texts(css(".family li")) == ["You"]
 }
+
+test "on a small phone a slip of 6 pixels stands nothing up, and a line of 7 does" {
+  set_time_limit(120s)
+  tab = open_page()
+  tab.resize(320, 500)
+  place = camera_of(tab).to_screen(flat_3c.rail())
+  for slip in [3.0, 6.0, 7.0] {
+    tab.finger_down(css("canvas"), place.x.round(), place.y.round())
+    tab.finger_move(css("canvas"), place.x.round() + slip, place.y.round())
+    tab.finger_up()
+    expect tab.is_enabled("Undo") == (slip > 6.0)
+  }
+}

@@ -51,9 +51,9 @@ pub fn doodle() {
   @session.whisper(shape.on(home, tilt: F64(Random.below(100) - 50) / 100.0))
 }
 
-pub fn press_pen(at: Point) {
+pub fn press_pen(at: Point, slack: F64) {
   single_out(none)
-  if not @session.press_pen(at) {
+  if not @session.press_pen(at, slack: slack) {
     toasts.show("Nobody would hear it there. Start on a balcony.")
   }
 }

@@ -116,12 +116,13 @@ pub fn Session.shows(self, telling: Telling) -> Bool {
 pub fn Session.is_pen_down(self) -> Bool { @sketch is not none or @grips.has(:pen) }
 
 // Starts a line. It returns false if there's no balcony there.
-pub fn Session.press_pen(edit self, at: Point) -> ignorable Bool {
+pub fn Session.press_pen(edit self, at: Point, slack: F64 = 0.0) -> ignorable Bool {
   claim if @sketch is some(sketch) {
     sketch.is_by_creature == is_creatures_balcony(old self, sketch.home)
   }
 
-  @sketch = balcony_at(at).map(home => Sketch(home, at, is_by_creature: @has_creature_at(home)))
+  @sketch = balcony_at(at)
+    .map(home => Sketch(home, at, is_by_creature: @has_creature_at(home), slack: slack))
   @sketch is not none
 }
 

@@ -7,6 +7,10 @@ import ./wire { Wire }
 // A pen that stays down and still for this many milliseconds has finished its line.
 pub const rest_time = 900
 
+// A pen that has stayed within this many screen pixels of its press has drawn no line. The extra
+// thousandth keeps rounding from counting a slip of exactly 6.
+pub const longest_slip = 6.001
+
 // A hand that's keeping still wanders this far.
 const tremor = 4.0
 
@@ -20,6 +24,8 @@ pub data Sketch {
   home: Balcony,
   // Whether that was the creature's balcony when the pen was pressed.
   is_by_creature: Bool = false,
+  // How far `longest_slip` reaches on the wall, at the size that the block is shown.
+  slack: F64 = 0.0,
   points: List<Point>,
   resting_place: Point,
   // How long the pen has been still, counting only while that could hold the button.
@@ -28,8 +34,13 @@ pub data Sketch {
   hesitated: Int = 0,
 }
 
-pub fn Sketch.new(home: Balcony, start: Point, is_by_creature: Bool = false) -> Sketch {
-  Sketch { home, is_by_creature, points: [start], resting_place: start }
+pub fn Sketch.new(
+  home: Balcony,
+  start: Point,
+  is_by_creature: Bool = false,
+  slack: F64 = 0.0,
+) -> Sketch {
+  Sketch { home, is_by_creature, slack, points: [start], resting_place: start }
 }
 
 pub fn Sketch.extend(edit self, to: Point) {
@@ -37,17 +48,20 @@ pub fn Sketch.extend(edit self, to: Point) {
   if to.distance_to(@resting_place) > tremor { (@resting_place, @rested) = (to, 0) }
 }
 
+fn Sketch.has_strayed(self) -> Bool { @points.any(point => point.distance_to(@points[0]) > @slack) }
+
 // Whether it would make a mark. That's asked on every frame, so a line that's far too large to be
 // smoothed away isn't smoothed to find out.
 pub fn Sketch.is_line(self) -> Bool {
-  (@points.size >= 2 and Wire(@points).span() > 2.0 * least_span) or @mark() is not none
+  (@points.size >= 2 and @has_strayed() and Wire(@points).span() > 2.0 * least_span)
+    or @mark() is not none
 }
 
 pub fn Sketch.is_hesitant(self) -> Bool { @hesitated >= rest_time and not @is_line() }
 
 // A mouse moves in whole pixels. Those steps are smoothed away, or they'd be exaggerated too.
 pub fn Sketch.mark(self) -> Mark? {
-  if @points.size < 2 { return none }
+  if @points.size < 2 or not @has_strayed() { return none }
   line = Wire(@points)
   count = line.length().to_int_clamped(2, most_steps)
   var tolerance = 0.05

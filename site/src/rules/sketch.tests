@@ -27,3 +27,16 @@ test "however long a line is, its mark passes by each of its corners, and is sma
   expect corners.all(corner => passed.any(point => point.distance_to(corner) < tremor))
   expect line.points.size <= 600
 }
+
+test "a pen has drawn no line until it strays beyond its slack, and then has even if it comes back" {
+  var sketch = Sketch(home, home.rail(), slack: 28.0)
+  for offset in [Point(28.0, 0.0), Point(-28.0, 0.0), Point(19.0, 19.0)] {
+    sketch.extend(home.rail() + offset)
+    expect not sketch.is_line() and sketch.mark() is none
+  }
+
+  for offset in [Point(20.0, 20.0), Point {}] {
+    sketch.extend(home.rail() + offset)
+    expect sketch.is_line() and sketch.mark() is not none
+  }
+}
