@@ -62,8 +62,11 @@ pub fn Balcony.target(self) -> Bounds {
 // Where the middle of the handrail is seen.
 pub fn Balcony.rail(self) -> Point { Point(@wall().left + 60.0, @wall().bottom - 20.0) }
 
-pub fn Balcony.is_next_to(self, other: Balcony) -> Bool {
-  (@bay - other.bay).abs() + (@floor - other.floor).abs() == 1
+// The fewest hops that it takes, if nothing is in the way.
+pub fn Balcony.hops_to(self, other: Balcony) -> Int {
+  (@bay - other.bay).abs() + (@floor - other.floor).abs()
 }
+
+pub fn Balcony.is_next_to(self, other: Balcony) -> Bool { @hops_to(other) == 1 }
 
 pub fn Balcony.neighbors(self) -> List<Balcony> { balconies.filter(other => @is_next_to(other)) }

@@ -7,10 +7,15 @@ import ./geometry { Point }
 pub type Whim = Int where 0 <= it < whim_count
 pub const whim_count = 48
 
-// A route goes from neighbor to neighbor through at least nine other balconies, tells nobody twice,
-// and then comes home.
+// These count the hop home too.
+const fewest_hops = 10
+const most_hops = 16
+
+// A route goes from neighbor to neighbor through nine to fifteen other balconies, tells nobody
+// twice, and then comes home.
 fn is_round_trip(route: [Balcony], home: Balcony) -> Bool {
-  if route.size < 11 or route[0] != home or route[route.size - 1] != home { return false }
+  if not (fewest_hops <= route.size - 1 <= most_hops) { return false }
+  if route[0] != home or route[route.size - 1] != home { return false }
   for i in 1..route.size {
     if not route[i - 1].is_next_to(route[i]) or route[1..i].has(route[i]) { return false }
   }
@@ -39,7 +44,7 @@ pub fn plan(home: Balcony, heading: Point, whim: Whim) -> List<Balcony> {
 fn wander(edit route: List<Balcony>, hops: Int, edit rng: random.Rng) -> Bool {
   (home, here) = (route[0], route[route.size - 1])
   if hops == 0 or here == home { return hops == 0 and here == home }
-  if (here.bay - home.bay).abs() + (here.floor - home.floor).abs() > hops { return false }
+  if here.hops_to(home) > hops { return false }
 
   var choices = here.neighbors().filter(it => not route[1..].has(it))
   rng.shuffle(edit choices)
@@ -49,6 +54,52 @@ fn wander(edit route: List<Balcony>, hops: Int, edit rng: random.Rng) -> Bool {
   for choice in choices {
     route.push(choice)
     if wander(edit route, hops - 1, edit rng) { return true }
+    _ = route.pop()
+  }
+
+  false
+}
+
+// A whole route, which reaches a guest at `stops[guest_hop]`.
+pub data Detour { stops: List<Balcony>, guest_hop: Int }
+
+// Goes on from the settled part of a route to the guest in the fewest hops that still allow a round
+// trip, and then home in the fewest. Saved pictures rely on how its ties are broken.
+pub fn divert(settled: [Balcony], guest: Balcony) -> Detour? {
+  if settled.has(guest) { return none }
+  (home, here) = (settled[0], settled[settled.size - 1])
+
+  // On a grid, every way between two balconies is longer than the shortest by an even number of
+  // hops.
+  for guest_hop in settled.size - 1 + here.hops_to(guest)..most_hops by 2 {
+    for hop_count in fewest_hops..=most_hops by 2 {
+      if guest_hop + guest.hops_to(home) > hop_count { continue }
+      var stops = settled.list()
+      if not call_on(edit stops, guest, guest_hop, hop_count) { continue }
+      is_sound = is_round_trip(stops, home)
+        and settled.size <= guest_hop < stops.size - 1
+        and stops[..settled.size] == settled
+        and stops[guest_hop] == guest
+      if not is_sound { panic("the search keeps to the rules") }
+      return Detour { stops, guest_hop }
+    }
+  }
+
+  none
+}
+
+// Finishes the route so that it reaches the guest and home at exactly these hops. If there's no
+// such way, it returns false and leaves the route as it was.
+fn call_on(edit route: List<Balcony>, guest: Balcony, guest_hop: Int, hop_count: Int) -> Bool {
+  (home, hop) = (route[0], route.size - 1)
+  (goal, goal_hop) = if hop <= guest_hop { (guest, guest_hop) } else { (home, hop_count) }
+  if route[hop].hops_to(goal) > goal_hop - hop { return false }
+  if hop > 0 and route[hop] == home { return hop == hop_count }
+
+  for next in route[hop].neighbors() {
+    if route[1..].has(next) or (next == guest and hop + 1 != guest_hop) { continue }
+    route.push(next)
+    if call_on(edit route, guest, guest_hop, hop_count) { return true }
     _ = route.pop()
   }
 
