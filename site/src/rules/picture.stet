@@ -1,6 +1,6 @@
 // The rumors on the block, and Undo.
 import ./block { Balcony }
-import ./tale { Tale, Telling }
+import ./tale { Refusal, Tale, Telling }
 
 // Distance along a route is measured in milliseconds of creeping. Whole numbers let Undo put a
 // creature back exactly where it was.
@@ -9,14 +9,19 @@ pub const hop_time = 1400
 // How many milliseconds a mark takes to stand up and grow its legs.
 pub const rise_time = 1100
 
-// `starts` has the distance at which each of its runs began.
-pub data Rumor { tale: Frozen<Tale>, distance: Int = 0, starts: List<Int> = [] }
+// A step for Undo is a run, or the invitation of a guest. It has the rumor as it was just before.
+pub data Step { tale: Frozen<Tale>, distance: Int, guest: Balcony? = none }
+
+pub data Rumor { tale: Frozen<Tale>, distance: Int = 0, steps: List<Step> = [] }
 
 pub fn Rumor.full_distance(self) -> Int { (@tale.tellings.size - 1) * hop_time }
 pub fn Rumor.is_home(self) -> Bool { @distance >= @full_distance() }
 
 // How many balconies it has reached, not counting the one that it set out from.
 pub fn Rumor.hops(self) -> Int { max(@distance, 0) / hop_time }
+
+// The rail that it's at, or the one that it's making for if it's between two.
+pub fn Rumor.hop_ahead(self) -> Int { max(@distance, 0).ceil_div(hop_time) }
 
 // The wires that it has left, starting with the mark's own.
 pub fn Rumor.copies(self) -> [Telling] {
@@ -39,11 +44,11 @@ pub fn Rumor.is_at(self, balcony: Balcony) -> Bool {
 pub type Picture { pub readonly rumors: List<Rumor> }
   claim every rumor in @rumors { has_only_gone_forward(rumor) }
 
-// It's somewhere on its route, and each run began no further along than the next.
+// It's somewhere on its route, and each step began no further along than the next.
 spec fn has_only_gone_forward(rumor: Rumor) -> Bool {
-  0 <= rumor.distance <= rumor.full_distance() and every i in 0..rumor.starts.size {
-    0 <= rumor.starts[i] <= rumor.distance
-      and every j in 0..i { rumor.starts[j] <= rumor.starts[i] }
+  0 <= rumor.distance <= rumor.full_distance() and every i in 0..rumor.steps.size {
+    0 <= rumor.steps[i].distance <= rumor.distance
+      and every j in 0..i { rumor.steps[j].distance <= rumor.steps[i].distance }
   }
 }
 
@@ -54,8 +59,14 @@ pub fn Picture.has_creature(self) -> Bool { @rumors.last() is some(rumor) and no
 pub spec fn undone(rumors: [Rumor]) -> [Rumor] {
   latest = rumors.last() else return rumors
   earlier = rumors[..rumors.size - 1]
-  distance = latest.starts.last() else return earlier
-  earlier + [Rumor { ..latest, distance, starts: latest.starts[..latest.starts.size - 1] }]
+  step = latest.steps.last() else return earlier
+  earlier + [
+    Rumor {
+      tale: step.tale,
+      distance: step.distance,
+      steps: latest.steps[..latest.steps.size - 1],
+    },
+  ]
 }
 
 pub fn Picture.whisper(edit self, take tale: Tale) {
@@ -71,7 +82,15 @@ pub fn Picture.set_off(edit self) {
   claim identical(undone(@rumors), old @rumors[..])
 
   edit latest = @rumors.last() else return
-  latest.starts.push(latest.distance)
+  latest.steps.push(Step { tale: latest.tale, distance: latest.distance })
+}
+
+// Steers the latest rumor to a guest, which is one step for Undo.
+pub fn Picture.invite(edit self, guest: Balcony) {
+  edit latest = @rumors.last() else fail Refusal.out_of_reach
+  steered = latest.tale.steered(latest.hop_ahead(), guest)
+  latest.steps.push(Step { tale: latest.tale, distance: latest.distance, guest })
+  latest.tale = Frozen.of(steered)
 }
 
 // Carries the latest run further.
@@ -89,7 +108,7 @@ pub fn Picture.creep(edit self, time: Size) {
   latest.distance += min(time, latest.full_distance() - latest.distance)
 }
 
-// Takes back the latest run, or the mark itself if its creature hasn't run.
+// Takes back the latest run or invitation, or the mark itself if there has been neither.
 pub fn Picture.undo(edit self) {
   claim identical(@rumors[..], undone(old @rumors))
 
@@ -98,5 +117,10 @@ pub fn Picture.undo(edit self) {
   claim every i in 0..old @rumors.size - 1 { identical(@rumors[i], (old @rumors)[i]) }
 
   edit latest = @rumors.last() else return
-  if latest.starts.pop() is some(start) { latest.distance = start } else { _ = @rumors.pop() }
+  if latest.steps.pop() is some(step) {
+    latest.tale = step.tale
+    latest.distance = step.distance
+  } else {
+    _ = @rumors.pop()
+  }
 }

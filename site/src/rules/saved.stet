@@ -1,5 +1,6 @@
-// The picture as it's kept between visits. Only the marks are saved, since the residents will make
-// the same of them again. That has to stay so in every later version, as keepsakes.tests checks.
+// The picture as it's kept between visits. Only the marks, holds and guests are saved, since the
+// residents will make the same of them again. That has to stay so in every later version, as
+// keepsakes.tests checks.
 import json { Json }
 import ./block { balcony_in }
 import ./geometry { Point }
@@ -7,28 +8,51 @@ import ./mark { Mark }
 import ./picture { Picture }
 import ./tale { Tale }
 
+// `runs_before` is how many of the rumor's runs came before it.
+pub data SavedInvitation { bay: Int, floor: Int, runs_before: Int }
+
 // `runs` has how long the button was held each time, in milliseconds.
-pub data SavedRumor { bay: Int, floor: Int, line: List<(F64, F64)>, runs: List<u32> }
+pub data SavedRumor {
+  bay: Int,
+  floor: Int,
+  line: List<(F64, F64)>,
+  runs: List<u32>,
+  invitations: List<SavedInvitation> = [],
+}
+
 pub data Saved { rumors: List<SavedRumor> = [] }
 pub Saved is Json
 
 pub fn Saved.of(picture: Picture) -> Saved {
   rumors = picture.rumors.map(rumor => {
     mark = rumor.tale.mark
-    stops = rumor.starts + [rumor.distance]
+    var runs = List<u32>(), invitations = List<SavedInvitation>()
+    for i, step in rumor.steps {
+      if step.guest is some(guest) {
+        invitations.push(SavedInvitation {
+          bay: guest.bay,
+          floor: guest.floor,
+          runs_before: runs.size,
+        })
+      } else {
+        runs.push(u32((rumor.steps.get(i + 1)?.distance else rumor.distance) - step.distance))
+      }
+    }
+
     SavedRumor {
       bay: mark.home.bay,
       floor: mark.home.floor,
       line: mark.line.points.map(point => (point.x, point.y)),
-      runs: List.filled_by(rumor.starts.size, i => u32(stops[i + 1] - stops[i])),
+      runs,
+      invitations,
     }
   })
 
   Saved { rumors }
 }
 
-// Puts together what this tab and another have each made of the same picture. If both have moved
-// one rumor, both of its versions are kept.
+// Puts together what this tab and another have each made of the same picture. If both have moved or
+// steered one rumor, both of its versions are kept.
 pub fn merge(base: Saved, ours: Saved, theirs: Saved) -> Saved {
   // Whatever either has added is kept, and a rumor only goes if one of them has taken it away.
   claim every rumor: SavedRumor {
@@ -49,14 +73,20 @@ pub fn merge(base: Saved, ours: Saved, theirs: Saved) -> Saved {
 }
 
 // Does it all again, so Undo still works afterward. A mark that nobody could have drawn is left
-// out.
+// out, and so is a guest that nobody could have invited.
 pub fn Saved.replay(self) -> Picture {
   var picture = Picture()
   for rumor in @rumors {
     home = balcony_in(rumor.bay, rumor.floor) else continue
     mark = Mark.of(home, rumor.line.map(((x, y)) => Point(x, y))) else continue
     picture.whisper(Tale(mark))
-    for time in rumor.runs {
+    for run in 0..=rumor.runs.size {
+      for it in rumor.invitations.filter(it => it.runs_before == run) {
+        guest = balcony_in(it.bay, it.floor) else continue
+        picture.invite(guest) catch _ { continue }
+      }
+
+      time = rumor.runs.get(run) else break
       picture.set_off()
       picture.creep(time)
     }

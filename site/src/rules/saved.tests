@@ -1,4 +1,4 @@
-import ./block { Balcony }
+import ./block { Balcony, balconies }
 import ./doodles { Doodle }
 
 test "a picture comes back from JSON exactly" (rumors: [(Doodle, List<u16>); 2]) {
@@ -25,4 +25,35 @@ test "a merge puts this tab's work last, and keeps both versions of a rumor that
   (near, far) = (SavedRumor { ..shared, runs: [100] }, SavedRumor { ..shared, runs: [900] })
   merged = merge(Saved { rumors: [shared] }, Saved { rumors: [near] }, Saved { rumors: [far] })
   expect merged.rumors == [far, near]
+}
+
+type Move = run(u16) | invite(u8)
+
+test "so does a steered one, with each invitation in its place among the runs" (
+  doodle: Doodle,
+  home: u8,
+  moves: [Move; 10],
+) {
+  var picture = Picture()
+  picture.whisper(Tale(doodle.on(balconies[Int(home) % balconies.size])))
+  for move in moves {
+    match move {
+      :run(time) => {
+        picture.set_off()
+        picture.creep(time % 3000)
+      }
+      :invite(place) => picture.invite(balconies[Int(place) % balconies.size]) catch _ { continue }
+    }
+  }
+
+  expect json.decode<Saved>(json.encode(Saved.of(picture))).replay() == picture
+}
+
+test "damaged invitations are left out, and the rest are kept" {
+  invitations = [(0, 9, 0), (0, 1, 0), (6, 4, 0), (1, 1, 7), (2, 2, 0)].map(
+    ((bay, floor, runs_before)) => SavedInvitation { bay, floor, runs_before }
+  )
+  line: List<(F64, F64)> = [(9.0, -150.0), (50.0, -160.0)]
+  saved = Saved { rumors: [SavedRumor { bay: 0, floor: 1, line, runs: [100], invitations }] }
+  expect saved.replay().rumors[0].steps.map(step => step.guest?.number()) == [some("2C"), none]
 }

@@ -47,7 +47,7 @@ pub type Session {
   // Whatever is shown can be walked back to the picture, even after one more Undo.
   claim if @phase is :rewinding(shown) { leads_back(shown, @picture.rumors) }
   claim if @phase is :rising(time_left) {
-    0 < time_left <= rise_time and @picture.rumors.last() is some(rumor) and rumor.starts.is_empty()
+    0 < time_left <= rise_time and @picture.rumors.last() is some(rumor) and rumor.steps.is_empty()
   }
 
 // The rumors as they were when the hold began. If it has changed them, one Undo gives these back.

@@ -54,7 +54,7 @@ test "it creeps until the last grip is let go" {
   session.let_go(space)
   session.advance(100)
   expect distances(session) == [200]
-  expect session.picture.rumors[0].starts == [0]
+  expect session.picture.rumors[0].steps.map(step => step.distance) == [0]
 }
 
 test "a pen that rests stands its line up and holds the button, until it's lifted" {

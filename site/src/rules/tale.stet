@@ -14,7 +14,16 @@ pub data Telling { balcony: Balcony, wire: Wire, foot: Point, perch: Point }
 // The wire where it stands on the wall.
 pub fn Telling.on_rail(self) -> Wire { @wire.moved(@perch - @foot) }
 
-pub type Tale { pub readonly mark: Mark, pub readonly tellings: List<Telling> }
+// Why a resident can't be invited: they're at home or in the settled part, or no route reaches
+// them.
+pub type Refusal = settled | out_of_reach
+
+pub type Tale {
+  pub readonly mark: Mark,
+  pub readonly tellings: List<Telling>,
+  // The positions in `tellings` of those who are invited, in the order that they were asked.
+  pub readonly guest_hops: List<Int> = [],
+}
   // It starts as the mark, on the mark's balcony, and that's where it ends.
   claim @tellings.size >= 11
   claim @tellings[0].balcony == @mark.home and identical(@tellings[0].wire, @mark.wire())
@@ -31,14 +40,31 @@ pub fn Tale.new(mark: Mark) -> Tale {
   claim identical(result.mark, mark)
 
   stops = route.plan(mark.home, mark.heading(), mark.whim())
-  var tellings: List<Telling> = [stand(mark.wire(), mark.home)]
-  for i in 1..stops.size {
+  Tale { mark, tellings: told_along(stops, [stand(mark.wire(), mark.home)]) }
+}
+
+// The tale with one more guest. `reached` is the hop that the creature is at, or is making for.
+pub fn Tale.steered(self, reached: Int, guest: Balcony) -> Tale {
+  settled = @tellings[..=max(reached, @guest_hops.last() else 0)]
+  passed = settled.map(telling => telling.balcony)
+  if passed.has(guest) { fail Refusal.settled }
+  detour = route.divert(passed, guest) else fail Refusal.out_of_reach
+  Tale {
+    mark: @mark,
+    tellings: told_along(detour.stops, settled.list()),
+    guest_hops: @guest_hops + [detour.guest_hop],
+  }
+}
+
+// Adds a copy for each of the stops that hasn't one yet.
+fn told_along(stops: [Balcony], take tellings: List<Telling>) -> List<Telling> {
+  for i in tellings.size..stops.size {
     invariant tellings.size == i and tellings[i - 1].balcony == stops[i - 1]
 
     tellings.push(stand(retell(manner_at(stops[i]), tellings[i - 1].wire), stops[i]))
   }
 
-  Tale { mark, tellings }
+  tellings
 }
 
 fn stand(wire: Wire, balcony: Balcony) -> Telling {

@@ -1,4 +1,7 @@
+import random
 import ./block { balconies, floor_height }
+import ./doodles { Doodle }
+import ./route { flat }
 import ./shapes { knot, mark_on, straight, through, wobble }
 
 test "a slight wobble spans three floors by the ninth balcony, wherever it starts" {
@@ -50,5 +53,32 @@ test "it calls first on the neighbor that the pen was traveling toward" {
   for (end, neighbor) in [((40, 9), "3D"), ((-40, 9), "3B"), ((9, -40), "4C"), ((9, 40), "2C")] {
     tale = Tale(mark_on(Balcony { bay: 2, floor: 3 }, through([(0, 0), (5, 5), end])))
     expect tale.tellings[1].balcony.number() == neighbor
+  }
+}
+
+test "from 1A, 3G is the eighth of fifteen neighbors, and every copy is on its rail and the stage" {
+  tale = Tale(each(Doodle.all).on(flat("1A")))
+  expect tale.steered(0, flat("4G")) fails Refusal.out_of_reach
+  steered = tale.steered(0, flat("3G"))
+  expect steered.guest_hops == [8] and steered.tellings[8].balcony == flat("3G")
+  expect steered.tellings.size == 17
+  for telling in steered.tellings { expect_on_rail_and_stage(telling) }
+}
+
+test "however a scribble is steered, its copies keep growing, on their rails and the stage" (
+  zigzag: [(i8, i8); 4],
+  seed: Int,
+) {
+  var rng = random.new(seed), guests = copy balconies
+  rng.shuffle(edit guests)
+  line = through([(0, 0), (9, 0)] + zigzag.map(((x, y)) => (Int(x), Int(y))))
+  var tale = Tale(mark_on(guests[0], line))
+  for guest in guests[1..9] {
+    tale = tale.steered(0, guest) catch _ { continue }
+  }
+
+  for i in 1..tale.tellings.size {
+    expect tale.tellings[i - 1].wire.span() < tale.tellings[i].wire.span() <= 3.5 * floor_height
+    expect_on_rail_and_stage(tale.tellings[i])
   }
 }
