@@ -41,7 +41,7 @@ It's a web page written in Stet, whose pages are experimental. It has only been 
 - The brief's "button" could be the mouse's or one on the page, so both work.
 - A rumor calls first on the neighbor that the pen was traveling toward. Until someone is invited, the line decides the rest of its route, which passes nine or eleven neighbors. At home it's retold once more, and sits down.
 - Of the shortest ways to a guest, a rumor takes one that has the shortest way home. If there are still several, each hop goes down if it can, or else left, right or up, in that order.
-- The sentence names a guest until the creature sets off, and for one hop's time while it creeps.
+- The sentence names a guest until the next step, and for the first hop's time of a hold that follows.
 - The I key does nothing while the pen is down and could still draw. Once a resting pen is holding the button, the key invites, and so does a second finger's tap.
 - While Undo is walking the creature back, the guide shows the route that it's walking on. Invitations that are undone on the way leave the guide when it stops.
 - A mark of any size stands up at about half a floor, so a finger can draw large on a phone. Size means width or height, whichever is more.

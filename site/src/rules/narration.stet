@@ -1,11 +1,13 @@
 // A sentence on what's happening, or on what to do next.
-import ./picture { Rumor }
+import ./block { Balcony }
+import ./picture { Rumor, hop_time }
 import ./residents { manner_at, name_at }
 import ./session { Session }
+import ./tale { Refusal }
 
 const ordinals: List<Text> = [
   "First", "Second", "Third", "Fourth", "Fifth", "Sixth", "Seventh", "Eighth", "Ninth", "Tenth",
-  "Eleventh",
+  "Eleventh", "Twelfth", "Thirteenth", "Fourteenth", "Fifteenth",
 ]
 
 pub fn narrate(session: Session) -> Text {
@@ -22,6 +24,10 @@ pub fn narrate(session: Session) -> Text {
     return "It has come home, {growth.to_fixed(0)} times the size. Dare you start another?"
   }
 
+  if new_guest(rumor, is_running: session.phase is :running) is some(guest) {
+    return "{name_at(guest)} is invited, and {manner_at(guest).habit}."
+  }
+
   if rumor.hops() > 0 {
     return "{ordinals[rumor.hops() - 1]} balcony: {describe(rumor, rumor.hops())}."
   }
@@ -30,6 +36,19 @@ pub fn narrate(session: Session) -> Text {
     "It creeps next door…"
   } else {
     "It waits, trembling. Keep the button held down."
+  }
+}
+
+// An invitation is news until the next step. If that's a run, it stays for long enough to be read.
+fn new_guest(rumor: Rumor, is_running: Bool) -> Balcony? {
+  step = try rumor.steps.get(rumor.steps.size - if is_running { 2 } else { 1 })
+  if rumor.distance - step.distance < hop_time { step.guest } else { none }
+}
+
+pub fn explain(refusal: Refusal, guest: Balcony) -> Text {
+  match refusal {
+    :settled => "{guest.number()} is home, or on the settled part of the route."
+    :out_of_reach => "No route can reach {guest.number()} and still get home."
   }
 }
 

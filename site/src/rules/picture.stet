@@ -55,6 +55,11 @@ spec fn has_only_gone_forward(rumor: Rumor) -> Bool {
 pub fn Picture.new() -> Picture { Picture { rumors: [] } }
 pub fn Picture.has_creature(self) -> Bool { @rumors.last() is some(rumor) and not rumor.is_home() }
 
+// Whether Undo would leave the creature where it is.
+pub fn Picture.undoes_in_place(self) -> Bool {
+  @rumors.last() is some(rumor) and rumor.steps.last()?.distance == rumor.distance
+}
+
 // What Undo leaves. The claims below use it to say that Undo reverses each change exactly.
 pub spec fn undone(rumors: [Rumor]) -> [Rumor] {
   latest = rumors.last() else return rumors

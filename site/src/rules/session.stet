@@ -173,6 +173,20 @@ pub fn Session.whisper(edit self, mark: Mark) {
   @phase = :rising(rise_time)
 }
 
+// Whether anyone could be invited just now.
+pub fn Session.takes_guests(self) -> Bool {
+  @picture.has_creature() and @sketch is none and @phase is not :rewinding(_)
+}
+
+// It does nothing unless the session takes guests, and fails with a Refusal if this one can't come.
+pub fn Session.invite(edit self, guest: Balcony) {
+  if not @takes_guests() { return }
+  @picture.invite(guest)
+
+  // Whatever is held stays held, and begins a new run.
+  if @phase is :running { @phase = :waiting }
+}
+
 pub fn Session.hold(edit self, grip: Grip) {
   claim every other: Grip {
     @grips.has(other) == (other == grip or old @grips.has(other))
@@ -216,7 +230,8 @@ pub fn Session.undo(edit self) {
   }
 
   if @sketch is none {
-    @phase = :rewinding(@shown())
+    // An invitation moved nothing, so there's nothing to walk back.
+    if not @picture.undoes_in_place() { @phase = :rewinding(@shown()) }
     @picture.undo()
   }
 
