@@ -34,7 +34,7 @@ It's a web page written in Stet, whose pages are experimental. It has only been 
 - Every route goes from neighbor to neighbor, passes nine to fifteen of them, tells nobody twice, and comes home.
 - The route is settled as far as the rail that the creature is at or making for, or else the last invited balcony, if that's further on. An invitation changes only what comes after that, so guests are visited in order.
 - From there it goes to the new guest in the fewest hops that still allow such a route, and then home in the fewest.
-- An invitation is refused if the balcony is home or in the settled part, or if no such route can reach it. The page says which. A refusal changes nothing, and isn't a step for Undo.
+- An invitation is refused if the balcony is home or in the settled part, or if no such route can reach it. The sentence says which. A refusal changes nothing, and isn't a step for Undo.
 
 ## What was decided here
 

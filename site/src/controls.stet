@@ -3,7 +3,6 @@ import icons { Icon }
 import widgets/dialog
 import ./download { download_picture }
 import ./keyboard
-import ./rules/narration { narrate }
 import ./state
 
 fn ask_to_clear() {
@@ -21,7 +20,7 @@ pub view Controls() {
   live is_blank = state.session.picture.rumors.is_empty()
 
   <section class="controls" aria-label="Controls">
-    <p class="narration" role="status">{narrate(state.session)}</p>
+    <p class="narration" role="status">{state.sentence}</p>
     <HoldButton/>
     <div class="tools">
       <button class="ghost" disabled={@is_blank} on.click={state.undo()}>

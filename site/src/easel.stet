@@ -15,16 +15,33 @@ const longest_frame = 100
 pub view Easel() {
   // Only one pointer draws at a time, so a second finger can't spoil the line.
   var pen_id: Int? = none
+  var finger_id: Int? = none
 
   fn press(event: PointerEvent) {
-    if event.button != 0 or state.session.is_pen_down() { return }
-    @pen_id = event.id
-    state.press_pen(on_wall(event), slack_for(event))
+    if event.button != 0 or state.session.sketch is not none { return }
+    if state.session.is_pen_down() {
+      @finger_id = event.id
+      state.press_finger(on_wall(event), slack_for(event))
+    } else {
+      @pen_id = event.id
+      state.press_pen(on_wall(event), slack_for(event))
+    }
   }
 
   fn move(event: PointerEvent) {
     state.point_at(balcony_at(on_wall(event)))
     if @pen_id == event.id { state.move_pen(on_wall(event)) }
+    if @finger_id == event.id { state.move_finger(on_wall(event)) }
+  }
+
+  fn lift(event: PointerEvent) {
+    if @pen_id == event.id { state.lift_pen() }
+    if @finger_id == event.id { state.lift_finger() }
+  }
+
+  fn cancel(event: PointerEvent) {
+    if @pen_id == event.id { state.drop_pen() }
+    if @finger_id == event.id { state.drop_finger() }
   }
 
   <canvas
@@ -33,8 +50,8 @@ pub view Easel() {
     on.pointerdown={press(event)}
     on.pointermove={move(event)}
     on.pointerleave={state.point_at(none)}
-    on.pointerup={if @pen_id == event.id { state.lift_pen() }}
-    on.pointercancel={if @pen_id == event.id { state.drop_pen() }}
+    on.pointerup={lift(event)}
+    on.pointercancel={cancel(event)}
     on.contextmenu={if state.session.is_pen_down() { event.prevent_default() }}
     on.mount={await keep_painted(element)}
   ></canvas>

@@ -5,6 +5,7 @@ import ./paint/camera { Camera }
 import ./rules/block { Balcony }
 import ./rules/geometry { Point }
 import ./rules/picture { Picture }
+import ./rules/route { flat }
 import ./rules/saved { Saved }
 import ./rules/sketch { Sketch }
 import ./rules/tale { Tale }
@@ -75,6 +76,17 @@ pub fn whisper(tab: BrowserTab, home: Balcony) {
   tab.pointer_up()
   tab.hover(hold_button)
   wait(1300ms)
+}
+
+pub fn tap(tab: BrowserTab, number: Str) {
+  point_to(tab, flat(number).rail())
+  tab.pointer_down()
+  tab.pointer_up()
+}
+
+// The picture that the page has saved.
+pub fn saved_picture(tab: BrowserTab) -> Picture {
+  json.decode<Saved>(tab.stored(:local, "picture") else "\{}").replay()
 }
 
 pub fn hold_for(tab: BrowserTab, time: Duration) {

@@ -3,7 +3,7 @@ import widgets/shortcuts { Command, Listener }
 import ./rules/session { Grip }
 import ./state
 
-pub type Action = doodle | step(bays: Int, floors: Int) | undo | help
+pub type Action = doodle | invite | step(bays: Int, floors: Int) | undo | help
 
 pub const commands: List<Command<Action>> = [
   Command { id: Action.step(-1, 0), label: "Choose the balcony to the left", keys: "left" },
@@ -11,6 +11,7 @@ pub const commands: List<Command<Action>> = [
   Command { id: Action.step(0, 1), label: "Choose the balcony above", keys: "up" },
   Command { id: Action.step(0, -1), label: "Choose the balcony below", keys: "down" },
   Command { id: Action.doodle, label: "Doodle on it", keys: "d" },
+  Command { id: Action.invite, label: "Invite its resident", keys: "i" },
   Command { id: Action.undo, label: "Undo", keys: "mod+z" },
   Command { id: Action.help, label: "Show this help", keys: "?" },
 ]
@@ -33,6 +34,7 @@ pub fn key_down(event: KeyEvent) {
   if event.repeat and command is not :step(_, _) { return }
   match command {
     :doodle => state.doodle()
+    :invite => if state.chosen is some(guest) { state.invite(guest) }
     :step(bays, floors) => state.step(bays, floors)
     :undo => state.undo()
     :help => show_help(true)

@@ -2,12 +2,14 @@
 import json
 import storage
 import widgets/toasts
-import ./rules/block { Balcony, balconies, balcony_in }
+import ./rules/block { Balcony, balconies, balcony_at, balcony_in }
 import ./rules/doodles { Doodle }
 import ./rules/geometry { Point }
+import ./rules/narration { explain, narrate }
 import ./rules/picture { Picture }
 import ./rules/saved { Saved, merge }
 import ./rules/session { Grip, Session }
+import ./rules/sketch { Sketch }
 import ./rules/tale { Telling }
 
 const storage_key = "picture"
@@ -24,6 +26,13 @@ pub var singled_out: Telling? = none
 
 var pointed_at: Balcony? = none
 
+// While a resting pen holds the button, a second finger can tap, though it can't draw.
+var finger: Sketch? = none
+
+// Why a guest has just been refused. It isn't a toast, since those would cover the nameplate.
+var refusal: Text? = none
+pub live sentence = @refusal else narrate(@session)
+
 // The balcony whose resident is being introduced.
 pub live chosen = if @session.sketch is some(sketch) {
   some(sketch.home)
@@ -36,6 +45,12 @@ pub live chosen = if @session.sketch is some(sketch) {
 pub fn point_at(balcony: Balcony?) { @pointed_at = balcony }
 pub fn single_out(telling: Telling?) { @singled_out = telling }
 
+// Whatever is done to the picture puts back a copy that's picked out, and the usual sentence.
+fn turn_to_picture() {
+  single_out(none)
+  @refusal = none
+}
+
 // Chooses the next balcony in a direction, if there is one. The first step starts in the middle.
 pub fn step(bays: Int, floors: Int) {
   single_out(none)
@@ -47,12 +62,26 @@ pub fn step(bays: Int, floors: Int) {
 pub fn doodle() {
   home = @chosen else balconies[Random.below(balconies.size)]
   shape = Doodle.all[Random.below(Doodle.all.size)]
-  single_out(none)
+  turn_to_picture()
   @session.whisper(shape.on(home, tilt: F64(Random.below(100) - 50) / 100.0))
 }
 
+pub fn invite(guest: Balcony) {
+  if not @session.takes_guests() { return }
+  turn_to_picture()
+  @session.invite(guest) catch reason { show_refusal(explain(reason, guest)) }
+}
+
+action show_refusal(text: Text) {
+  restart if running
+
+  @refusal = text
+  await sleep(5s)
+  @refusal = none
+}
+
 pub fn press_pen(at: Point, slack: F64) {
-  single_out(none)
+  turn_to_picture()
   if not @session.press_pen(at, slack: slack) {
     toasts.show("Nobody would hear it there. Start on a balcony.")
   }
@@ -62,31 +91,55 @@ pub fn move_pen(to: Point) { @session.move_pen(to) }
 pub fn drop_pen() { @session.drop_pen() }
 
 pub fn lift_pen() {
-  if not @session.lift_pen() {
-    toasts.show("That's too faint to repeat. Drag to draw a line.")
-  }
+  tapped = tapped_by(@session.sketch)
+  if @session.lift_pen() { return }
+  if tapped is some(guest) and @session.picture.has_creature() { return invite(guest) }
+  toasts.show("That's too faint to repeat. Drag to draw a line.")
+}
+
+fn tapped_by(sketch: Sketch?) -> Balcony? {
+  if sketch is some(press) and press.is_tap() { press.home } else { none }
+}
+
+pub fn press_finger(at: Point, slack: F64) {
+  @finger = balcony_at(at).map(home => Sketch(home, at, slack: slack))
+}
+
+pub fn move_finger(to: Point) {
+  if edit @finger is some(press) { press.extend(to) }
+}
+
+pub fn drop_finger() { @finger = none }
+
+pub fn lift_finger() {
+  if tapped_by(@finger.take()) is some(guest) { invite(guest) }
 }
 
 pub fn hold(grip: Grip) {
-  single_out(none)
+  turn_to_picture()
   @session.hold(grip)
 }
 
 pub fn let_go(grip: Grip) { @session.let_go(grip) }
-pub fn interrupt() { @session.interrupt() }
+
+pub fn interrupt() {
+  drop_finger()
+  @session.interrupt()
+}
 
 pub fn undo() {
-  single_out(none)
+  turn_to_picture()
   @session.undo()
 }
 
 pub fn clear() {
-  single_out(none)
+  turn_to_picture()
   @session = Session(Picture())
 }
 
 pub fn advance(time: Size) {
   @session.advance(time)
+  if edit @finger is some(press) { press.age += time }
 
   // A portrait that's removed from under the pointer never hears the pointer leave.
   if @singled_out is some(telling) and not @session.shows(telling) { single_out(none) }

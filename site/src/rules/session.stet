@@ -306,6 +306,7 @@ fn Session.rewind(edit self, time: Size) {
 // balcony.
 fn Session.rest_pen(edit self, time: Size) {
   edit current = @sketch else return
+  current.age += time
   has_creature = current.is_by_creature and @picture.has_creature()
   if not has_creature and not current.is_line() {
     current.hesitated += time

@@ -32,6 +32,8 @@ pub data Sketch {
   rested: Int = 0,
   // How long it has been down with no line to stand up, and no creature to spread.
   hesitated: Int = 0,
+  // How long it has been down in all.
+  age: Int = 0,
 }
 
 pub fn Sketch.new(
@@ -56,6 +58,9 @@ pub fn Sketch.is_line(self) -> Bool {
   (@points.size >= 2 and @has_strayed() and Wire(@points).span() > 2.0 * least_span)
     or @mark() is not none
 }
+
+// Whether it would be a tap, if the pen were lifted now.
+pub fn Sketch.is_tap(self) -> Bool { @age < rest_time and not @is_line() }
 
 pub fn Sketch.is_hesitant(self) -> Bool { @hesitated >= rest_time and not @is_line() }
 

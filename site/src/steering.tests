@@ -1,0 +1,165 @@
+// Inviting, from the tap or the key to what's saved.
+import json
+import test_tabs { BrowserTab, css, wait }
+import ./gestures {
+  camera_of, draw_without_lifting, flat_2f, flat_3c, hold_button, hold_for, open_page, point_to,
+  saved_picture, tap, whisper,
+}
+import ./rules/route { flat }
+import ./rules/saved { Saved }
+
+with test_tabs
+
+const too_faint = "That's too faint to repeat. Drag to draw a line."
+
+fn page_with_creature() -> BrowserTab {
+  tab = open_page()
+  whisper(tab, flat_3c)
+  tab
+}
+
+fn sentence(tab: BrowserTab) -> Text { tab.texts(css(".narration"))[0] }
+
+// For each saved rumor, the balconies that it's invited to.
+fn guests(tab: BrowserTab) -> List<Text> {
+  saved_picture(tab).rumors.map(it => it.steps.filter_map(step => step.guest?.number()).join(" "))
+}
+
+fn finger_down(tab: BrowserTab, number: Str, slip: F64 = 0.0, finger: Int = 1) {
+  place = camera_of(tab).to_screen(flat(number).rail())
+  tab.finger_down(css("canvas"), place.x, place.y, finger: finger)
+  tab.finger_move(css("canvas"), place.x + slip, place.y, finger: finger)
+}
+
+test "a refusal says why and saves nothing, and each invitation is one step for Undo" {
+  set_time_limit(120s)
+  tab = page_with_creature()
+  first = saved_picture(tab)
+  for number in ["3F", "5F"] { tap(tab, number) }
+  expect sentence(tab) == "Captain Moss is invited, and twists everything."
+  before = tab.stored(:local, "picture")
+  for number in ["3E", "3C"] {
+    tap(tab, number)
+    expect sentence(tab) == "{number} is home, or on the settled part of the route."
+  }
+
+  for number in ["2D", "4G"] {
+    tap(tab, number)
+    expect sentence(tab) == "No route can reach {number} and still get home."
+  }
+
+  wait(5s)
+  expect sentence(tab).starts_with("Captain Moss") and not tab.is_visible(too_faint)
+  expect tab.stored(:local, "picture") == before and guests(tab) == ["3F 5F"]
+  for _ in 0..2 { tab.click("Undo") }
+  expect saved_picture(tab) == first
+  tab.click("Undo")
+  expect tab.is_disabled("Undo")
+}
+
+test "a tap during a hold divides it in two, and the steps outlast a reload" {
+  set_time_limit(120s)
+  tab = page_with_creature()
+  first = saved_picture(tab).rumors[0]
+  point_to(tab, flat("1D").rail())
+  tab.key_down("space")
+  wait(700ms)
+  tap(tab, "1D")
+  wait(3800ms)
+  tab.key_up("space")
+  tab.reload()
+  wait(200ms)
+  expect tab.texts(css(".family li")) == ["You", "Mr Banerjee", "Auntie Bo", "Miss Tuttle"]
+
+  tab.click("Undo")
+  wait(2s)
+  at_tap = saved_picture(tab).rumors[0]
+  expect 600 <= at_tap.distance <= 800 and sentence(tab).starts_with("Miss Tuttle is invited")
+  tab.click("Undo")
+  expect saved_picture(tab).rumors.map(it => (it.tale, it.distance))
+    == [(first.tale, at_tap.distance)]
+  tab.click("Undo")
+  expect saved_picture(tab).rumors == [first]
+  tab.click("Undo")
+  expect tab.is_disabled("Undo")
+}
+
+test "on a small phone, a finger that slips invites if it's lifted at once, and not if it stays" {
+  set_time_limit(120s)
+  tab = open_page()
+  tab.resize(320, 500)
+  whisper(tab, flat_3c)
+  (before, canvas) = (tab.stored(:local, "picture"), tab.bounding_box(css("canvas")))
+  for stay in [2s, 1s] {
+    finger_down(tab, "3F", slip: 4.0)
+    wait(stay)
+    tab.finger_up()
+    expect tab.stored(:local, "picture") == before
+  }
+
+  finger_down(tab, "3F", slip: 4.0)
+  wait(each(0s, 700ms))
+  tab.finger_up()
+  expect guests(tab) == ["3F"] and tab.bounding_box(css("canvas")) == canvas
+}
+
+test "the I key invites whoever is chosen, and does nothing with no creature" {
+  set_time_limit(120s)
+  tab = open_page()
+  for key in ["right", "i"] { tab.press(key) }
+  expect tab.is_disabled("Undo") and sentence(tab) == "Draw one small line on any balcony."
+
+  // The mark is still standing up.
+  for key in ["d", "up", "right", "i"] { tab.press(key) }
+  expect guests(tab) == ["4E"] and sentence(tab).starts_with("Miss Finch is invited")
+}
+
+test "nobody is invited while a line is being drawn, or while Undo walks the creature back" {
+  set_time_limit(120s)
+  tab = page_with_creature()
+  hold_for(tab, 4s)
+  tab.click("Undo")
+  tap(tab, "3F")
+  tab.press("i")
+  expect sentence(tab) == "Taking it back…"
+  wait(2s)
+  draw_without_lifting(tab, flat_2f)
+  tab.press("i")
+  finger_down(tab, "3F")
+  tab.finger_up()
+  tab.pointer_up()
+  expect guests(tab) == ["", ""]
+}
+
+test "one finger can tap while another holds, on the red button or on the creature's balcony" {
+  set_time_limit(120s)
+  tab = page_with_creature()
+  if each(true, false) { tab.finger_down(hold_button, 40.0, 20.0) } else { finger_down(tab, "3C") }
+  wait(1200ms)
+  finger_down(tab, "1D", slip: 4.0, finger: 2)
+  tab.finger_up(finger: 2)
+  finger_down(tab, "1C", finger: 2)
+  wait(1s)
+  tab.finger_up(finger: 2)
+  expect tab.is_visible(css(".held"))
+  tab.finger_up()
+  expect guests(tab) == ["1D"] and saved_picture(tab).rumors[0].steps.size == 3
+}
+
+test "another tab hears of an invitation" {
+  set_time_limit(120s)
+  (first, second) = (page_with_creature(), open_page())
+  tap(first, "3F")
+  wait(200ms)
+  expect sentence(second).starts_with("Young Teo is invited") and second.count(css(".family")) == 1
+}
+
+test "if two tabs each invite someone before hearing of the other, both versions are kept" {
+  set_time_limit(120s)
+  tab = page_with_creature()
+  var elsewhere = saved_picture(tab)
+  elsewhere.invite(flat("3F"))
+  tab.store(:local, "picture", json.encode(Saved.of(elsewhere)), is_heard: false)
+  tap(tab, "5C")
+  expect guests(tab) == ["3F", "5C"] and tab.count(css(".family")) == 2
+}
