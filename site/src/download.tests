@@ -1,5 +1,5 @@
 import test_tabs { BrowserTab, becomes_true }
-import ./gestures { flat_2f, flat_3c, hold_for, open_page, whisper }
+import ./gestures { flat_2f, flat_3c, hold_for, open_page, tap, whisper }
 
 with test_tabs
 
@@ -22,4 +22,13 @@ test "Save gives a PNG, which is the same byte for byte after an Undo" {
   expect save(tab) != before
   tab.click("Undo")
   expect save(tab) == before
+}
+
+test "the PNG has no guide, so an invitation doesn't change it" {
+  set_time_limit(120s)
+  tab = open_page()
+  whisper(tab, flat_3c)
+  before = save(tab)
+  tap(tab, "5F")
+  expect tab.is_visible("Captain Moss is invited, and twists everything.") and save(tab) == before
 }

@@ -100,6 +100,7 @@ fn scene_at(clock: F64) -> Scene {
     or Window.matches_media("(prefers-reduced-motion: reduce)")
   Scene {
     rumors,
+    is_guided: true,
     sketch: state.session.sketch,
     singled_out: state.singled_out,
     chosen: state.chosen,

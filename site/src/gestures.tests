@@ -1,8 +1,8 @@
 // What the page tests do with the canvas, and how they read it back.
 import json
-import test_tabs { BrowserTab, css, open_blank_tab, wait }
+import test_tabs { BrowserTab, TestColor, css, open_blank_tab, wait }
 import ./paint/camera { Camera }
-import ./rules/block { Balcony }
+import ./rules/block { Balcony, balconies }
 import ./rules/geometry { Point }
 import ./rules/picture { Picture }
 import ./rules/route { flat }
@@ -105,4 +105,22 @@ pub fn shows_wire(tab: BrowserTab, wire: Wire) -> Bool {
     color = tab.color_at(css("canvas"), pixel.x, pixel.y)
     color.r > color.g + 40
   })
+}
+
+pub fn colors_at(tab: BrowserTab, places: [Point]) -> List<TestColor> {
+  camera = camera_of(tab)
+  places.map(place => camera.to_screen(place)).map(it => tab.color_at(css("canvas"), it.x, it.y))
+}
+
+pub fn is_pencil(color: TestColor) -> Bool { color.r < 150 and (color.r - color.g).abs() < 20 }
+
+// Whether the guide joins these rails, such as "3C 3D 4D", and no others on the whole block.
+pub fn shows_guide(tab: BrowserTab, way: Str) -> Bool {
+  every from in balconies {
+    every to in from.neighbors().filter(it => it.number() > from.number()) {
+      places = [0.2, 0.35, 0.65, 0.8].map(share => from.rail().toward(to.rail(), share))
+      (a, b) = (from.number(), to.number())
+      colors_at(tab, places).any(it => is_pencil(it)) == (way.contains("{a} {b}") or way.contains("{b} {a}"))
+    }
+  }
 }

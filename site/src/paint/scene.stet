@@ -6,15 +6,17 @@ import ../rules/picture { Rumor }
 import ../rules/reactions { reaction_at }
 import ../rules/sketch { Sketch }
 import ../rules/tale { Telling }
-import ./guides { paint_corners, paint_invitation, paint_sketch }
+import ./guides { paint_corners, paint_guests, paint_invitation, paint_sketch, paint_way_ahead }
 import ./households { paint_blind, paint_resident }
 import ./pen { Pen }
 import ./sheets { Sheets, lay }
-import ./wires { paint_living_rumor, paint_rumor, paint_wire }
+import ./wires { paint_living_rumor, paint_margin, paint_rumor, paint_wire }
 
 // All that a frame depends on. `clock` is in milliseconds.
 pub data Scene {
   rumors: List<Rumor>,
+  // Whether a creature has its guide, and is made to stand out from the copies.
+  is_guided: Bool = false,
   sketch: Sketch? = none,
   singled_out: Telling? = none,
   chosen: Balcony? = none,
@@ -23,29 +25,44 @@ pub data Scene {
 
 pub fn paint_scene(pen: Pen, edit sheets: Sheets, scene: Scene) {
   if scene.singled_out is some(telling) {
-    paint_picture(pen, edit sheets, [], scene.clock)
+    paint_picture(pen, edit sheets, Scene { ..scene, rumors: [] })
     pen.global_alpha = 0.09
     for rumor in scene.rumors { paint_rumor(pen, rumor) }
     pen.global_alpha = 1.0
+    if scene.is_guided
+        and scene.rumors.last() is some(rumor)
+        and creature_of(rumor, 0.0) is some(creature) {
+      paint_way_ahead(pen, rumor, creature.place, sheets.pixel)
+      paint_guests(pen, rumor, sheets.pixel)
+    }
+
     paint_wire(pen, telling.on_rail())
   } else {
-    paint_picture(pen, edit sheets, scene.rumors, scene.clock)
+    paint_picture(pen, edit sheets, scene)
   }
 
   paint_guides(pen, scene)
 }
 
-fn paint_picture(pen: Pen, edit sheets: Sheets, rumors: [Rumor], clock: F64) {
+fn paint_picture(pen: Pen, edit sheets: Sheets, scene: Scene) {
+  Scene { rumors, clock, is_guided, .. } = scene
   living = if rumors.last() is some(rumor) { creature_of(rumor, clock) } else { none }
   reactions = balconies.map(balcony => reaction_at(balcony, rumors, living, clock))
-  sheets.put_on_front(if living is none { rumors } else { rumors[..rumors.size - 1] })
+  finished = if living is none { rumors[..] } else { rumors[..rumors.size - 1] }
+  sheets.put_on_front(finished, are_pale: is_guided and living is not none)
 
   lay(pen, sheets.walls)
   for i, balcony in balconies { paint_blind(pen, balcony, reactions[i]) }
   lay(pen, sheets.floors)
   for i, balcony in balconies { paint_resident(pen, balcony, reactions[i]) }
   lay(pen, sheets.front)
-  if living is some(creature) { paint_living_rumor(pen, rumors[rumors.size - 1], creature) }
+  creature = living else return
+  latest = rumors[rumors.size - 1]
+  if not is_guided { return paint_living_rumor(pen, latest, creature) }
+  paint_margin(pen, creature, sheets.pixel)
+  paint_way_ahead(pen, latest, creature.place, sheets.pixel)
+  paint_living_rumor(pen, latest, creature, pixel: sheets.pixel)
+  paint_guests(pen, latest, sheets.pixel)
 }
 
 fn paint_guides(pen: Pen, scene: Scene) {

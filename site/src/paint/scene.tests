@@ -1,17 +1,12 @@
-import test_tabs { BrowserTab, TestColor, css, wait }
+import test_tabs { BrowserTab, wait }
 import ../gestures {
-  camera_of, flat_2f, flat_3c, hold_for, open_page, picture_of, put_up, shows_wire, tale_from,
+  colors_at, flat_2f, flat_3c, hold_for, open_page, picture_of, put_up, shows_wire, tale_from,
   whisper,
 }
 import ../rules/geometry { Point }
 import ../rules/picture { hop_time }
 
 with test_tabs
-
-fn colors_at(tab: BrowserTab, places: [Point]) -> List<TestColor> {
-  camera = camera_of(tab)
-  places.map(place => camera.to_screen(place)).map(it => tab.color_at(css("canvas"), it.x, it.y))
-}
 
 // In how many of the next 20 frames there's a dark gap in the blind, just beside the eyes.
 fn peek_count(tab: BrowserTab, balcony: Balcony) -> Int {

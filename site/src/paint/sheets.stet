@@ -9,7 +9,7 @@ import ./households { resident_cards }
 import ./pen { Pen }
 import ./railings { paint_floors_and_shadows, paint_rails }
 import ./street { paint_street, street_cards }
-import ./wires { paint_rumor }
+import ./wires { paint_pale_rumor, paint_rumor }
 
 // From the back to the front. The blinds go between the first two, and the residents between the
 // last two.
@@ -17,7 +17,10 @@ pub type Sheets {
   pub readonly walls: Pen,
   pub readonly floors: Pen,
   pub readonly front: Pen,
+  // The length on the wall of one pixel on the screen.
+  pub readonly pixel: F64,
   rumors_on_front: List<Rumor>? = none,
+  is_front_pale: Bool = false,
 }
 
 pub fn Sheets.new(camera: Camera) -> Sheets {
@@ -28,18 +31,25 @@ pub fn Sheets.new(camera: Camera) -> Sheets {
   paint_shadows(walls, building_cards() + street_cards(), :level(0.0))
   paint_building(walls)
   paint_floors_and_shadows(floors, resident_cards() + street_cards())
-  Sheets { walls, floors, front: new_sheet(camera) }
+  Sheets { walls, floors, front: new_sheet(camera), pixel: 1.0 / camera.scale() }
 }
 
 // The front sheet has the rails, the street and these rumors. It's painted again if they've
 // changed.
-pub fn Sheets.put_on_front(edit self, rumors: [Rumor]) {
-  if @rumors_on_front is some(painted) and painted[..] == rumors { return }
+pub fn Sheets.put_on_front(edit self, rumors: [Rumor], are_pale: Bool) {
+  if @is_front_pale == are_pale and @rumors_on_front is some(painted) and painted[..] == rumors {
+    return
+  }
+
   pen = @front
   in_pixels(pen, () => pen.clear_rect(0, 0, pen.canvas.width, pen.canvas.height))
   paint_rails(pen)
   paint_street(pen)
-  for rumor in rumors { paint_rumor(pen, rumor) }
+  for rumor in rumors {
+    if are_pale { paint_pale_rumor(pen, rumor, @pixel) } else { paint_rumor(pen, rumor) }
+  }
+
+  @is_front_pale = are_pale
   @rumors_on_front = rumors.list()
 }
 

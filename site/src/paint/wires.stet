@@ -28,20 +28,46 @@ fn ancestors(rumor: Rumor) -> List<Strand> {
   rumor.copies()[..rumor.hops()].map(telling => Strand.thin(telling.on_rail()))
 }
 
-pub fn paint_living_rumor(pen: Pen, rumor: Rumor, creature: Creature) {
+// Paints an earlier rumor while there's a creature. It's solid pink, since see-through wires would
+// add up to red in a tangle. `pixel` is the length on the wall of one on the screen.
+pub fn paint_pale_rumor(pen: Pen, rumor: Rumor, pixel: F64) {
+  pen.global_alpha = 0.5
+  paint_tracks(pen, rumor.copies().map(telling => telling.perch))
+  pen.global_alpha = 1.0
+  for strand in ancestors(rumor) + [Strand.thick(rumor.latest().on_rail())] {
+    trace_strand(pen, strand, Point {})
+    stroke(pen, "rgb(238 156 156)", max(strand.width, 0.7 * pixel))
+  }
+}
+
+// The creature is bolder than any copy, by a little more than `pixel`.
+pub fn paint_living_rumor(pen: Pen, rumor: Rumor, creature: Creature, pixel: F64 = 0.0) {
   if rumor.distance > 0 {
     paint_tracks(pen, rumor.copies().map(telling => telling.perch) + [creature.place])
   }
 
   var strands = ancestors(rumor)
   if creature.shed is some(wire) { strands.push(Strand.thin(wire)) }
-  body = Strand { ..Strand.thick(creature.body), redness: creature.redness }
-  for leg in creature.legs {
-    toe = leg.foot + Point((leg.foot.x - leg.hip.x) * 0.12, 0.0)
-    strands.push(Strand { points: [leg.hip, leg.knee, leg.foot, toe], width: 0.5 * body.width })
-  }
+  paint_strands(pen, strands + strands_of(creature, pixel))
+}
 
-  paint_strands(pen, strands + [body])
+// A white margin, which sets the creature off from the earlier rumors behind it.
+pub fn paint_margin(pen: Pen, creature: Creature, pixel: F64) {
+  for strand in strands_of(creature, pixel) {
+    trace_strand(pen, strand, Point {})
+    stroke(pen, "rgb(255 255 255 / {0.9 * creature.redness})", strand.width + 5.0 * pixel)
+  }
+}
+
+// Its legs, and then its body.
+fn strands_of(creature: Creature, pixel: F64) -> List<Strand> {
+  width = Strand.thick(creature.body).width + 1.3 * pixel * creature.redness
+  legs = creature.legs.map(leg => {
+    toe = leg.foot + Point((leg.foot.x - leg.hip.x) * 0.12, 0.0)
+    Strand { points: [leg.hip, leg.knee, leg.foot, toe], width: 0.5 * width }
+  })
+
+  legs + [Strand { points: creature.body.points, width, redness: creature.redness }]
 }
 
 pub fn paint_wire(pen: Pen, wire: Wire) { paint_strands(pen, [Strand.thick(wire)]) }

@@ -31,8 +31,8 @@ fn redness_along(tab: BrowserTab, wire: Wire) -> List<Int> {
 }
 
 // In how many of the next ten frames the wire's edge has moved since the frame before.
-fn shake_count(tab: BrowserTab, wire: Wire) -> Int {
-  edge = wire.moved(Point(1.5, 0.0))
+fn shake_count(tab: BrowserTab, wire: Wire, half_width: F64 = 2.4) -> Int {
+  edge = wire.moved(Point(half_width, 0.0))
   var count = 0, before = redness_along(tab, edge)
   for _ in 0..10 {
     wait(100ms)
@@ -79,7 +79,7 @@ test "a copy that it has left keeps still" {
   set_time_limit(120s)
   tab = open_page()
   shed = creature_at(tab, hop_time + 800).shed else panic("it has left a rail")
-  expect shows_wire(tab, shed) and shake_count(tab, shed) == 0
+  expect shows_wire(tab, shed) and shake_count(tab, shed, half_width: 1.5) == 0
 }
 
 test "a line is gray pencil while it's drawn, and then stands up red on six legs" {
