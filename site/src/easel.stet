@@ -1,5 +1,6 @@
 // The canvas, its pointer, and the loop that keeps it painted.
 import browser
+import ./lineage { Portrait }
 import ./paint/camera { Camera }
 import ./paint/scene { Scene, paint_scene }
 import ./paint/sheets { Sheets, pen_for }
@@ -63,6 +64,11 @@ view Nameplate(balcony: Balcony) {
     <small>{balcony.number()}</small>
     <strong>{name_at(balcony)}</strong>
     <em>{manner_at(balcony).habit}</em>
+    if state.preview is some(wire) {
+      <span role="img" aria-label="The copy that {name_at(balcony)} would make">
+        <Portrait wire={wire}/>
+      </span>
+    }
   </p>
 }
 

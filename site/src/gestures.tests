@@ -120,7 +120,8 @@ pub fn shows_guide(tab: BrowserTab, way: Str) -> Bool {
     every to in from.neighbors().filter(it => it.number() > from.number()) {
       places = [0.2, 0.35, 0.65, 0.8].map(share => from.rail().toward(to.rail(), share))
       (a, b) = (from.number(), to.number())
-      colors_at(tab, places).any(it => is_pencil(it)) == (way.contains("{a} {b}") or way.contains("{b} {a}"))
+      colors_at(tab, places).any(it => is_pencil(it))
+        == (way.contains("{a} {b}") or way.contains("{b} {a}"))
     }
   }
 }

@@ -69,7 +69,7 @@ view Family(rumor: Rumor, is_latest: Bool) {
   </ol>
 }
 
-view Portrait(wire: Wire) {
+pub view Portrait(wire: Wire) {
   points = wire.scaled_to(48.0).points.map(it => "{it.x.to_fixed(1)},{it.y.to_fixed(1)}")
 
   <svg viewBox="-30 -30 60 60" aria-hidden="true"><polyline points={points.join(" ")}/></svg>

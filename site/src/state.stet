@@ -10,7 +10,8 @@ import ./rules/picture { Picture }
 import ./rules/saved { Saved, merge }
 import ./rules/session { Grip, Session }
 import ./rules/sketch { Sketch }
-import ./rules/tale { Telling }
+import ./rules/tale { Tale, Telling }
+import ./rules/wire { Wire }
 
 const storage_key = "picture"
 
@@ -40,6 +41,25 @@ pub live chosen = if @session.sketch is some(sketch) {
   some(telling.balcony)
 } else {
   @pointed_at
+}
+
+// All that an invitation would depend on. It changes at most once a hop, so `preview` isn't worked
+// out again on every frame. A pen that has drawn no line is still only pointing.
+live prospect: (Frozen<Tale>, Int, Balcony)? = if @session.picture.has_creature()
+    and @session.phase is not :rewinding(_)
+    and @session.sketch?.is_line() != true
+    and @chosen is some(guest)
+    and @session.picture.rumors.last() is some(rumor) {
+  (rumor.tale, rumor.hop_ahead(), guest)
+} else {
+  none
+}
+
+// The copy that the chosen resident would make if they were invited now.
+pub live preview: Wire? = if @prospect is some((tale, reached, guest)) {
+  tale.copy_by(reached, guest)
+} else {
+  none
 }
 
 pub fn point_at(balcony: Balcony?) { @pointed_at = balcony }

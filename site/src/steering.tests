@@ -3,8 +3,10 @@ import json
 import test_tabs { BrowserTab, css, wait }
 import ./gestures {
   camera_of, draw_without_lifting, flat_2f, flat_3c, hold_button, hold_for, open_page, point_to,
-  saved_picture, tap, whisper,
+  saved_picture, shows_guide, tap, whisper,
 }
+import ./rules/geometry { Point }
+import ./rules/residents { name_at }
 import ./rules/route { flat }
 import ./rules/saved { Saved }
 
@@ -162,4 +164,84 @@ test "if two tabs each invite someone before hearing of the other, both versions
   tab.store(:local, "picture", json.encode(Saved.of(elsewhere)), is_heard: false)
   tap(tab, "5C")
   expect guests(tab) == ["3F", "5C"] and tab.count(css(".family")) == 2
+}
+
+fn preview_at(tab: BrowserTab, number: Str) -> Text? {
+  point_to(tab, flat(number).rail())
+  expect tab.texts(css(".nameplate small")) == [number]
+  if tab.count(css(".nameplate polyline")) == 0 { return none }
+  tab.attribute(css(".nameplate polyline"), "points")
+}
+
+fn portrait_by(tab: BrowserTab, number: Str) -> Text? {
+  tab.attribute(css("button[aria-label^='{name_at(flat(number))}'] polyline"), "points")
+}
+
+test "the portrait that shows before each tap is the copy that's left, along the guide's rails" {
+  set_time_limit(180s)
+  tab = open_page()
+  for i, x in [30.0, 15.0, -20.0] {
+    point_to(tab, flat_3c.rail() + Point(x, if i == 1 { -12.0 } else { -35.0 }))
+    if i == 0 { tab.pointer_down() }
+  }
+
+  tab.pointer_up()
+  wait(1300ms)
+  expect saved_picture(tab).rumors[0].tale.tellings[1].balcony == flat("3B")
+  previews = ["3F", "5F", "5C"].map(number => {
+    preview = preview_at(tab, number)
+    tap(tab, number)
+    expect preview is not none and preview_at(tab, number) is none
+    preview
+  })
+
+  wait(200ms)
+  way = "3C 3D 3E 3F 4F 5F 5E 5D 5C 4C 3C"
+  expect shows_guide(tab, way) and saved_picture(tab).rumors[0].distance == 0
+  hold_for(tab, 15s)
+  expect tab.texts(css(".family li"))[1..] == way.words().list()[1..].map(it => name_at(flat(it)))
+  expect ["3F", "5F", "5C"].map(number => portrait_by(tab, number)) == previews
+}
+
+test "there's no portrait for anyone who couldn't be invited now" {
+  set_time_limit(120s)
+  tab = open_page()
+  expect preview_at(tab, "5C") is none
+  whisper(tab, flat_3c)
+  for number in ["3F", "5F"] { tap(tab, number) }
+  for number in ["3E", "3C", "2D", "4G"] { expect preview_at(tab, number) is none }
+  hold_for(tab, 3s)
+  tab.click("Undo")
+  expect preview_at(tab, "5C") is none
+  wait(1s)
+  expect preview_at(tab, "5C") is not none
+  draw_without_lifting(tab, flat("5C"))
+  expect preview_at(tab, "5C") is none
+}
+
+test "the portrait keeps up with a creature that moves while the pointer keeps still" {
+  set_time_limit(120s)
+  tab = page_with_creature()
+  at_first = preview_at(tab, "4C")
+  tab.key_down("space")
+  wait(700ms)
+  later = tab.attribute(css(".nameplate polyline"), "points")
+  tab.press("i")
+  wait(3800ms)
+  expect at_first is not none and at_first != later and portrait_by(tab, "4C") == later
+}
+
+test "on a small phone, a finger that stays on a balcony shows the portrait, clear of the others" {
+  set_time_limit(120s)
+  tab = open_page()
+  tab.resize(320, 500)
+  whisper(tab, flat_3c)
+  canvas = tab.bounding_box(css("canvas"))
+  finger_down(tab, "3F", slip: 4.0)
+  wait(1s)
+  portrait = tab.bounding_box(css(".nameplate svg"))
+  corner =
+    camera_of(tab).to_wall(Point(portrait.x - canvas.x, portrait.y + portrait.height - canvas.y))
+  expect portrait.width >= 44.0 and tab.bounding_box(css("canvas")) == canvas
+  expect corner.x > flat("5F").target().right and corner.y < flat("4G").target().top
 }

@@ -56,6 +56,12 @@ pub fn Tale.steered(self, reached: Int, guest: Balcony) -> Tale {
   }
 }
 
+// The copy that a guest would make if they were invited, or none if they'd be refused.
+pub fn Tale.copy_by(self, reached: Int, guest: Balcony) -> Wire? {
+  tale = @steered(reached, guest) catch _ { return none }
+  tale.tellings[tale.guest_hops[tale.guest_hops.size - 1]].wire
+}
+
 // Adds a copy for each of the stops that hasn't one yet.
 fn told_along(stops: [Balcony], take tellings: List<Telling>) -> List<Telling> {
   for i in tellings.size..stops.size {
