@@ -1,6 +1,6 @@
 // Puts one frame of the picture together.
 import browser
-import ../rules/block { Balcony, balconies }
+import ../rules/block { Balcony, balconies, floor_height }
 import ../rules/creature { creature_of }
 import ../rules/picture { Rumor }
 import ../rules/reactions { reaction_at }
@@ -59,8 +59,12 @@ fn paint_picture(pen: Pen, edit sheets: Sheets, scene: Scene) {
   creature = living else return
   latest = rumors[rumors.size - 1]
   if not is_guided { return paint_living_rumor(pen, latest, creature) }
-  paint_margin(pen, creature, sheets.pixel)
+
+  // The guide would swamp a small creature, and a large one's margin would wipe out the guide.
+  is_small = creature.body.span() < floor_height
+  if not is_small { paint_margin(pen, creature, sheets.pixel) }
   paint_way_ahead(pen, latest, creature.place, sheets.pixel)
+  if is_small { paint_margin(pen, creature, sheets.pixel) }
   paint_living_rumor(pen, latest, creature, pixel: sheets.pixel)
   paint_guests(pen, latest, sheets.pixel)
 }
