@@ -6,6 +6,7 @@ import ./paint/scene { Scene, paint_scene }
 import ./paint/sheets { Sheets, pen_for }
 import ./rules/block { Balcony, balcony_at }
 import ./rules/geometry { Point }
+import ./rules/picture { Rumor }
 import ./rules/residents { manner_at, name_at }
 import ./rules/sketch { longest_slip }
 import ./state
@@ -100,7 +101,8 @@ fn paint_until_resized(canvas: HTMLCanvasElement) {
 
 // The clock is left out when nothing moves, so that a still picture isn't painted over and over.
 fn scene_at(clock: F64) -> Scene {
-  rumors = state.session.shown()
+  // Steps aren't painted, and comparing their tales on every frame would be slow.
+  rumors = state.session.shown().map(rumor => Rumor { tale: rumor.tale, distance: rumor.distance })
   is_still = (rumors.last()?.is_home() else false)
     or state.singled_out is not none
     or Window.matches_media("(prefers-reduced-motion: reduce)")

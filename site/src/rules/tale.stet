@@ -45,10 +45,8 @@ pub fn Tale.new(mark: Mark) -> Tale {
 
 // The tale with one more guest. `reached` is the hop that the creature is at, or is making for.
 pub fn Tale.steered(self, reached: Int, guest: Balcony) -> Tale {
-  settled = @tellings[..=max(reached, @guest_hops.last() else 0)]
-  passed = settled.map(telling => telling.balcony)
-  if passed.has(guest) { fail Refusal.settled }
-  detour = route.divert(passed, guest) else fail Refusal.out_of_reach
+  settled = @settled(reached)
+  detour = detour_from(settled, guest)
   Tale {
     mark: @mark,
     tellings: told_along(detour.stops, settled.list()),
@@ -58,8 +56,23 @@ pub fn Tale.steered(self, reached: Int, guest: Balcony) -> Tale {
 
 // The copy that a guest would make if they were invited, or none if they'd be refused.
 pub fn Tale.copy_by(self, reached: Int, guest: Balcony) -> Wire? {
-  tale = @steered(reached, guest) catch _ { return none }
-  tale.tellings[tale.guest_hops[tale.guest_hops.size - 1]].wire
+  settled = @settled(reached)
+  detour = detour_from(settled, guest) catch _ { return none }
+
+  // This runs as the pointer moves, so it stands nothing up, and goes no further than the guest.
+  var wire = settled[settled.size - 1].wire
+  for hop in settled.size..=detour.guest_hop { wire = retell(manner_at(detour.stops[hop]), wire) }
+  wire
+}
+
+fn Tale.settled(self, reached: Int) -> [Telling] {
+  @tellings[..=max(reached, @guest_hops.last() else 0)]
+}
+
+fn detour_from(settled: [Telling], guest: Balcony) -> route.Detour {
+  passed = settled.map(telling => telling.balcony)
+  if passed.has(guest) { fail Refusal.settled }
+  route.divert(passed, guest) else fail Refusal.out_of_reach
 }
 
 // Adds a copy for each of the stops that hasn't one yet.

@@ -82,3 +82,22 @@ test "however a scribble is steered, its copies keep growing, on their rails and
     expect_on_rail_and_stage(tale.tellings[i])
   }
 }
+
+test "the copy that's foretold is the one that a guest makes, and there's none for a refusal" (
+  doodle: Doodle,
+  home: u8,
+  invitations: [(u8, u8); 6],
+) {
+  var tale = Tale(doodle.on(balconies[Int(home) % balconies.size])), reached = 0
+  for (hops, place) in invitations {
+    guest = balconies[Int(place) % balconies.size]
+    reached = min(reached + Int(hops) % 3, tale.tellings.size - 1)
+    foretold = tale.copy_by(reached, guest)
+    tale = tale.steered(reached, guest) catch _ {
+      expect foretold is none
+      continue
+    }
+
+    expect foretold == tale.tellings.first_where(it => it.balcony == guest)?.wire
+  }
+}
