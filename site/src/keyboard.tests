@@ -49,6 +49,8 @@ test "the help opens and closes" {
   expect tab.has_text(role(:dialog), "Doodle on it")
   expect tab.has_text(role(:dialog), "A pen that rests after drawing a line stands it up")
   expect tab.has_text(role(:dialog), "only holds if you pressed it on the creature's balcony")
+  expect tab.has_text(role(:dialog), "To invite a resident, tap their balcony")
+  expect tab.has_text(role(:dialog), "Invite its resident")
   tab.click("Close")
   expect not tab.is_visible(role(:dialog))
 }

@@ -1,6 +1,6 @@
 // What fits in the window, and how large the block is.
 import test_tabs { BoundingBox, BrowserTab, css, wait }
-import ./gestures { camera_of, hold_button, open_page, put_up, whisper }
+import ./gestures { camera_of, hold_button, open_page, put_up, tap, whisper }
 import ./paint/camera { Camera }
 import ./rules/block { Balcony, bay_width, floor_height }
 import ./rules/keepsakes { five_doodles, opened }
@@ -92,6 +92,18 @@ test "every portrait can be scrolled to, and the next new one still shows" {
   expect seen.size == 59 and not is_in_sight(tab, newest_portrait)
   tab.click("Doodle")
   expect is_in_sight(tab, newest_portrait)
+}
+
+test "an invitation leaves the portraits where they were scrolled to" {
+  set_time_limit(120s)
+  tab = open_page()
+  tab.resize(320, 500)
+  put_up(tab, opened(five_doodles))
+  whisper(tab, Balcony { bay: 2, floor: 3 })
+  tab.scroll_by(css(".lineage"), 900.0, 0.0)
+  tap(tab, "3F")
+  wait(200ms)
+  expect tab.has_text(css(".narration"), "is invited") and not is_in_sight(tab, newest_portrait)
 }
 
 test "after Clear, a short phone shows the first instruction again" {

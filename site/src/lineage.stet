@@ -9,13 +9,16 @@ import ./state
 live families =
   state.session.shown().map(rumor => Rumor { tale: rumor.tale, distance: rumor.hops() * hop_time })
 
+// An invitation changes a rumor's tale, but not these.
+live portraits = @families.map(rumor => rumor.copies().list())
+
 const newest_id = "newest-portrait"
 
 pub view Lineage() {
   // An upright screen has room for only a few portraits.
   task show_newest {
     run while Window.matches_media("(max-aspect-ratio: 1)")
-    restart on @families, Window.size()
+    restart on @portraits, Window.size()
 
     await next_draw()
     if not @families.is_empty() { Window.scroll_into_view(newest_id) }
@@ -36,8 +39,11 @@ view Instructions() {
       <strong>"Whisper."</strong>" A line that you draw on a balcony stands up and grows legs."
     </li>
     <li>
-      <strong>"Hold."</strong>
-      " It sets off the way that your pen went, and each neighbor adds something."
+      <strong>"Invite."</strong>
+      " Tap a balcony, or press I on it, and the pencil guide will go that way."
+    </li>
+    <li>
+      <strong>"Hold,"</strong>" and each neighbor adds something."
     </li>
     <li><strong>"Let go"</strong>" when you lose your nerve, or it will find its way home."</li>
   </ol>

@@ -245,3 +245,7 @@ test "on a small phone, a finger that stays on a balcony shows the portrait, cle
   expect portrait.width >= 44.0 and tab.bounding_box(css("canvas")) == canvas
   expect corner.x > flat("5F").target().right and corner.y < flat("4G").target().top
 }
+
+test "the opening instructions teach it" {
+  expect open_page().has_text(css(".instructions"), "Tap a balcony, or press I on it")
+}
