@@ -22,6 +22,12 @@ const doodles_survey: Str = embed "keepsakes/doodles.txt"
 const oddities: Str = embed "keepsakes/oddities.json"
 const oddities_survey: Str = embed "keepsakes/oddities.txt"
 
+// These have tied ways, a longest route, and guests who were invited before a hold, just short of a
+// rail, on it, past it and last of all.
+const steered: Str = embed "keepsakes/steered.json"
+const steered_survey: Str = embed "keepsakes/steered.txt"
+const steered_ways: Str = embed "keepsakes/steered_ways.txt"
+
 pub fn opened(text: Str) -> Picture { json.decode<Saved>(text).replay() }
 
 // Every copy, and then what's left before each Undo, with the creature where it waits.
@@ -90,6 +96,30 @@ test "the saved wobble takes its old way home, and fifteen Undos empty the pictu
 
 test "odd saved lines have the same copies in the same places, and undo by the same steps" {
   expect_unchanged(oddities, oddities_survey)
+}
+
+test "a steered picture has the same copies in the same places, and undoes by the same steps" {
+  expect_unchanged(steered, steered_survey)
+  expect Saved.of(opened(steered)) == json.decode<Saved>(steered)
+}
+
+// The whole route before each Undo, with a star for each guest.
+fn ways_ahead(take picture: Picture) -> List<Text> {
+  var ways = List<Text>()
+  while picture.rumors.last() is some(rumor) {
+    stops = List.filled_by(rumor.tale.tellings.size, i => {
+      "{rumor.tale.tellings[i].balcony.number()}{if rumor.tale.guest_hops.has(i) { "*" } else { "" }}"
+    })
+
+    ways.push(stops.join(" "))
+    picture.undo()
+  }
+
+  ways
+}
+
+test "a steered picture has the same way ahead before each Undo" {
+  expect ways_ahead(opened(steered)) == steered_ways.lines().map(line => copy line)
 }
 
 test "every route that a saved rumor could have taken passes the same rails and manners" {
