@@ -43,6 +43,7 @@ pub fn Rumor.is_at(self, balcony: Balcony) -> Bool {
 // Only the last rumor has a creature. The others are just their copies.
 pub type Picture { pub readonly rumors: List<Rumor> }
   claim every rumor in @rumors { has_only_gone_forward(rumor) }
+  claim every rumor in @rumors { has_kept_its_past(rumor) }
 
 // It's somewhere on its route, and each step began no further along than the next.
 spec fn has_only_gone_forward(rumor: Rumor) -> Bool {
@@ -50,6 +51,41 @@ spec fn has_only_gone_forward(rumor: Rumor) -> Bool {
     0 <= rumor.steps[i].distance <= rumor.distance
       and every j in 0..i { rumor.steps[j].distance <= rumor.steps[i].distance }
   }
+}
+
+// Two tales have the same copies as far as the rail that a creature at this distance is at or
+// making for.
+pub spec fn go_alike(one: Tale, other: Tale, distance: Int) -> Bool {
+  identical(one.mark, other.mark)
+    and distance <= (one.tellings.size - 1) * hop_time
+    and distance <= (other.tellings.size - 1) * hop_time
+    and every i in 0..min(one.tellings.size, other.tellings.size) {
+      if i == 0 or (i - 1) * hop_time < distance { identical(one.tellings[i], other.tellings[i]) }
+    }
+}
+
+// No step has changed the way that it had already come.
+spec fn has_kept_its_past(rumor: Rumor) -> Bool {
+  every i, step in rumor.steps {
+    go_alike(step.tale.value, rumor.tale.value, step.distance) and every j in 0..i {
+      go_alike(rumor.steps[j].tale.value, step.tale.value, rumor.steps[j].distance)
+    }
+  }
+}
+
+// Only the way ahead differs, and it has this guest after those that it had.
+pub spec fn is_steered(was: Rumor, now: Rumor, guest: Balcony) -> Bool {
+  (before, after) = (was.tale.value, now.tale.value)
+  now.distance == was.distance
+    and go_alike(before, after, was.distance)
+    and every hop in before.guest_hops {
+      hop < after.tellings.size
+        and every i in 0..=hop { identical(after.tellings[i], before.tellings[i]) }
+    }
+    and after.guest_hops.last() is some(hop)
+    and after.guest_hops == before.guest_hops + [hop]
+    and after.tellings[hop].balcony == guest
+    and (hop - 1) * hop_time >= was.distance
 }
 
 pub fn Picture.new() -> Picture { Picture { rumors: [] } }
@@ -92,6 +128,13 @@ pub fn Picture.set_off(edit self) {
 
 // Steers the latest rumor to a guest, which is one step for Undo.
 pub fn Picture.invite(edit self, guest: Balcony) {
+  claim if fails { identical(self, old self) } else { identical(undone(@rumors), old @rumors[..]) }
+  claim @rumors.size == old @rumors.size
+  claim every i in 0..@rumors.size - 1 { identical(@rumors[i], (old @rumors)[i]) }
+  claim if succeeds {
+    (old @rumors).last() is some(was) and is_steered(was, @rumors[@rumors.size - 1], guest)
+  }
+
   edit latest = @rumors.last() else fail Refusal.out_of_reach
   steered = latest.tale.steered(latest.hop_ahead(), guest)
   latest.steps.push(Step { tale: latest.tale, distance: latest.distance, guest })
@@ -103,6 +146,7 @@ pub fn Picture.creep(edit self, time: Size) {
   claim identical(undone(@rumors), undone(old @rumors))
   claim if (old @rumors).last() is some(was) {
     @rumors[@rumors.size - 1].distance == min(was.distance + time, was.full_distance())
+      and identical(@rumors[@rumors.size - 1].tale, was.tale)
   }
 
   // A creature never disturbs what earlier rumors left.

@@ -23,10 +23,17 @@ fn is_round_trip(route: [Balcony], home: Balcony) -> Bool {
   true
 }
 
+pub spec fn tells_nobody_twice(route: [Balcony]) -> Bool {
+  every i in 1..route.size {
+    every j in 1..i { route[j] != route[i] }
+  }
+}
+
 // The first call is on the neighbor who's nearest to `heading`, and `whim` settles the rest.
 pub fn plan(home: Balcony, heading: Point, whim: Whim) -> List<Balcony> {
-  claim result.size >= 11 and result[0] == home and result[result.size - 1] == home
+  claim 11 <= result.size <= 17 and result[0] == home and result[result.size - 1] == home
   claim every i in 1..result.size { result[i - 1].is_next_to(result[i]) }
+  claim tells_nobody_twice(result)
 
   first = home.neighbors().max_by(it => (it.rail() - home.rail()).unit().dot(heading))
     else panic("everyone has a neighbor")
@@ -66,6 +73,16 @@ pub data Detour { stops: List<Balcony>, guest_hop: Int }
 // Goes on from the settled part of a route to the guest in the fewest hops that still allow a round
 // trip, and then home in the fewest. Saved pictures rely on how its ties are broken.
 pub fn divert(settled: [Balcony], guest: Balcony) -> Detour? {
+  claim if result is some(Detour { stops, guest_hop }) {
+    11 <= stops.size <= 17
+      and stops[stops.size - 1] == settled[0]
+      and every i in 1..stops.size { stops[i - 1].is_next_to(stops[i]) }
+      and tells_nobody_twice(stops)
+      and 0 < settled.size <= guest_hop < stops.size - 1
+      and stops[guest_hop] == guest
+      and every i in 0..settled.size { stops[i] == settled[i] }
+  }
+
   if settled.has(guest) { return none }
   (home, here) = (settled[0], settled[settled.size - 1])
 

@@ -2,7 +2,7 @@
 import ./block { Balcony, balcony_at }
 import ./geometry { Point }
 import ./mark { Mark }
-import ./picture { Picture, Rumor, hop_time, rise_time, undone }
+import ./picture { Picture, Rumor, hop_time, is_steered, rise_time, undone }
 import ./rewind { is_nearer, leads_back, look_alike, step_back, walks_back }
 import ./sketch { Sketch, rest_time }
 import ./tale { Tale, Telling }
@@ -22,9 +22,9 @@ pub type Session {
 }
   // One hold is one run. None is under way when a hold begins, and no second one begins during it.
   claim if @grips.is_empty() { @phase is not :running }
-  claim every method { is_one_run(old self, self) }
-  // Unless something is held, only Undo moves a creature.
-  claim every method except [undo] {
+  claim every method except [invite] { is_one_run(old self, self) }
+  // Unless something is held, only Undo moves a creature, and only an invitation steers it.
+  claim every method except [undo, invite] {
     if old @grips.is_empty() { are_kept(old @picture.rumors, @picture.rumors) }
   }
   // Only a press, or a pen that rests, takes hold of the button.
@@ -47,7 +47,10 @@ pub type Session {
   // Whatever is shown can be walked back to the picture, even after one more Undo.
   claim if @phase is :rewinding(shown) { leads_back(shown, @picture.rumors) }
   claim if @phase is :rising(time_left) {
-    0 < time_left <= rise_time and @picture.rumors.last() is some(rumor) and rumor.steps.is_empty()
+    0 < time_left <= rise_time
+      and @picture.rumors.last() is some(rumor)
+      and rumor.distance == 0
+      and every step in rumor.steps { step.guest is not none }
   }
 
 // The rumors as they were when the hold began. If it has changed them, one Undo gives these back.
@@ -180,6 +183,24 @@ pub fn Session.takes_guests(self) -> Bool {
 
 // It does nothing unless the session takes guests, and fails with a Refusal if this one can't come.
 pub fn Session.invite(edit self, guest: Balcony) {
+  spec is_welcome =
+    old @picture.has_creature() and old @sketch is none and old @phase is not :rewinding(_)
+  claim if fails or not is_welcome { identical(self, old self) }
+
+  // It's one step for Undo, and a hold counts afresh from there. Only the way ahead changes.
+  claim if succeeds and is_welcome {
+    identical(undone(@picture.rumors), old @picture.rumors[..])
+      and @phase is not :running
+      and is_steered(
+        (old @picture.rumors)[old @picture.rumors.size - 1],
+        @picture.rumors[@picture.rumors.size - 1],
+        guest,
+      )
+  }
+
+  claim @grips == old @grips and @picture.rumors.size == old @picture.rumors.size
+  claim old @phase is :running or identical(@phase, old @phase)
+
   if not @takes_guests() { return }
   @picture.invite(guest)
 
@@ -224,9 +245,13 @@ pub fn Session.undo(edit self) {
     identical(@picture, old @picture)
   }
 
-  // The walk back begins from just what was being shown.
+  // The walk back begins from just what was being shown. There's only none if nothing has to move.
   claim if old @sketch is none {
-    @phase is :rewinding(_) and identical(@shown(), old @shown())
+    if @phase is :rewinding(_) {
+      identical(@shown(), old @shown())
+    } else {
+      look_alike(old @shown(), @shown())
+    }
   }
 
   if @sketch is none {
@@ -245,11 +270,13 @@ pub fn Session.advance(edit self, time: Size) {
     identical(@picture, old @picture) and @grips.is_empty() and @sketch is none
   }
 
-  // While anything is held, a creature that's on its feet goes as far as the time allows.
+  // While anything is held, a creature that's on its feet follows its route as far as the time
+  // allows.
   claim if not old @grips.is_empty() and old @phase is (:waiting | :running) {
     if (old @picture.rumors).last() is some(was) and not was.is_home() {
       @picture.rumors[old @picture.rumors.size - 1].distance
-        == min(was.distance + time, was.full_distance())
+          == min(was.distance + time, was.full_distance())
+        and identical(@picture.rumors[old @picture.rumors.size - 1].tale, was.tale)
     }
   }
 

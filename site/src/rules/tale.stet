@@ -25,10 +25,17 @@ pub type Tale {
   pub readonly guest_hops: List<Int> = [],
 }
   // It starts as the mark, on the mark's balcony, and that's where it ends.
-  claim @tellings.size >= 11
+  claim 11 <= @tellings.size <= 17
   claim @tellings[0].balcony == @mark.home and identical(@tellings[0].wire, @mark.wire())
   claim @tellings[@tellings.size - 1].balcony == @mark.home
   claim every i in 1..@tellings.size { follows(@tellings[i], @tellings[i - 1]) }
+  // Nobody is told twice, and guests are visited on the way, in the order that they were invited.
+  claim every i in 1..@tellings.size {
+    every j in 1..i { @tellings[j].balcony != @tellings[i].balcony }
+  }
+  claim every i, hop in @guest_hops {
+    0 < hop < @tellings.size - 1 and every j in 0..i { @guest_hops[j] < hop }
+  }
 
 // Each copy is made next door to the one before, from that one, in its own resident's manner.
 spec fn follows(told: Telling, heard: Telling) -> Bool {
@@ -36,8 +43,13 @@ spec fn follows(told: Telling, heard: Telling) -> Bool {
     and identical(told.wire, retell(manner_at(told.balcony), heard.wire))
 }
 
+// The creature is at or making for this hop or a later one, or a guest is there or further on.
+spec fn is_settled(tale: Tale, reached: Int, hop: Int) -> Bool {
+  hop <= max(reached, 0) or any guest_hop in tale.guest_hops { hop <= guest_hop }
+}
+
 pub fn Tale.new(mark: Mark) -> Tale {
-  claim identical(result.mark, mark)
+  claim identical(result.mark, mark) and result.guest_hops.is_empty()
 
   stops = route.plan(mark.home, mark.heading(), mark.whim())
   Tale { mark, tellings: told_along(stops, [stand(mark.wire(), mark.home)]) }
@@ -45,6 +57,25 @@ pub fn Tale.new(mark: Mark) -> Tale {
 
 // The tale with one more guest. `reached` is the hop that the creature is at, or is making for.
 pub fn Tale.steered(self, reached: Int, guest: Balcony) -> Tale {
+  claim (fails Refusal.settled)
+    == any hop, it in @tellings { it.balcony == guest and is_settled(self, reached, hop) }
+
+  // The settled part stays as it is, and the guest comes after those before.
+  claim if succeeds {
+    identical(result.mark, @mark) and every hop, it in @tellings {
+      if is_settled(self, reached, hop) {
+        hop < result.tellings.size and identical(result.tellings[hop], it)
+      }
+    }
+  }
+
+  claim if succeeds {
+    result.guest_hops.last() is some(hop)
+      and result.guest_hops == @guest_hops + [hop]
+      and hop > reached
+      and result.tellings[hop].balcony == guest
+  }
+
   settled = @settled(reached)
   detour = detour_from(settled, guest)
   Tale {
@@ -77,6 +108,14 @@ fn detour_from(settled: [Telling], guest: Balcony) -> route.Detour {
 
 // Adds a copy for each of the stops that hasn't one yet.
 fn told_along(stops: [Balcony], take tellings: List<Telling>) -> List<Telling> {
+  proved require 0 < tellings.size <= stops.size
+    and every i, it in tellings { it.balcony == stops[i] }
+  proved require every i in 1..stops.size { stops[i - 1].is_next_to(stops[i]) }
+
+  claim result.size == stops.size and every i, it in result { it.balcony == stops[i] }
+  claim every i, it in old tellings { identical(result[i], it) }
+  claim every i in (old tellings).size..result.size { follows(result[i], result[i - 1]) }
+
   for i in tellings.size..stops.size {
     invariant tellings.size == i and tellings[i - 1].balcony == stops[i - 1]
 
