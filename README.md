@@ -43,6 +43,8 @@ It's a web page written in Stet, whose pages are experimental. It has only been 
 - Of the shortest ways to a guest, a rumor takes one that has the shortest way home. If there are still several, each hop goes down if it can, or else left, right or up, in that order.
 - The sentence names a guest until the next step, and for the first hop's time of a hold that follows.
 - The I key does nothing while the pen is down and could still draw. Once a resting pen is holding the button, the key invites, and so does a second finger's tap.
+- A refusal stays in the sentence for five seconds, or until something else is done. A pen that stayed to look at a portrait isn't told that its line was too faint.
+- The guide stays while a portrait picks out its copy, though the creature is hidden then. A guest's number goes when the creature reaches them.
 - While Undo is walking the creature back, the guide shows the route that it's walking on. Invitations that are undone on the way leave the guide when it stops.
 - A mark of any size stands up at about half a floor, so a finger can draw large on a phone. Size means width or height, whichever is more.
 - There's one creature at a time. A new line ends the last rumor where it stands, and undoing that line brings its creature back.

@@ -111,10 +111,14 @@ pub fn move_pen(to: Point) { @session.move_pen(to) }
 pub fn drop_pen() { @session.drop_pen() }
 
 pub fn lift_pen() {
-  tapped = tapped_by(@session.sketch)
+  (tapped, has_looked) = (tapped_by(@session.sketch), @preview is not none)
   if @session.lift_pen() { return }
   if tapped is some(guest) and @session.picture.has_creature() { return invite(guest) }
-  toasts.show("That's too faint to repeat. Drag to draw a line.")
+
+  // Staying on a balcony is how a finger looks at its portrait, which a toast would then cover.
+  if not has_looked {
+    toasts.show("That's too faint to repeat. Drag to draw a line.")
+  }
 }
 
 fn tapped_by(sketch: Sketch?) -> Balcony? {

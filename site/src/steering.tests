@@ -154,6 +154,7 @@ test "another tab hears of an invitation" {
   tap(first, "3F")
   wait(200ms)
   expect sentence(second).starts_with("Young Teo is invited") and second.count(css(".family")) == 1
+  expect shows_guide(second, "3C 3D 3E 3F 2F 1F 1E 1D 1C 2C 3C")
 }
 
 test "if two tabs each invite someone before hearing of the other, both versions are kept" {
@@ -244,6 +245,16 @@ test "on a small phone, a finger that stays on a balcony shows the portrait, cle
     camera_of(tab).to_wall(Point(portrait.x - canvas.x, portrait.y + portrait.height - canvas.y))
   expect portrait.width >= 44.0 and tab.bounding_box(css("canvas")) == canvas
   expect corner.x > flat("5F").target().right and corner.y < flat("4G").target().top
+  tab.finger_up()
+  expect guests(tab) == [""] and not tab.is_visible(too_faint)
+
+  // Once 3E is settled it has no portrait, and staying there is taken for a line that didn't start.
+  finger_down(tab, "3F")
+  tab.finger_up()
+  finger_down(tab, "3E")
+  wait(1s)
+  tab.finger_up()
+  expect tab.is_visible(too_faint)
 }
 
 test "the opening instructions teach it" {
