@@ -1,6 +1,6 @@
 # By the Ninth Balcony
 
-Draw a small mark on a balcony of a white card apartment block. It stands up as red wire, grows six legs and visits the neighbors, and each of them makes a little more of it. By the ninth balcony it's three floors tall or wide, and on its way home.
+Draw a small mark on a balcony of a white card apartment block. It stands up as red wire, grows six legs and visits the neighbors, and each of them makes a little more of it. By the ninth balcony it's three floors tall or wide. A pencil guide shows its way round and home again, and you can invite who hears it.
 
 It's a web page written in Stet, whose pages are experimental. It has only been tried in Chromium.
 
@@ -60,29 +60,35 @@ It's a web page written in Stet, whose pages are experimental. It has only been 
 **Proved,** for calls that return, and where each proof stops:
 
 - Each copy is made from the one before, next door to it, and the first is made from the mark. A copy depends only on its resident's manner and on the wire that they heard. That it looks like that wire, and who counts as next door, are only tested. (tale.stet, route.stet)
+- However it's steered, a route passes nine to fifteen neighbors, tells nobody twice, ends at home and visits its guests in the order that they were invited. (tale.stet, route.stet)
+- An invitation adds its guest after the others, and changes only the way ahead. The settled part, the creature's place, the copies that it has left and earlier rumors stay as they were. It's refused as home or settled just when that's so. A refusal changes nothing, and nor does an invitation with no creature, while the pen could still draw, or during a walk back. That the new way is the shortest, and that a guest is only called out of reach if there's no route, are only tested. (tale.stet, picture.stet, session.stet)
 - A rumor has a copy at each rail that it has reached, and at no other. Painting them is only tested. (picture.stet)
-- While anything is held, a creature that isn't still standing up or walking back goes just as far as the time that it's given, and stops at home. While nothing is held, only Undo moves it. Only a press or a pen that has rested takes hold, and letting go of one key or finger leaves the others held. That the page notices each press and release, tells them apart, sees that a pen is moving and times its frames is only tested. (session.stet, picture.stet)
+- While anything is held, a creature that isn't still standing up or walking back goes along its route just as far as the time that it's given, and stops at home. While nothing is held, only Undo moves it. Only a press or a pen that has rested takes hold, and letting go of one key or finger leaves the others held. That the page notices each press and release, tells them apart, sees that a pen is moving and times its frames is only tested. (session.stet, picture.stet)
 - A pen only takes hold if it was pressed on the creature's balcony, or has just stood a new line up. On that balcony it does take hold once it has rested, unless the creature has got home. On any other, until it has drawn a line, waiting keeps what it has drawn, takes hold of nothing and moves nothing. Finding the balcony under the pen, telling a line from a dot, and timing the rest are only tested. (session.stet)
-- A hold that moves the creature is one step for Undo, however long it lasts and however soon the next begins. Lifting the pen stands up its line's mark, if it makes one, and that's one step too. A line that stands up during a hold divides that hold in two. Undo gives back exactly the rumors that there were before the latest step, or drops the line that's being drawn. Neither creeping nor Undo changes an earlier rumor. That the steps outlast a reload is only tested. (session.stet, picture.stet)
-- After Undo, the rumors that are shown start from where they were and only go backward. They get nearer whenever time passes, and stop just when they match the restored picture. That holds if Undo is pressed again on the way, but a new line cuts the walk short. Its speed, the creature's poses and the pixels are only tested. (session.stet, rewind.stet)
-- Merging two tabs' pictures keeps each rumor that either has added or moved, and drops only what one of them has taken away or replaced. Their order, and that the page merges the right pictures, are only tested. (saved.stet)
+- A hold that moves the creature is one step for Undo, however long it lasts and however soon the next begins. Lifting the pen stands up its line's mark, if it makes one, and that's one step too. So is an invitation. A line that stands up or an invitation during a hold divides that hold in two. Undo gives back exactly the rumors that there were before the latest step, with their ways ahead, or drops the line that's being drawn. Neither creeping nor Undo changes an earlier rumor. That the steps outlast a reload is only tested. (session.stet, picture.stet)
+- After Undo, the rumors that are shown start from where they were and only go backward. They get nearer whenever time passes, and stop just when their places and copies match the restored picture, whose way ahead is then shown. That holds if Undo is pressed again on the way, but a new line cuts the walk short. Its speed, the creature's poses and the pixels are only tested. (session.stet, rewind.stet)
+- Merging two tabs' pictures keeps each rumor that either has added, moved or steered, and drops only what one of them has taken away or replaced. Their order, and that the page merges the right pictures, are only tested. (saved.stet)
 - Nothing calls Clear without a yes in a dialog, and the page listens for being hidden. These two rely on Stet's experimental model of a page. That no other control wipes the picture is only tested. (app.stet, state.stet)
 
 The proofs about holding and Undo are about one tab's own steps. Another tab's save can also change the picture, divide a hold in two, or cut a walk back short. If it brings a different creature, it's proved that the pen lets go, and no longer counts as pressed on the creature's balcony.
 
-**Checked each time that a route is planned:** it passes at least nine neighbors, tells nobody twice and comes home. The first proof above relies on that check, and a test plans every possible route.
+**Checked each time that a route is planned or steered:** it passes nine to fifteen neighbors, tells nobody twice and comes home, and a steered one keeps its settled part and reaches its guest. The first three proofs above rely on that check. A test plans every possible route that has no guests.
 
 **Only tested:**
 
 - The family resemblance. Among five doodles' families, each copy looks most like its own parent. That's tried for every manner at every stage, and along routes from every balcony. Likeness is the test's own measure of two lines. (resemblance.tests)
-- Two pictures saved on 2027-01-08 open with the same copies in the same places, and undo by the same steps. Every possible route passes the same rails and manners as it did then. Their colors and strokes aren't compared. (keepsakes.tests)
+- The way to a guest, its ties and its refusals agree with a slow model that lists every legal route. That's tried for every first guest from every home, and from generated settled parts. (route.tests)
+- The nameplate's portrait is the copy that the guest makes, and there's none for anyone who'd be refused. Telling a tap from a line or a long press is only tested too. (tale.tests, steering.tests)
+- Three pictures saved on 2027-01-08 open with the same copies in the same places, and undo by the same steps. One is steered, and has the same way ahead at each step. Every possible route without guests passes the same rails and manners as it did then. Their colors and strokes aren't compared. (keepsakes.tests)
 - A mark follows the line that was drawn, even a long scribble. (sketch.tests)
-- Each manner does what its name says, and none leaves a ruled line straight. On generated scribbles, every retelling is larger, the ninth spans three floors, and the copies touch their rails and stay in the picture.
+- Each manner does what its name says, and none leaves a ruled line straight. On generated scribbles, every retelling is larger, the ninth spans three floors, and the copies touch their rails and stay in the picture, steered or not.
 - The creature sets off the way that the pen went, never jumps, and keeps its feet planted.
-- At sampled pixels, the canvas shows the figures, rails and shadows, the pencil line, the copies and their tracks, and the creature with its six legs. It trembles unless motion is reduced, blinds twitch when it's near, and the pixels are the same after Undo. (paint/)
+- At sampled pixels, the canvas shows the figures, rails and shadows, the pencil line, the copies and their tracks, and the creature with its six legs. It trembles unless motion is reduced, blinds twitch when it's near, and the pixels are the same after Undo. The guide joins just the rails that are left, with its arrowheads and guests, and earlier rumors are pale only while there's a creature. An invitation doesn't change the PNG. (paint/)
 - It stops when the window loses the focus, the tab is hidden, its touch is canceled, or it's let go under a dialog. (holding.tests, easel.tests)
 - At sampled window sizes, a balcony is large enough, everything fits, the newest portrait shows and all can be reached, and no block has shrunk. (layout.tests)
 - The portraits, names and sentences, the keys, touch, a phone's screen, reloading, a second tab, full storage and the PNG.
+
+**Measured by hand,** in Chromium on a desktop, with 30 rumors of 15 guests each on the wall: pointing takes about 3 ms and inviting about 5, and the creature keeps to 60 frames a second. That picture takes about 2 seconds to open.
 
 ## The code
 
@@ -90,6 +96,6 @@ site/src/rules/ has the rules, with no vars, views or canvas. Start with tale.st
 
 It uses Stet's look, icons, dialog, toasts and shortcuts. It leaves out:
 
-- extra/undo, which keeps whole copies. A rumor only needs to remember where its runs began, and that's small enough to save, so Undo outlasts a reload.
+- extra/undo, which keeps whole copies. A rumor only needs its runs and its guests, and that's small enough to save, so Undo outlasts a reload.
 - extra/zoomable, because dragging pans it, and here dragging draws.
 - Tooltips, since the buttons have words, and a tip would cover the portraits being compared.
