@@ -8,14 +8,22 @@ It's a web page written in Stet, whose pages are experimental. It has only been 
     stet test           # the page's tests need Chromium
     stet prove
 
+## Questions for the owner
+
+A withdrawal can't always give the route that there would have been without that guest. These two answers were chosen here. Saved pictures replay them, so another answer could only apply to new withdrawals.
+
+- **What if the creature has already turned off toward the guest?** It stays where it is, with the copies that it has left, and only the way ahead changes.
+- **What if a later guest would have been refused, but for the one who's withdrawn?** They stay invited, in their turn, and the route keeps as much of its old way as that needs.
+
 ## The owner's decisions and limits
 
-- **A saved picture looks the same in every later version,** and undoes by the same steps. Only the marks, the holds and the invitations are saved, so the manners, the routes, the way that ties are broken and the block mustn't change for a rumor that's already saved.
+- **A saved picture looks the same in every later version,** and undoes by the same steps. Only the marks, the holds, the invitations and the withdrawals are saved, so the manners, the routes, the way that ties are broken and the block mustn't change for a rumor that's already saved.
 - **In any upright window of 320 by 500 or more,** a balcony is at least 32 by 24 pixels. The block, the sentence and the buttons show without scrolling, and the block keeps its place and size as portraits and sentences come and go.
 - **Three floors tall or wide is enough.** The resemblance matters more, so a copy is never stood on end.
 - **Doodle is enough for drawing by keyboard.** The keys choose the balcony, but not the shape or the way that it sets off.
 - **There's no Redo** for now.
-- **A killed browser may lose its latest work:** the hold that's under way, any line drawn or invitation made during it, and its last minute of saves. The picture outlasts a reload or a closed tab.
+- **A killed browser may lose its latest work:** the hold that's under way, any line drawn or invitation made or withdrawn during it, and its last minute of saves. The picture outlasts a reload or a closed tab.
+- **A tab that's still running an older version may drop steps that it doesn't know,** such as invitations and withdrawals.
 
 ## Using it
 
@@ -23,10 +31,11 @@ It's a web page written in Stet, whose pages are experimental. It has only been 
 - **Hold** the red button or Space. Let go, and it waits where it is.
 - **Follow the pencil guide** to see the rest of the creature's route, which way it runs and who's invited. Earlier rumors are paler meanwhile.
 - **Invite** a resident by tapping their balcony, or choose it with the arrows and press I. A tap is a press that's lifted within 0.9 seconds, having drawn no line. Nobody can be invited while a line is being drawn, or while Undo is walking the creature back.
+- **Withdraw** an invitation by tapping a balcony that shows a guest's number, or choose it and press I. Its nameplate says "Tap to withdraw". You can withdraw whenever you could invite.
 - **Rest the pen** for 0.9 seconds after drawing a line, and it stands the line up and holds the button.
 - **A pen that has drawn no line** holds the button after 0.9 seconds only if it was pressed on the creature's balcony. That's the one that the creature last reached, or either of the two if it's between rails, as things stood at the press. On any other balcony the pen waits for as long as you like, and then draws. After 0.9 seconds of that, the sentence tells you to draw, or to hold the red button.
 - **Point** at a balcony to see how its resident exaggerates. There are 36 residents, and nine manners among them. If they could be invited, the nameplate also shows the copy that they'd make. On a phone, keep a finger on the balcony for a second to look without inviting. Point at one of the small portraits to pick that copy out on the wall.
-- **Undo** (Ctrl+Z or ⌘Z) takes back one hold or invitation at a time, and then the line itself. An invitation during a hold divides that hold in two.
+- **Undo** (Ctrl+Z or ⌘Z) takes back one hold, invitation or withdrawal at a time, and then the line itself. An invitation or a withdrawal during a hold divides that hold in two.
 - **Save** downloads a PNG, with no guide and nothing paled. The picture is also kept in the browser, until you **Clear** it.
 
 ## Where an invitation sends it
@@ -36,22 +45,30 @@ It's a web page written in Stet, whose pages are experimental. It has only been 
 - From there it goes to the new guest in the fewest hops that still allow such a route, and then home in the fewest.
 - An invitation is refused if the balcony is home or in the settled part, or if no such route can reach it. The sentence says which. A refusal changes nothing, and isn't a step for Undo.
 
+## Where a withdrawal sends it
+
+- The route becomes what it would have been if that guest had never been invited, and the other guests' numbers close up. The route may still pass them, and they can be invited again by the usual rules.
+- It never changes as far as the rail that the creature is at or making for. From there it goes to each of the remaining guests in turn, as if they had just been invited, and then home in the fewest hops.
+- If that would leave one of them out, it follows its old way for one more hop, and tries again from there.
+- If it has no other guests, visited or not, and the creature hasn't left the route that its line decided, that route comes back.
+
 ## What was decided here
 
 - The brief's "button" could be the mouse's or one on the page, so both work.
 - A rumor calls first on the neighbor that the pen was traveling toward. Until someone is invited, the line decides the rest of its route, which passes nine or eleven neighbors. At home it's retold once more, and sits down.
 - Of the shortest ways to a guest, a rumor takes one that has the shortest way home. If there are still several, each hop goes down if it can, or else left, right or up, in that order.
-- The sentence names a guest until the next step, and for the first hop's time of a hold that follows.
-- The I key does nothing while the pen is down and could still draw. Once a resting pen is holding the button, the key invites, and so does a second finger's tap.
-- A refusal stays in the sentence for five seconds, or until something else is done. A pen that stayed to look at a portrait isn't told that its line was too faint.
-- The guide stays while a portrait picks out its copy, though the creature is hidden then. A guest's number goes when the creature reaches them.
-- While Undo is walking the creature back, the guide shows the route that it's walking on. Invitations that are undone on the way leave the guide when it stops.
+- The sentence names whoever was invited or withdrawn until the next step, and for the first hop's time of a hold that follows.
+- Until the pen has drawn a line, or has waited long enough for a hint, the sentence is the one that would show with the pen up, even if that's a refusal.
+- The I key does nothing while the pen is down and could still draw. Once a resting pen is holding the button, the key invites or withdraws, and so does a second finger's tap.
+- A refusal stays in the sentence for five seconds, or until something else is done. A pen that stayed to look at a portrait, or at "Tap to withdraw", isn't told that its line was too faint.
+- The guide stays while a portrait picks out its copy, though the creature is hidden then. A guest's number goes when the creature reaches them, and they can be withdrawn until then.
+- While Undo is walking the creature back, the guide shows the route that it's walking on. If an invitation or a withdrawal is undone on the way, the guide changes when it stops.
 - A mark of any size stands up at about half a floor, so a finger can draw large on a phone. Size means width or height, whichever is more.
 - There's one creature at a time. A new line ends the last rumor where it stands, and undoing that line brings its creature back.
 - While Undo is walking the creature back, its balcony is where it's seen, and not where it will stop.
 - If there's no creature, a waiting pen is only told to draw, since the red button would do nothing.
 - Outside a dialog, Space always holds the red button. Enter presses the others. Only the arrows repeat when they're held.
-- Tabs share one picture, and their changes are merged. If two move or steer the same rumor before hearing of each other, both versions are kept. Clear removes only what its tab has heard of.
+- Tabs share one picture, and their changes are merged. If two move or steer the same rumor before hearing of each other, both versions are kept. A withdrawal counts as steering. Clear removes only what its tab has heard of.
 - An upright window scrolls its portraits to the newest whenever they change or it's resized. If it's 660 pixels high or less, the title is smaller, and the portraits or the instructions are one row that scrolls sideways.
 - If the device asks for reduced motion, nothing trembles or twitches.
 
