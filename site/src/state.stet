@@ -32,7 +32,7 @@ var finger: Sketch? = none
 
 // Why a guest has just been refused. It isn't a toast, since those would cover the nameplate.
 var refusal: Text? = none
-pub live sentence = @refusal else narrate(@session)
+pub live sentence = narrate(@session, refusal: @refusal)
 
 // The balcony whose resident is being introduced.
 pub live chosen = if @session.sketch is some(sketch) {
@@ -100,9 +100,11 @@ action show_refusal(text: Text) {
   @refusal = none
 }
 
+// A press on a balcony leaves the sentence as it is. A refusal goes when the pen lifts or takes hold.
 pub fn press_pen(at: Point, slack: F64) {
-  turn_to_picture()
+  single_out(none)
   if not @session.press_pen(at, slack: slack) {
+    @refusal = none
     toasts.show("Nobody would hear it there. Start on a balcony.")
   }
 }
@@ -112,6 +114,7 @@ pub fn drop_pen() { @session.drop_pen() }
 
 pub fn lift_pen() {
   (tapped, has_looked) = (tapped_by(@session.sketch), @preview is not none)
+  if @session.sketch is not none { @refusal = none }
   if @session.lift_pen() { return }
   if tapped is some(guest) and @session.picture.has_creature() { return invite(guest) }
 
@@ -162,7 +165,9 @@ pub fn clear() {
 }
 
 pub fn advance(time: Size) {
+  could_draw = @session.sketch is not none
   @session.advance(time)
+  if could_draw and @session.sketch is none { @refusal = none }
   if edit @finger is some(press) { press.age += time }
 
   // A portrait that's removed from under the pointer never hears the pointer leave.

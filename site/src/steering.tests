@@ -59,6 +59,30 @@ test "a refusal says why and saves nothing, and each invitation is one step for 
   expect tab.is_disabled("Undo")
 }
 
+test "a refusal stays while the pen is down, until that draws, waits for a hint or takes hold" {
+  set_time_limit(120s)
+  (tab, refusal) = (page_with_creature(), "3C is home, or on the settled part of the route.")
+  for (number, later) in [
+    ("2F", "Draw a line, or hold the red button to spread the rumor."),
+    ("3C", "It creeps next door…"),
+  ] {
+    tap(tab, "3C")
+    finger_down(tab, number, slip: 4.0)
+    wait(500ms)
+    expect sentence(tab) == refusal
+    wait(800ms)
+    expect sentence(tab) == later
+    tab.finger_up()
+  }
+
+  tap(tab, "3C")
+  expect sentence(tab) == refusal
+  draw_without_lifting(tab, flat_2f)
+  expect sentence(tab) == "Let go, and it will stand up."
+  tab.pointer_up()
+  expect sentence(tab) == "It waits, trembling. Keep the button held down."
+}
+
 test "a tap during a hold divides it in two, and the steps outlast a reload" {
   set_time_limit(120s)
   tab = page_with_creature()

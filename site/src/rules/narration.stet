@@ -10,13 +10,17 @@ const ordinals: List<Text> = [
   "Eleventh", "Twelfth", "Thirteenth", "Fourteenth", "Fifteenth",
 ]
 
-pub fn narrate(session: Session) -> Text {
+// `refusal` is why a guest has just been refused, if one has.
+pub fn narrate(session: Session, refusal: Str? = none) -> Text {
   if session.sketch is some(sketch) {
-    if not sketch.is_hesitant() { return "Let go, and it will stand up." }
-    if not session.picture.has_creature() { return "Draw a line when you're ready." }
-    return "Draw a line, or hold the red button to spread the rumor."
+    if sketch.is_line() { return "Let go, and it will stand up." }
+    if sketch.is_hesitant() {
+      if not session.picture.has_creature() { return "Draw a line when you're ready." }
+      return "Draw a line, or hold the red button to spread the rumor."
+    }
   }
 
+  if refusal is some(reason) { return reason }
   if session.phase is :rewinding(_) { return "Taking it back…" }
   rumor = session.picture.rumors.last() else return "Draw one small line on any balcony."
   if rumor.is_home() {

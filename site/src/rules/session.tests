@@ -183,11 +183,27 @@ test "a pen that has waited 0.9 seconds is told what it can do, until it draws" 
   var session = copy before
   session.press_pen(on_2f)
   session.advance(899)
-  expect narrate(session) == "Let go, and it will stand up."
+  expect narrate(session) == narrate(before)
   session.advance(1)
   expect narrate(session) == hint
   session.move_pen(on_2f + Point(30.0, 0.0))
   expect narrate(session) == "Let go, and it will stand up."
+}
+
+test "a pen that has drawn no line changes no sentence, wherever it is and whatever is going on" {
+  var session = standing()
+  session.hold(space)
+  session.advance(each(0, 300, 1500, 99_000))
+  if each(true, false) { session.undo() }
+  var pressed = copy session
+  at = each(start, on_3d, on_2f)
+  pressed.press_pen(at, slack: 20.0)
+  pressed.move_pen(at + Point(19.0, 0.0))
+  for time in [0, 100, 799] {
+    session.advance(time)
+    pressed.advance(time)
+    expect narrate(pressed) == narrate(session)
+  }
 }
 
 test "a slow hand isn't taken to be resting" {
