@@ -13,7 +13,7 @@ It's a web page written in Stet, whose pages are experimental. It has only been 
 A withdrawal can't always give the route that there would have been without that guest. These two answers were chosen here. Saved pictures replay them, so another answer could only apply to new withdrawals.
 
 - **What if the creature has already turned off toward the guest?** It stays where it is, with the copies that it has left, and only the way ahead changes.
-- **What if a later guest would have been refused, but for the one who's withdrawn?** They stay invited, in their turn, and the route keeps as much of its old way as that needs.
+- **What if a later guest would have been refused, but for the one who's withdrawn?** They stay invited, in their turn, and the route takes the next best way that allows it.
 
 ## The owner's decisions and limits
 
@@ -49,7 +49,7 @@ A withdrawal can't always give the route that there would have been without that
 
 - The route becomes what it would have been if that guest had never been invited, and the other guests' numbers close up. The route may still pass them, and they can be invited again by the usual rules.
 - It never changes as far as the rail that the creature is at or making for. From there it goes to each of the remaining guests in turn, as if they had just been invited, and then home in the fewest hops.
-- If that would leave one of them out, it follows its old way for one more hop, and tries again from there.
+- It passes over any way to a guest that would leave a later one out, and takes the next best by the same rules.
 - If it has no other guests, visited or not, and the creature hasn't left the route that its line decided, that route comes back.
 
 ## What was decided here

@@ -71,8 +71,9 @@ fn wander(edit route: List<Balcony>, hops: Int, edit rng: random.Rng) -> Bool {
 pub data Detour { stops: List<Balcony>, guest_hop: Int }
 
 // Goes on from the settled part of a route to the guest in the fewest hops that still allow a round
-// trip, and then home in the fewest. Saved pictures rely on how its ties are broken.
-pub fn divert(settled: [Balcony], guest: Balcony) -> Detour? {
+// trip, and then home in the fewest. It passes over any way to the guest after which those who are
+// `later` couldn't be visited in order. Saved pictures rely on how its ties are broken.
+pub fn divert(settled: [Balcony], guest: Balcony, later: [Balcony] = []) -> Detour? {
   claim if result is some(Detour { stops, guest_hop }) {
     11 <= stops.size <= 17
       and stops[stops.size - 1] == settled[0]
@@ -92,7 +93,7 @@ pub fn divert(settled: [Balcony], guest: Balcony) -> Detour? {
     for hop_count in fewest_hops..=most_hops by 2 {
       if guest_hop + guest.hops_to(home) > hop_count { continue }
       var stops = settled.list()
-      if not call_on(edit stops, guest, guest_hop, hop_count) { continue }
+      if not call_on(edit stops, guest, guest_hop, hop_count, later) { continue }
       is_sound = is_round_trip(stops, home)
         and settled.size <= guest_hop < stops.size - 1
         and stops[..settled.size] == settled
@@ -107,18 +108,77 @@ pub fn divert(settled: [Balcony], guest: Balcony) -> Detour? {
 
 // Finishes the route so that it reaches the guest and home at exactly these hops. If there's no
 // such way, it returns false and leaves the route as it was.
-fn call_on(edit route: List<Balcony>, guest: Balcony, guest_hop: Int, hop_count: Int) -> Bool {
+fn call_on(
+  edit route: List<Balcony>,
+  guest: Balcony,
+  guest_hop: Int,
+  hop_count: Int,
+  later: [Balcony],
+) -> Bool {
   (home, hop) = (route[0], route.size - 1)
   (goal, goal_hop) = if hop <= guest_hop { (guest, guest_hop) } else { (home, hop_count) }
   if route[hop].hops_to(goal) > goal_hop - hop { return false }
   if hop > 0 and route[hop] == home { return hop == hop_count }
+  if hop == guest_hop and not later.is_empty() and not could_visit(edit route, later) {
+    return false
+  }
 
   for next in route[hop].neighbors() {
     if route[1..].has(next) or (next == guest and hop + 1 != guest_hop) { continue }
     route.push(next)
-    if call_on(edit route, guest, guest_hop, hop_count) { return true }
+    if call_on(edit route, guest, guest_hop, hop_count, later) { return true }
     _ = route.pop()
   }
 
   false
+}
+
+// Whether some round trip that starts this way goes on to these guests in order. It leaves the
+// route as it was.
+fn could_visit(edit route: List<Balcony>, guests: [Balcony]) -> Bool {
+  (home, hop) = (route[0], route.size - 1)
+  if route[hop] == home { return guests.is_empty() and hop >= fewest_hops }
+  var soonest = hop, place = route[hop]
+  for guest in guests {
+    if route.has(guest) { return false }
+    (soonest, place) = (soonest + place.hops_to(guest), guest)
+  }
+
+  if soonest + place.hops_to(home) > most_hops { return false }
+  for next in route[hop].neighbors() {
+    if route[1..].has(next) { continue }
+    route.push(next)
+    is_found = could_visit(edit route, guests[if guests.first() == next { 1 } else { 0 }..])
+    _ = route.pop()
+    if is_found { return true }
+  }
+
+  false
+}
+
+// A whole route, which reaches its guests at these hops.
+pub data Tour { stops: List<Balcony>, guest_hops: List<Int> }
+
+// Plans a route afresh beyond the hop `reached`, as if each guest who's further on had just been
+// invited. The old route shows that there's a way to them all.
+pub fn replan(was: Tour, reached: Int) -> Tour {
+  guests = was.guest_hops.map(hop => was.stops[hop])
+  var stops = was.stops, guest_hops = List<Int>(), settled = reached
+  for i, hop in was.guest_hops {
+    if hop <= reached {
+      guest_hops.push(hop)
+    } else {
+      detour = divert(stops[..=settled], guests[i], later: guests[i + 1..])
+        else panic("a way was left to this guest")
+      (stops, settled) = (detour.stops, detour.guest_hop)
+      guest_hops.push(settled)
+    }
+  }
+
+  // With no guest left to visit, the rail that's reached stands in for one, and it goes home.
+  if settled == reached {
+    stops = divert(stops[..reached], stops[reached])?.stops else panic("it had a way home")
+  }
+
+  Tour { stops, guest_hops }
 }

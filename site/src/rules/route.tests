@@ -93,3 +93,42 @@ test "wherever the settled part has wandered, so does any guest" (seed: Int) {
 
   expect_best_detours(settled)
 }
+
+// The model of a withdrawal. Each guest in turn gets the best of all routes whose way to them also
+// begins a route that visits every guest in order.
+fn slowly_replanned(was: Tour, reached: Int) -> Tour {
+  guests = was.guest_hops.map(hop => was.stops[hop])
+  var routes = every_route_from(was.stops[..=reached])
+  var best = routes.min_by(stops => stops.size) else panic("the old route is one")
+  for guest in guests.filter(it => not was.stops[..=reached].has(it)) {
+    complete = routes.filter(stops => stops.filter(it => guests.has(it)) == guests)
+    ways = Set.of(complete.map(stops => as_far_as(guest, stops)))
+    best = routes
+        .filter(stops => ways.has(as_far_as(guest, stops)))
+        .min_by(stops => (as_far_as(guest, stops).size, stops.size))
+      else panic("the old route is one")
+    routes.retain(stops => as_far_as(guest, stops) == as_far_as(guest, best))
+  }
+
+  Tour { stops: best, guest_hops: guests.filter_map(guest => best.find(guest)) }
+}
+
+fn as_far_as(guest: Balcony, stops: [Balcony]) -> List<Balcony> {
+  stops[..=stops.find(guest) else 0].list()
+}
+
+test "any route is planned afresh for any of its guests as the model does it" (seed: Int) {
+  set_time_limit(120s)
+  var rng = random.new(seed)
+  routes = every_route_from([balconies[rng.below(balconies.size)]])
+  stops = routes[rng.below(routes.size)]
+  var guest_hops = List<Int>()
+  for hop in 1..stops.size - 1 {
+    if rng.below(4) == 0 { guest_hops.push(hop) }
+  }
+
+  was = Tour { stops, guest_hops }
+  for reached in [if guest_hops.is_empty() { 1 } else { 0 }, 1 + rng.below(stops.size - 2)] {
+    expect replan(was, reached) == slowly_replanned(was, reached)
+  }
+}

@@ -51,9 +51,11 @@ spec fn is_settled(tale: Tale, reached: Int, hop: Int) -> Bool {
 pub fn Tale.new(mark: Mark) -> Tale {
   claim identical(result.mark, mark) and result.guest_hops.is_empty()
 
-  stops = route.plan(mark.home, mark.heading(), mark.whim())
-  Tale { mark, tellings: told_along(stops, [stand(mark.wire(), mark.home)]) }
+  Tale { mark, tellings: told_along(own_route(mark), [stand(mark.wire(), mark.home)]) }
 }
+
+// The way that a mark goes if nobody is invited.
+fn own_route(mark: Mark) -> List<Balcony> { route.plan(mark.home, mark.heading(), mark.whim()) }
 
 // The tale with one more guest. `reached` is the hop that the creature is at, or is making for.
 pub fn Tale.steered(self, reached: Int, guest: Balcony) -> Tale {
@@ -82,6 +84,28 @@ pub fn Tale.steered(self, reached: Int, guest: Balcony) -> Tale {
     mark: @mark,
     tellings: told_along(detour.stops, settled.list()),
     guest_hops: @guest_hops + [detour.guest_hop],
+  }
+}
+
+// The tale as if the guest at this place in `guest_hops` had never been invited, except that it
+// stays as it is up to the hop `reached`, and keeps all its other guests.
+pub fn Tale.without_guest(self, reached: Int, place: Int) -> Tale {
+  require 0 <= place < @guest_hops.size and 0 <= reached <= @guest_hops[place]
+
+  stops = @tellings.map(telling => telling.balcony)
+  var others = @guest_hops
+  others.remove(place)
+  own = own_route(@mark)
+  tour = if others.is_empty() and reached < own.size and own[..=reached] == stops[..=reached] {
+    route.Tour { stops: own, guest_hops: [] }
+  } else {
+    route.replan(route.Tour { stops, guest_hops: others }, reached)
+  }
+
+  Tale {
+    mark: @mark,
+    tellings: told_along(tour.stops, @tellings[..=reached].list()),
+    guest_hops: tour.guest_hops,
   }
 }
 

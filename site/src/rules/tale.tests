@@ -101,3 +101,49 @@ test "the copy that's foretold is the one that a guest makes, and there's none f
     expect foretold == tale.tellings.first_where(it => it.balcony == guest)?.wire
   }
 }
+
+// A tale in which each guest was invited with the creature at that hop, or none if one is refused.
+fn steered_by(take tale: Tale, invitations: [(Int, Balcony)]) -> Tale? {
+  for (reached, guest) in invitations {
+    if reached >= tale.tellings.size { return none }
+    tale = tale.steered(reached, guest) catch _ { return none }
+  }
+
+  tale
+}
+
+fn guests_of(tale: Tale) -> List<Balcony> { tale.guest_hops.map(hop => tale.tellings[hop].balcony) }
+
+test "without a guest it's as if they were never invited, unless that loses its past or a guest" (
+  seed: Int,
+) {
+  set_time_limit(120s)
+  var rng = random.new(seed), residents = copy balconies
+  rng.shuffle(edit residents)
+  first = Tale(Doodle.all[rng.below(Doodle.all.size)].on(residents[0]))
+  var tale = copy first, invitations = List<(Int, Balcony)>(), reached = 0
+  for guest in residents[1..14] {
+    if rng.below(6) == 0 { reached = min(reached + 1, tale.tellings.size - 1) }
+    tale = tale.steered(reached, guest) catch _ { continue }
+    invitations.push((reached, guest))
+  }
+
+  // They're struck off one at a time, in any order.
+  while tale.guest_hops.find_where(hop => hop >= reached) is some(first_ahead) {
+    place = first_ahead + rng.below(invitations.size - first_ahead)
+    past = tale.tellings[..=reached].list()
+    tale = tale.without_guest(reached, place)
+    invitations.remove(place)
+    expect tale.tellings[..=reached] == past and guests_of(tale) == invitations.map(it => it.1)
+    if steered_by(first, invitations) is some(uninvited)
+        and uninvited.tellings.size > reached
+        and uninvited.tellings[..=reached] == past {
+      expect tale == uninvited
+    }
+
+    // Whatever that left, it comes back if one more guest is invited and then withdrawn.
+    further = min(reached + rng.below(3), tale.tellings.size - 1)
+    longer = tale.steered(further, residents[rng.below(residents.size)]) catch _ { continue }
+    expect longer.without_guest(further, invitations.size) == tale
+  }
+}
