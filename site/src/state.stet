@@ -100,7 +100,8 @@ action show_refusal(text: Text) {
   @refusal = none
 }
 
-// A press on a balcony leaves the sentence as it is. A refusal goes when the pen lifts or takes hold.
+// A press on a balcony leaves the sentence as it is. A refusal goes when the pen lifts or takes
+// hold.
 pub fn press_pen(at: Point, slack: F64) {
   single_out(none)
   if not @session.press_pen(at, slack: slack) {

@@ -24,7 +24,11 @@ fn sentence(tab: BrowserTab) -> Text { tab.texts(css(".narration"))[0] }
 
 // For each saved rumor, the balconies that it's invited to.
 fn guests(tab: BrowserTab) -> List<Text> {
-  saved_picture(tab).rumors.map(it => it.steps.filter_map(step => step.guest?.number()).join(" "))
+  saved_picture(tab).rumors.map(
+    it => it.steps
+      .filter_map(step => if step.deed is :invitation(guest) { some(guest.number()) } else { none })
+      .join(" ")
+  )
 }
 
 fn finger_down(tab: BrowserTab, number: Str, slip: F64 = 0.0, finger: Int = 1) {

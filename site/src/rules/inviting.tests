@@ -1,4 +1,4 @@
-// Invitations, among the holds and Undo.
+// Invitations and withdrawals, among the holds and Undo.
 import ./block { Balcony, balconies }
 import ./doodles { Doodle }
 import ./geometry { Point }
@@ -149,11 +149,95 @@ test "the sentence names a guest for a hop's time during a hold, and counts to f
   }
 }
 
-type Move = invite(u8) | hold | let_go | wait(u8) | undo
+fn with_guests(take session: Session, guests: Str) -> Session {
+  for guest in guests.words() { session.invite(flat(guest)) }
+  session
+}
+
+// The route, with each guest's number.
+pub fn numbered_way(picture: Picture) -> Text {
+  tale = picture.rumors[0].tale
+  stops = List.filled_by(tale.tellings.size, hop => {
+    number = tale.guest_hops.find(hop).map(place => "#{place + 1}") else ""
+    "{tale.tellings[hop].balcony.number()}{number}"
+  })
+
+  stops.join(" ")
+}
+
+test "a withdrawal gives the route that there would have been, and the numbers close up" {
+  (distance, guests, withdrawn, route) = each(
+    (0, "5B 5E 2E", "5B", "3C 3D 3E 4E 5E#1 5F 4F 3F 2F 2E#2 2D 2C 3C"),
+    (0, "5B 5E 2E", "5E", "3C 3B 4B 5B#1 5C 4C 4D 3D 3E 2E#2 2D 2C 3C"),
+    (0, "3F 5F 5C", "3F", "3C 3D 3E 3F 4F 5F#1 5E 5D 5C#2 4C 3C"),
+    (700, "5D 3F", "5D", "3C 3D 3E 3F#1 2F 1F 1E 1D 1C 2C 3C"),
+  )
+  var session = with_guests(waiting_on("3C", distance: distance), guests)
+  session.withdraw(flat(withdrawn))
+  expect numbered_way(session.picture) == route
+}
+
+test "withdrawing the only guest brings the first route back, and they can be invited again" {
+  first = each(rising_on("3C", toward: -40), waiting_on("3C", toward: -40))
+  var session = with_guests(first, "3F")
+  session.withdraw(flat("3F"))
+  expect session.shown()[0].tale == first.shown()[0].tale and session.phase == first.phase
+  expect narrate(session) == "Young Teo is no longer invited."
+  expect way(with_guests(session, "3F")) == way(with_guests(first, "3F"))
+}
+
+test "a creature that has turned off toward a guest keeps its place and its copies, and goes home" {
+  var session = with_guests(waiting_on("3C", toward: -40), "3F")
+  run_for(edit session, each(hop_time + 1, 2 * hop_time))
+  before = copy session.shown()[0]
+  session.withdraw(flat("3F"))
+  expect numbered_way(session.picture) == "3C 3D 3E 2E 1E 1D 1C 1B 2B 2C 3C"
+  expect session.shown()[0].copies() == before.copies()
+  expect session.shown()[0].distance == before.distance
+}
+
+test "a guest can be withdrawn until the creature reaches them, though it doesn't turn round" {
+  var session = with_guests(waiting_on("3C"), "3F 5F")
+  run_for(edit session, 3 * hop_time - 1)
+  var early = copy session
+  early.withdraw(flat("3F"))
+  expect numbered_way(early.picture) == "3C 3D 3E 3F 4F 5F#1 5E 4E 4D 4C 3C"
+
+  session.hold(space)
+  session.advance(1)
+  before = copy session
+  for number in ["3F", "4F", "3C", "1A"] { session.withdraw(flat(number)) }
+  expect session == before
+}
+
+test "a later guest stays, though the shortest way to the one before would pass them or cut them off" {
+  (guests, route) = each(
+    ("6B 3E 3D", "3C 2C 2D 2E 3E#1 3D#2 4D 4C 4B 3B 3C"),
+    ("1D 4G 2E", "3C 4C 4D 4E 4F 4G#1 3G 2G 2F 2E#2 2D 2C 3C"),
+  )
+  expect with_guests(waiting_on("3C"), guests[3..]) fails _
+  var session = with_guests(waiting_on("3C"), guests)
+  session.withdraw(flat(guests[..2]))
+  expect numbered_way(session.picture) == route
+}
+
+test "nobody is withdrawn while a line is drawn, or during a walk back" {
+  var drawing = with_guests(waiting_on("3C"), "3F")
+  var retreating = copy drawing
+  drawing.press_pen(flat("2F").rail())
+  run_for(edit retreating, 3000)
+  retreating.undo()
+  before = each(drawing, retreating)
+  var session = copy before
+  session.withdraw(flat("3F"))
+  expect session == before
+}
+
+type Move = invite(u8) | withdraw(u8) | hold | let_go | wait(u8) | undo
 
 test "however it's steered, Undo agrees with a pile of pictures, and it visits its guests in order" (
   home: u8,
-  moves: [Move; 30],
+  moves: [Move; 36],
 ) {
   set_time_limit(120s)
   var session = Session(Picture()), pile = List<(Picture, List<Balcony>)>()
@@ -169,6 +253,19 @@ test "however it's steered, Undo agrees with a pile of pictures, and it visits i
         expect session.picture.rumors[0].copies() == before.rumors[0].copies()
         pile.push((before, guests))
         guests.push(guest)
+        is_hold_on_pile = false
+      }
+      :withdraw(place) => {
+        if guests.is_empty() { continue }
+        guest = guests[Int(place) % guests.size]
+        is_allowed =
+          session.takes_guests() and not before.rumors[0].copies().any(it => it.balcony == guest)
+        session.withdraw(guest)
+        expect (session.picture != before) == is_allowed
+        if not is_allowed { continue }
+        expect session.picture.rumors[0].copies() == before.rumors[0].copies()
+        pile.push((before, guests))
+        guests.retain(it => it != guest)
         is_hold_on_pile = false
       }
       :hold => session.hold(space)

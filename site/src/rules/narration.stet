@@ -1,6 +1,6 @@
 // A sentence on what's happening, or on what to do next.
 import ./block { Balcony }
-import ./picture { Rumor, hop_time }
+import ./picture { Deed, Rumor, hop_time }
 import ./residents { manner_at, name_at }
 import ./session { Session }
 import ./tale { Refusal }
@@ -28,8 +28,10 @@ pub fn narrate(session: Session, refusal: Str? = none) -> Text {
     return "It has come home, {growth.to_fixed(0)} times the size. Dare you start another?"
   }
 
-  if new_guest(rumor, is_running: session.phase is :running) is some(guest) {
-    return "{name_at(guest)} is invited, and {manner_at(guest).habit}."
+  match news(rumor, is_running: session.phase is :running) {
+    some(:invitation(guest)) => return "{name_at(guest)} is invited, and {manner_at(guest).habit}."
+    some(:withdrawal(guest)) => return "{name_at(guest)} is no longer invited."
+    some(:run) | none => {}
   }
 
   if rumor.hops() > 0 {
@@ -43,10 +45,11 @@ pub fn narrate(session: Session, refusal: Str? = none) -> Text {
   }
 }
 
-// An invitation is news until the next step. If that's a run, it stays for long enough to be read.
-fn new_guest(rumor: Rumor, is_running: Bool) -> Balcony? {
+// A change of guests is news until the next step. If that's a run, it stays for long enough to be
+// read.
+fn news(rumor: Rumor, is_running: Bool) -> Deed? {
   step = try rumor.steps.get(rumor.steps.size - if is_running { 2 } else { 1 })
-  if rumor.distance - step.distance < hop_time { step.guest } else { none }
+  if rumor.distance - step.distance < hop_time { step.deed } else { none }
 }
 
 pub fn explain(refusal: Refusal, guest: Balcony) -> Text {

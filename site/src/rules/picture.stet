@@ -9,8 +9,10 @@ pub const hop_time = 1400
 // How many milliseconds a mark takes to stand up and grow its legs.
 pub const rise_time = 1100
 
-// A step for Undo is a run, or the invitation of a guest. It has the rumor as it was just before.
-pub data Step { tale: Frozen<Tale>, distance: Int, guest: Balcony? = none }
+pub type Deed = run | invitation(guest: Balcony) | withdrawal(guest: Balcony)
+
+// A step for Undo. It has the rumor as it was just before.
+pub data Step { tale: Frozen<Tale>, distance: Int, deed: Deed }
 
 pub data Rumor { tale: Frozen<Tale>, distance: Int = 0, steps: List<Step> = [] }
 
@@ -38,6 +40,11 @@ pub fn Rumor.latest(self) -> read Telling { @tale.tellings[@hops()] }
 pub fn Rumor.is_at(self, balcony: Balcony) -> Bool {
   is_between = @distance > @hops() * hop_time
   @latest().balcony == balcony or (is_between and @tale.tellings[@hops() + 1].balcony == balcony)
+}
+
+// Where a guest comes among the rumor's guests, if the creature has yet to reach them.
+fn Rumor.place_of(self, guest: Balcony) -> Int? {
+  @tale.guest_hops.find_where(hop => hop > @hops() and @tale.tellings[hop].balcony == guest)
 }
 
 // Only the last rumor has a creature. The others are just their copies.
@@ -91,6 +98,11 @@ pub spec fn is_steered(was: Rumor, now: Rumor, guest: Balcony) -> Bool {
 pub fn Picture.new() -> Picture { Picture { rumors: [] } }
 pub fn Picture.has_creature(self) -> Bool { @rumors.last() is some(rumor) and not rumor.is_home() }
 
+// Whether this balcony shows a guest's number.
+pub fn Picture.expects(self, guest: Balcony) -> Bool {
+  @rumors.last() is some(rumor) and rumor.place_of(guest) is not none
+}
+
 // Whether Undo would leave the creature where it is.
 pub fn Picture.undoes_in_place(self) -> Bool {
   @rumors.last() is some(rumor) and rumor.steps.last()?.distance == rumor.distance
@@ -123,7 +135,7 @@ pub fn Picture.set_off(edit self) {
   claim identical(undone(@rumors), old @rumors[..])
 
   edit latest = @rumors.last() else return
-  latest.steps.push(Step { tale: latest.tale, distance: latest.distance })
+  latest.steps.push(Step { tale: latest.tale, distance: latest.distance, deed: :run })
 }
 
 // Steers the latest rumor to a guest, which is one step for Undo.
@@ -137,7 +149,16 @@ pub fn Picture.invite(edit self, guest: Balcony) {
 
   edit latest = @rumors.last() else fail Refusal.out_of_reach
   steered = latest.tale.steered(latest.hop_ahead(), guest)
-  latest.steps.push(Step { tale: latest.tale, distance: latest.distance, guest })
+  latest.steps.push(Step { tale: latest.tale, distance: latest.distance, deed: :invitation(guest) })
+  latest.tale = Frozen.of(steered)
+}
+
+// Strikes off a guest who's expected, which is one step for Undo. For anyone else it does nothing.
+pub fn Picture.withdraw(edit self, guest: Balcony) {
+  edit latest = @rumors.last() else return
+  place = latest.place_of(guest) else return
+  steered = latest.tale.without_guest(latest.hop_ahead(), place)
+  latest.steps.push(Step { tale: latest.tale, distance: latest.distance, deed: :withdrawal(guest) })
   latest.tale = Frozen.of(steered)
 }
 
@@ -157,7 +178,7 @@ pub fn Picture.creep(edit self, time: Size) {
   latest.distance += min(time, latest.full_distance() - latest.distance)
 }
 
-// Takes back the latest run or invitation, or the mark itself if there has been neither.
+// Takes back the latest step, or the mark itself if there has been none.
 pub fn Picture.undo(edit self) {
   claim identical(@rumors[..], undone(old @rumors))
 

@@ -11,6 +11,9 @@ import ./tale { Tale }
 // `runs_before` is how many of the rumor's runs came before it.
 pub data SavedInvitation { bay: Int, floor: Int, runs_before: Int }
 
+// `deeds_before` is how many of the rumor's runs and invitations came before it.
+pub data SavedWithdrawal { bay: Int, floor: Int, deeds_before: Int }
+
 // `runs` has how long the button was held each time, in milliseconds.
 pub data SavedRumor {
   bay: Int,
@@ -18,6 +21,9 @@ pub data SavedRumor {
   line: List<(F64, F64)>,
   runs: List<u32>,
   invitations: List<SavedInvitation> = [],
+  // These aren't among the invitations, where an older tab would refuse them and at once save over
+  // them.
+  withdrawals: List<SavedWithdrawal> = [],
 }
 
 pub data Saved { rumors: List<SavedRumor> = [] }
@@ -27,15 +33,21 @@ pub fn Saved.of(picture: Picture) -> Saved {
   rumors = picture.rumors.map(rumor => {
     mark = rumor.tale.mark
     var runs = List<u32>(), invitations = List<SavedInvitation>()
+    var withdrawals = List<SavedWithdrawal>()
     for i, step in rumor.steps {
-      if step.guest is some(guest) {
-        invitations.push(SavedInvitation {
+      match step.deed {
+        :run =>
+          runs.push(u32((rumor.steps.get(i + 1)?.distance else rumor.distance) - step.distance))
+        :invitation(guest) => invitations.push(SavedInvitation {
           bay: guest.bay,
           floor: guest.floor,
           runs_before: runs.size,
         })
-      } else {
-        runs.push(u32((rumor.steps.get(i + 1)?.distance else rumor.distance) - step.distance))
+        :withdrawal(guest) => withdrawals.push(SavedWithdrawal {
+          bay: guest.bay,
+          floor: guest.floor,
+          deeds_before: runs.size + invitations.size,
+        })
       }
     }
 
@@ -45,6 +57,7 @@ pub fn Saved.of(picture: Picture) -> Saved {
       line: mark.line.points.map(point => (point.x, point.y)),
       runs,
       invitations,
+      withdrawals,
     }
   })
 
@@ -73,24 +86,39 @@ pub fn merge(base: Saved, ours: Saved, theirs: Saved) -> Saved {
 }
 
 // Does it all again, so Undo still works afterward. A mark that nobody could have drawn is left
-// out, and so is a guest that nobody could have invited.
+// out, and so is a guest that nobody could have invited or withdrawn.
 pub fn Saved.replay(self) -> Picture {
   var picture = Picture()
   for rumor in @rumors {
     home = balcony_in(rumor.bay, rumor.floor) else continue
     mark = Mark.of(home, rumor.line.map(((x, y)) => Point(x, y))) else continue
     picture.whisper(Tale(mark))
+    var deeds = 0
     for run in 0..=rumor.runs.size {
       for it in rumor.invitations.filter(it => it.runs_before == run) {
-        guest = balcony_in(it.bay, it.floor) else continue
-        picture.invite(guest) catch _ { continue }
+        if balcony_in(it.bay, it.floor) is some(guest) {
+          picture.invite(guest) catch _ {}
+        }
+
+        deeds += 1
+        withdraw_after(deeds, rumor.withdrawals, edit picture)
       }
 
       time = rumor.runs.get(run) else break
       picture.set_off()
       picture.creep(time)
+      deeds += 1
+      withdraw_after(deeds, rumor.withdrawals, edit picture)
     }
   }
 
   picture
+}
+
+fn withdraw_after(deeds: Int, withdrawals: [SavedWithdrawal], edit picture: Picture) {
+  for it in withdrawals {
+    if it.deeds_before == deeds and balcony_in(it.bay, it.floor) is some(guest) {
+      picture.withdraw(guest)
+    }
+  }
 }

@@ -1,5 +1,7 @@
 import ./block { Balcony, balconies }
 import ./doodles { Doodle }
+import ./picture { Deed }
+import ./route { flat }
 
 test "a picture comes back from JSON exactly" (rumors: [(Doodle, List<u16>); 2]) {
   var picture = Picture()
@@ -27,12 +29,12 @@ test "a merge puts this tab's work last, and keeps both versions of a rumor that
   expect merged.rumors == [far, near]
 }
 
-type Move = run(u16) | invite(u8)
+type Move = run(u16) | invite(u8) | withdraw(u8)
 
-test "so does a steered one, with each invitation in its place among the runs" (
+test "so does a steered one, with each invitation and withdrawal in its place among the runs" (
   doodle: Doodle,
   home: u8,
-  moves: [Move; 10],
+  moves: [Move; 15],
 ) {
   var picture = Picture()
   picture.whisper(Tale(doodle.on(balconies[Int(home) % balconies.size])))
@@ -43,6 +45,10 @@ test "so does a steered one, with each invitation in its place among the runs" (
         picture.creep(time % 3000)
       }
       :invite(place) => picture.invite(balconies[Int(place) % balconies.size]) catch _ { continue }
+      :withdraw(place) => {
+        guests = balconies.filter(it => picture.expects(it))
+        if not guests.is_empty() { picture.withdraw(guests[Int(place) % guests.size]) }
+      }
     }
   }
 
@@ -55,5 +61,17 @@ test "damaged invitations are left out, and the rest are kept" {
   )
   line: List<(F64, F64)> = [(9.0, -150.0), (50.0, -160.0)]
   saved = Saved { rumors: [SavedRumor { bay: 0, floor: 1, line, runs: [100], invitations }] }
-  expect saved.replay().rumors[0].steps.map(step => step.guest?.number()) == [some("2C"), none]
+  expect saved.replay().rumors[0].steps.map(step => step.deed)
+    == [Deed.invitation(flat("2C")), :run]
+}
+
+test "so are damaged withdrawals" {
+  withdrawals = [(2, 2, 0), (0, 9, 1), (3, 3, 1), (2, 2, 7), (2, 2, 2), (2, 2, 2)].map(
+    ((bay, floor, deeds_before)) => SavedWithdrawal { bay, floor, deeds_before }
+  )
+  invitations: List<SavedInvitation> = [SavedInvitation { bay: 2, floor: 2, runs_before: 0 }]
+  line: List<(F64, F64)> = [(9.0, -150.0), (50.0, -160.0)]
+  rumor = SavedRumor { bay: 0, floor: 1, line, runs: [100], invitations, withdrawals }
+  expect Saved { rumors: [rumor] }.replay().rumors[0].steps.map(step => step.deed)
+    == [Deed.invitation(flat("2C")), :run, :withdrawal(flat("2C"))]
 }

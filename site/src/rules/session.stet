@@ -22,9 +22,9 @@ pub type Session {
 }
   // One hold is one run. None is under way when a hold begins, and no second one begins during it.
   claim if @grips.is_empty() { @phase is not :running }
-  claim every method except [invite] { is_one_run(old self, self) }
-  // Unless something is held, only Undo moves a creature, and only an invitation steers it.
-  claim every method except [undo, invite] {
+  claim every method except [invite, withdraw] { is_one_run(old self, self) }
+  // Unless something is held, only Undo moves a creature, and only a change of guests steers it.
+  claim every method except [undo, invite, withdraw] {
     if old @grips.is_empty() { are_kept(old @picture.rumors, @picture.rumors) }
   }
   // Only a press, or a pen that rests, takes hold of the button.
@@ -50,7 +50,7 @@ pub type Session {
     0 < time_left <= rise_time
       and @picture.rumors.last() is some(rumor)
       and rumor.distance == 0
-      and every step in rumor.steps { step.guest is not none }
+      and every step in rumor.steps { step.deed is not :run }
   }
 
 // The rumors as they were when the hold began. If it has changed them, one Undo gives these back.
@@ -176,7 +176,7 @@ pub fn Session.whisper(edit self, mark: Mark) {
   @phase = :rising(rise_time)
 }
 
-// Whether anyone could be invited just now.
+// Whether anyone could be invited or withdrawn just now.
 pub fn Session.takes_guests(self) -> Bool {
   @picture.has_creature() and @sketch is none and @phase is not :rewinding(_)
 }
@@ -205,6 +205,13 @@ pub fn Session.invite(edit self, guest: Balcony) {
   @picture.invite(guest)
 
   // Whatever is held stays held, and begins a new run.
+  if @phase is :running { @phase = :waiting }
+}
+
+// It does nothing unless the session takes guests, and this one is expected.
+pub fn Session.withdraw(edit self, guest: Balcony) {
+  if not @takes_guests() or not @picture.expects(guest) { return }
+  @picture.withdraw(guest)
   if @phase is :running { @phase = :waiting }
 }
 
@@ -255,7 +262,7 @@ pub fn Session.undo(edit self) {
   }
 
   if @sketch is none {
-    // An invitation moved nothing, so there's nothing to walk back.
+    // An invitation or a withdrawal moved nothing, so there's nothing to walk back.
     if not @picture.undoes_in_place() { @phase = :rewinding(@shown()) }
     @picture.undo()
   }
