@@ -70,6 +70,7 @@ canvas, .hold { -webkit-user-select: none; user-select: none; -webkit-touch-call
 .nameplate small { color: var(--wire); font: 600 0.75rem var(--font-sans); letter-spacing: 0.12em }
 .nameplate strong { font-size: 1.6em; font-weight: 400 }
 .nameplate em { color: var(--muted-foreground) }
+.nameplate b { margin-top: 0.3em; font: 600 0.75rem var(--font-sans) }
 .nameplate span { display: grid; justify-self: end; width: clamp(44px, 12vmin, 104px); margin-top: 0.3em }
 
 .toasts { --toasts-inset: 1rem 1rem auto auto }

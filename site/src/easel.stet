@@ -70,6 +70,8 @@ view Nameplate(balcony: Balcony) {
         <Portrait wire={wire}/>
       </span>
     }
+
+    if state.offers_withdrawal { <b>"Tap to withdraw"</b> }
   </p>
 }
 

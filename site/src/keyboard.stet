@@ -11,7 +11,11 @@ pub const commands: List<Command<Action>> = [
   Command { id: Action.step(0, 1), label: "Choose the balcony above", keys: "up" },
   Command { id: Action.step(0, -1), label: "Choose the balcony below", keys: "down" },
   Command { id: Action.doodle, label: "Doodle on it", keys: "d" },
-  Command { id: Action.invite, label: "Invite its resident", keys: "i" },
+  Command {
+    id: Action.invite,
+    label: "Invite its resident, or withdraw the invitation",
+    keys: "i",
+  },
   Command { id: Action.undo, label: "Undo", keys: "mod+z" },
   Command { id: Action.help, label: "Show this help", keys: "?" },
 ]
@@ -34,7 +38,7 @@ pub fn key_down(event: KeyEvent) {
   if event.repeat and command is not :step(_, _) { return }
   match command {
     :doodle => state.doodle()
-    :invite => if state.chosen is some(guest) { state.invite(guest) }
+    :invite => if state.chosen is some(guest) { state.invite_or_withdraw(guest) }
     :step(bays, floors) => state.step(bays, floors)
     :undo => state.undo()
     :help => show_help(true)

@@ -62,6 +62,9 @@ pub live preview: Wire? = if @prospect is some((tale, reached, guest)) {
   none
 }
 
+// Whether a tap would withdraw the chosen resident's invitation.
+pub live offers_withdrawal = @prospect is some((_, _, guest)) and @session.picture.expects(guest)
+
 pub fn point_at(balcony: Balcony?) { @pointed_at = balcony }
 pub fn single_out(telling: Telling?) { @singled_out = telling }
 
@@ -86,9 +89,10 @@ pub fn doodle() {
   @session.whisper(shape.on(home, tilt: F64(Random.below(100) - 50) / 100.0))
 }
 
-pub fn invite(guest: Balcony) {
+pub fn invite_or_withdraw(guest: Balcony) {
   if not @session.takes_guests() { return }
   turn_to_picture()
+  if @session.picture.expects(guest) { return @session.withdraw(guest) }
   @session.invite(guest) catch reason { show_refusal(explain(reason, guest)) }
 }
 
@@ -114,12 +118,12 @@ pub fn move_pen(to: Point) { @session.move_pen(to) }
 pub fn drop_pen() { @session.drop_pen() }
 
 pub fn lift_pen() {
-  (tapped, has_looked) = (tapped_by(@session.sketch), @preview is not none)
+  (tapped, has_looked) = (tapped_by(@session.sketch), @preview is not none or @offers_withdrawal)
   if @session.sketch is not none { @refusal = none }
   if @session.lift_pen() { return }
-  if tapped is some(guest) and @session.picture.has_creature() { return invite(guest) }
+  if tapped is some(guest) and @session.picture.has_creature() { return invite_or_withdraw(guest) }
 
-  // Staying on a balcony is how a finger looks at its portrait, which a toast would then cover.
+  // Staying on a balcony is how a finger looks at its nameplate, which a toast would then cover.
   if not has_looked {
     toasts.show("That's too faint to repeat. Drag to draw a line.")
   }
@@ -140,7 +144,7 @@ pub fn move_finger(to: Point) {
 pub fn drop_finger() { @finger = none }
 
 pub fn lift_finger() {
-  if tapped_by(@finger.take()) is some(guest) { invite(guest) }
+  if tapped_by(@finger.take()) is some(guest) { invite_or_withdraw(guest) }
 }
 
 pub fn hold(grip: Grip) {

@@ -12,15 +12,15 @@ import ./rules/saved { Saved }
 
 with test_tabs
 
-const too_faint = "That's too faint to repeat. Drag to draw a line."
+pub const too_faint = "That's too faint to repeat. Drag to draw a line."
 
-fn page_with_creature() -> BrowserTab {
+pub fn page_with_creature() -> BrowserTab {
   tab = open_page()
   whisper(tab, flat_3c)
   tab
 }
 
-fn sentence(tab: BrowserTab) -> Text { tab.texts(css(".narration"))[0] }
+pub fn sentence(tab: BrowserTab) -> Text { tab.texts(css(".narration"))[0] }
 
 // For each saved rumor, the balconies that it's invited to.
 fn guests(tab: BrowserTab) -> List<Text> {
@@ -31,7 +31,7 @@ fn guests(tab: BrowserTab) -> List<Text> {
   )
 }
 
-fn finger_down(tab: BrowserTab, number: Str, slip: F64 = 0.0, finger: Int = 1) {
+pub fn finger_down(tab: BrowserTab, number: Str, slip: F64 = 0.0, finger: Int = 1) {
   place = camera_of(tab).to_screen(flat(number).rail())
   tab.finger_down(css("canvas"), place.x, place.y, finger: finger)
   tab.finger_move(css("canvas"), place.x + slip, place.y, finger: finger)
@@ -195,7 +195,7 @@ test "if two tabs each invite someone before hearing of the other, both versions
   expect guests(tab) == ["3F", "5C"] and tab.count(css(".family")) == 2
 }
 
-fn preview_at(tab: BrowserTab, number: Str) -> Text? {
+pub fn preview_at(tab: BrowserTab, number: Str) -> Text? {
   point_to(tab, flat(number).rail())
   expect tab.texts(css(".nameplate small")) == [number]
   if tab.count(css(".nameplate polyline")) == 0 { return none }
