@@ -28,6 +28,12 @@ const steered: Str = embed "keepsakes/steered.json"
 const steered_survey: Str = embed "keepsakes/steered.txt"
 const steered_ways: Str = embed "keepsakes/steered_ways.txt"
 
+// These have withdrawals before a hold and between two, on the line's own route and off it, of a
+// guest who's about to be reached, and of one whom a later guest relied on.
+const withdrawn: Str = embed "keepsakes/withdrawn.json"
+const withdrawn_survey: Str = embed "keepsakes/withdrawn.txt"
+const withdrawn_ways: Str = embed "keepsakes/withdrawn_ways.txt"
+
 pub fn opened(text: Str) -> Picture { json.decode<Saved>(text).replay() }
 
 // Every copy, and then what's left before each Undo, with the creature where it waits.
@@ -120,6 +126,12 @@ fn ways_ahead(take picture: Picture) -> List<Text> {
 
 test "a steered picture has the same way ahead before each Undo" {
   expect ways_ahead(opened(steered)) == steered_ways.lines().map(line => copy line)
+}
+
+test "a picture with withdrawals has the same copies, steps and ways ahead" {
+  expect_unchanged(withdrawn, withdrawn_survey)
+  expect Saved.of(opened(withdrawn)) == json.decode<Saved>(withdrawn)
+  expect ways_ahead(opened(withdrawn)) == withdrawn_ways.lines().map(line => copy line)
 }
 
 test "every route that a saved rumor could have taken passes the same rails and manners" {
