@@ -1,6 +1,6 @@
 // The rumors on the block, and Undo.
 import ./block { Balcony }
-import ./tale { Refusal, Tale, Telling }
+import ./tale { Refusal, Tale, Telling, has_lost_one_guest }
 
 // Distance along a route is measured in milliseconds of creeping. Whole numbers let Undo put a
 // creature back exactly where it was.
@@ -95,11 +95,32 @@ pub spec fn is_steered(was: Rumor, now: Rumor, guest: Balcony) -> Bool {
     and (hop - 1) * hop_time >= was.distance
 }
 
+// They're a guest, and the creature has yet to reach their rail.
+pub spec fn is_expected(rumors: [Rumor], guest: Balcony) -> Bool {
+  rumors.last() is some(rumor) and any hop in rumor.tale.guest_hops {
+    rumor.tale.tellings[hop].balcony == guest and rumor.distance < hop * hop_time
+  }
+}
+
+// Only the way ahead differs, and it has all the guests that it had except this one.
+pub spec fn is_struck_off(was: Rumor, now: Rumor, guest: Balcony) -> Bool {
+  (before, after) = (was.tale.value, now.tale.value)
+  now.distance == was.distance
+    and not now.is_home()
+    and go_alike(before, after, was.distance)
+    and every hop in after.guest_hops { after.tellings[hop].balcony != guest }
+    and any place, hop in before.guest_hops {
+      before.tellings[hop].balcony == guest and has_lost_one_guest(before, after, place)
+    }
+}
+
 pub fn Picture.new() -> Picture { Picture { rumors: [] } }
 pub fn Picture.has_creature(self) -> Bool { @rumors.last() is some(rumor) and not rumor.is_home() }
 
 // Whether this balcony shows a guest's number.
 pub fn Picture.expects(self, guest: Balcony) -> Bool {
+  claim result == is_expected(@rumors, guest)
+
   @rumors.last() is some(rumor) and rumor.place_of(guest) is not none
 }
 
@@ -155,6 +176,16 @@ pub fn Picture.invite(edit self, guest: Balcony) {
 
 // Strikes off a guest who's expected, which is one step for Undo. For anyone else it does nothing.
 pub fn Picture.withdraw(edit self, guest: Balcony) {
+  claim if is_expected(old @rumors, guest) {
+    identical(undone(@rumors), old @rumors[..])
+      and is_struck_off((old @rumors)[old @rumors.size - 1], @rumors[@rumors.size - 1], guest)
+  } else {
+    identical(self, old self)
+  }
+
+  claim @rumors.size == old @rumors.size
+  claim every i in 0..@rumors.size - 1 { identical(@rumors[i], (old @rumors)[i]) }
+
   edit latest = @rumors.last() else return
   place = latest.place_of(guest) else return
   steered = latest.tale.without_guest(latest.hop_ahead(), place)

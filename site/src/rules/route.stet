@@ -159,12 +159,39 @@ fn could_visit(edit route: List<Balcony>, guests: [Balcony]) -> Bool {
 // A whole route, which reaches its guests at these hops.
 pub data Tour { stops: List<Balcony>, guest_hops: List<Int> }
 
+spec fn is_legal(tour: Tour) -> Bool {
+  Tour { stops, guest_hops } = tour
+  11 <= stops.size <= 17
+    and stops[stops.size - 1] == stops[0]
+    and every i in 1..stops.size { stops[i - 1].is_next_to(stops[i]) }
+    and tells_nobody_twice(stops)
+    and every i, hop in guest_hops {
+      0 < hop < stops.size - 1 and every j in 0..i { guest_hops[j] < hop }
+    }
+}
+
 // Plans a route afresh beyond the hop `reached`, as if each guest who's further on had just been
 // invited. The old route shows that there's a way to them all.
 pub fn replan(was: Tour, reached: Int) -> Tour {
+  proved require is_legal(was) and 0 <= reached < was.stops.size - 1
+  proved require reached > 0 or not was.guest_hops.is_empty()
+
+  claim is_legal(result) and reached < result.stops.size - 1
+  claim every i in 0..=reached { result.stops[i] == was.stops[i] }
+  claim result.guest_hops.size == was.guest_hops.size
+    and every i, hop in was.guest_hops { result.stops[result.guest_hops[i]] == was.stops[hop] }
+
   guests = was.guest_hops.map(hop => was.stops[hop])
   var stops = was.stops, guest_hops = List<Int>(), settled = reached
   for i, hop in was.guest_hops {
+    invariant is_legal(Tour { stops, guest_hops }) and reached <= settled < stops.size - 1
+    invariant every j in 0..=reached { stops[j] == was.stops[j] }
+    invariant guest_hops.size == i and every j in 0..i {
+      guest_hops[j] <= settled
+        and stops[guest_hops[j]] == was.stops[was.guest_hops[j]]
+        and if was.guest_hops[j] <= reached { guest_hops[j] == was.guest_hops[j] }
+    }
+
     if hop <= reached {
       guest_hops.push(hop)
     } else {
@@ -177,7 +204,9 @@ pub fn replan(was: Tour, reached: Int) -> Tour {
 
   // With no guest left to visit, the rail that's reached stands in for one, and it goes home.
   if settled == reached {
-    stops = divert(stops[..reached], stops[reached])?.stops else panic("it had a way home")
+    detour = divert(stops[..reached], stops[reached]) else panic("it had a way home")
+    if detour.guest_hop != reached { panic("that rail is only one hop on") }
+    stops = detour.stops
   }
 
   Tour { stops, guest_hops }

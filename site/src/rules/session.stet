@@ -2,7 +2,9 @@
 import ./block { Balcony, balcony_at }
 import ./geometry { Point }
 import ./mark { Mark }
-import ./picture { Picture, Rumor, hop_time, is_steered, rise_time, undone }
+import ./picture {
+  Picture, Rumor, hop_time, is_expected, is_steered, is_struck_off, rise_time, undone,
+}
 import ./rewind { is_nearer, leads_back, look_alike, step_back, walks_back }
 import ./sketch { Sketch, rest_time }
 import ./tale { Tale, Telling }
@@ -210,6 +212,25 @@ pub fn Session.invite(edit self, guest: Balcony) {
 
 // It does nothing unless the session takes guests, and this one is expected.
 pub fn Session.withdraw(edit self, guest: Balcony) {
+  spec is_allowed = is_expected(old @picture.rumors, guest)
+    and old @sketch is none
+    and old @phase is not :rewinding(_)
+  claim if not is_allowed { identical(self, old self) }
+
+  // It's one step for Undo, and a hold counts afresh from there. Only the way ahead changes.
+  claim if is_allowed {
+    identical(undone(@picture.rumors), old @picture.rumors[..])
+      and @phase is not :running
+      and is_struck_off(
+        (old @picture.rumors)[old @picture.rumors.size - 1],
+        @picture.rumors[@picture.rumors.size - 1],
+        guest,
+      )
+  }
+
+  claim @grips == old @grips and @picture.rumors.size == old @picture.rumors.size
+  claim old @phase is :running or identical(@phase, old @phase)
+
   if not @takes_guests() or not @picture.expects(guest) { return }
   @picture.withdraw(guest)
   if @phase is :running { @phase = :waiting }

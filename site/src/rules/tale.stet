@@ -48,6 +48,14 @@ spec fn is_settled(tale: Tale, reached: Int, hop: Int) -> Bool {
   hop <= max(reached, 0) or any guest_hop in tale.guest_hops { hop <= guest_hop }
 }
 
+// The guests are the same people in the same order, but for the one who was at this place.
+pub spec fn has_lost_one_guest(was: Tale, now: Tale, place: Int) -> Bool {
+  now.guest_hops.size == was.guest_hops.size - 1 and every i, hop in now.guest_hops {
+    now.tellings[hop].balcony
+      == was.tellings[was.guest_hops[if i < place { i } else { i + 1 }]].balcony
+  }
+}
+
 pub fn Tale.new(mark: Mark) -> Tale {
   claim identical(result.mark, mark) and result.guest_hops.is_empty()
 
@@ -91,6 +99,10 @@ pub fn Tale.steered(self, reached: Int, guest: Balcony) -> Tale {
 // stays as it is up to the hop `reached`, and keeps all its other guests.
 pub fn Tale.without_guest(self, reached: Int, place: Int) -> Tale {
   require 0 <= place < @guest_hops.size and 0 <= reached <= @guest_hops[place]
+
+  claim identical(result.mark, @mark) and reached < result.tellings.size - 1
+  claim every hop in 0..=reached { identical(result.tellings[hop], @tellings[hop]) }
+  claim has_lost_one_guest(self, result, place)
 
   stops = @tellings.map(telling => telling.balcony)
   var others = @guest_hops
