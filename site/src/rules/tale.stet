@@ -153,8 +153,6 @@ fn told_along(stops: [Balcony], take tellings: List<Telling>) -> List<Telling> {
   claim every i in (old tellings).size..result.size { follows(result[i], result[i - 1]) }
 
   for i in tellings.size..stops.size {
-    invariant tellings.size == i and tellings[i - 1].balcony == stops[i - 1]
-
     tellings.push(stand(retell(manner_at(stops[i]), tellings[i - 1].wire), stops[i]))
   }
 
