@@ -79,24 +79,27 @@ A withdrawal can't always give the route that there would have been without that
 - Each copy is made from the one before, next door to it, and the first is made from the mark. A copy depends only on its resident's manner and on the wire that they heard. That it looks like that wire, and who counts as next door, are only tested. (tale.stet, route.stet)
 - However it's steered, a route passes nine to fifteen neighbors, tells nobody twice, ends at home and visits its guests in the order that they were invited. (tale.stet, route.stet)
 - An invitation adds its guest after the others, and changes only the way ahead. The settled part, the creature's place, the copies that it has left and earlier rumors stay as they were. It's refused as home or settled just when that's so. A refusal changes nothing, and nor does an invitation with no creature, while the pen could still draw, or during a walk back. That the new way is the shortest, and that a guest is only called out of reach if there's no route, are only tested. (tale.stet, picture.stet, session.stet)
+- A withdrawal strikes off just that guest, and the others stay invited in the same order. The creature's place, the rail that it's making for, the copies that it has left and earlier rumors stay as they were. It works on any guest whom the creature has yet to reach, unless the pen could still draw or a walk back is under way, and otherwise changes nothing. That the new way is the one that there would have been, and that one is always found, are only tested. (route.stet, tale.stet, picture.stet, session.stet)
 - A rumor has a copy at each rail that it has reached, and at no other. Painting them is only tested. (picture.stet)
 - While anything is held, a creature that isn't still standing up or walking back goes along its route just as far as the time that it's given, and stops at home. While nothing is held, only Undo moves it. Only a press or a pen that has rested takes hold, and letting go of one key or finger leaves the others held. That the page notices each press and release, tells them apart, sees that a pen is moving and times its frames is only tested. (session.stet, picture.stet)
 - A pen only takes hold if it was pressed on the creature's balcony, or has just stood a new line up. On that balcony it does take hold once it has rested, unless the creature has got home. On any other, until it has drawn a line, waiting keeps what it has drawn, takes hold of nothing and moves nothing. Finding the balcony under the pen, telling a line from a dot, and timing the rest are only tested. (session.stet)
-- A hold that moves the creature is one step for Undo, however long it lasts and however soon the next begins. Lifting the pen stands up its line's mark, if it makes one, and that's one step too. So is an invitation. A line that stands up or an invitation during a hold divides that hold in two. Undo gives back exactly the rumors that there were before the latest step, with their ways ahead, or drops the line that's being drawn. Neither creeping nor Undo changes an earlier rumor. That the steps outlast a reload is only tested. (session.stet, picture.stet)
+- A hold that moves the creature is one step for Undo, however long it lasts and however soon the next begins. Lifting the pen stands up its line's mark, if it makes one, and that's one step too. So is an invitation or a withdrawal. Any of those three during a hold divides that hold in two. Undo gives back exactly the rumors that there were before the latest step, with their ways ahead, or drops the line that's being drawn. Neither creeping nor Undo changes an earlier rumor. That the steps outlast a reload is only tested. (session.stet, picture.stet)
 - After Undo, the rumors that are shown start from where they were and only go backward. They get nearer whenever time passes, and stop just when their places and copies match the restored picture, whose way ahead is then shown. That holds if Undo is pressed again on the way, but a new line cuts the walk short. Its speed, the creature's poses and the pixels are only tested. (session.stet, rewind.stet)
 - Merging two tabs' pictures keeps each rumor that either has added, moved or steered, and drops only what one of them has taken away or replaced. Their order, and that the page merges the right pictures, are only tested. (saved.stet)
 - Nothing calls Clear without a yes in a dialog, and the page listens for being hidden. These two rely on Stet's experimental model of a page. That no other control wipes the picture is only tested. (app.stet, state.stet)
 
 The proofs about holding and Undo are about one tab's own steps. Another tab's save can also change the picture, divide a hold in two, or cut a walk back short. If it brings a different creature, it's proved that the pen lets go, and no longer counts as pressed on the creature's balcony.
 
-**Checked each time that a route is planned or steered:** it passes nine to fifteen neighbors, tells nobody twice and comes home, and a steered one keeps its settled part and reaches its guest. The first three proofs above rely on that check. A test plans every possible route that has no guests.
+**Checked each time that a route is planned or steered:** it passes nine to fifteen neighbors, tells nobody twice and comes home, and a steered one keeps its settled part and reaches its guest. The first four proofs above rely on that check. A test plans every possible route that has no guests.
 
 **Only tested:**
 
 - The family resemblance. Among five doodles' families, each copy looks most like its own parent. That's tried for every manner at every stage, and along routes from every balcony. Likeness is the test's own measure of two lines. (resemblance.tests)
 - The way to a guest, its ties and its refusals agree with a slow model that lists every legal route. That's tried for every first guest from every home, and from generated settled parts. (route.tests)
+- A withdrawal gives the same rumor as making only the other invitations, wherever that would keep the creature's past and every guest. Whether or not it would, the route agrees with a slow model that lists every legal route. Both are tried on generated routes and guests. (tale.tests, route.tests)
+- A tap or the I key withdraws a guest who shows a number, and their nameplate offers that only while it would work. (withdrawing.tests)
 - The nameplate's portrait is the copy that the guest makes, and there's none for anyone who'd be refused. Telling a tap from a line or a long press is only tested too. (tale.tests, steering.tests)
-- Three pictures saved on 2027-01-08 open with the same copies in the same places, and undo by the same steps. One is steered, and has the same way ahead at each step. Every possible route without guests passes the same rails and manners as it did then. Their colors and strokes aren't compared. (keepsakes.tests)
+- Four pictures saved on 2027-01-08 open with the same copies in the same places, and undo by the same steps. One has invitations and one has withdrawals too, and those have the same way ahead at each step. Every possible route without guests passes the same rails and manners as it did then. Their colors and strokes aren't compared. (keepsakes.tests)
 - A mark follows the line that was drawn, even a long scribble. (sketch.tests)
 - Each manner does what its name says, and none leaves a ruled line straight. On generated scribbles, every retelling is larger, the ninth spans three floors, and the copies touch their rails and stay in the picture, steered or not.
 - The creature sets off the way that the pen went, never jumps, and keeps its feet planted.
@@ -105,7 +108,7 @@ The proofs about holding and Undo are about one tab's own steps. Another tab's s
 - At sampled window sizes, a balcony is large enough, everything fits, the newest portrait shows and all can be reached, and no block has shrunk. (layout.tests)
 - The portraits, names and sentences, the keys, touch, a phone's screen, reloading, a second tab, full storage and the PNG.
 
-**Measured by hand,** in Chromium on a desktop, with 30 rumors of 15 guests each on the wall: pointing takes about 3 ms and inviting about 5, and the creature keeps to 60 frames a second. That picture takes about 2 seconds to open.
+**Measured by hand,** in Chromium on a desktop, with 30 rumors of 15 guests each on the wall: pointing takes about 3 ms and inviting about 5, and the creature keeps to 60 frames a second. That picture takes about 2 seconds to open, or 4.5 if nearly all its guests were then withdrawn. Withdrawing takes 13 to 20 ms there, and about 35 for the hardest route that half a million tries found.
 
 ## The code
 
@@ -113,6 +116,6 @@ site/src/rules/ has the rules, with no vars, views or canvas. Start with tale.st
 
 It uses Stet's look, icons, dialog, toasts and shortcuts. It leaves out:
 
-- extra/undo, which keeps whole copies. A rumor only needs its runs and its guests, and that's small enough to save, so Undo outlasts a reload.
+- extra/undo, which keeps whole copies. A rumor only needs its runs, invitations and withdrawals, and that's small enough to save, so Undo outlasts a reload.
 - extra/zoomable, because dragging pans it, and here dragging draws.
 - Tooltips, since the buttons have words, and a tip would cover the portraits being compared.

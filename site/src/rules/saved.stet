@@ -1,4 +1,4 @@
-// The picture as it's kept between visits. Only the marks, holds and guests are saved, since the
+// The picture as it's kept between visits. Only the marks and their steps are saved, since the
 // residents will make the same of them again. That has to stay so in every later version, as
 // keepsakes.tests checks.
 import json { Json }
