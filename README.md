@@ -74,23 +74,26 @@ A withdrawal can't always give the route that there would have been without that
 
 ## The rules
 
-**Proved,** for calls that return, and where each proof stops:
+The proofs are about the rules behind the page, and say nothing of a step that crashes or never ends. Noticing presses and releases, finding the balcony under the pen, telling a line from a tap, keeping time, painting, the sentences and reloading are only tested.
 
-- Each copy is made from the one before, next door to it, and the first is made from the mark. A copy depends only on its resident's manner and on the wire that they heard. That it looks like that wire, and who counts as next door, are only tested. (tale.stet, route.stet)
-- However it's steered, a route passes nine to fifteen neighbors, tells nobody twice, ends at home and visits its guests in the order that they were invited. (tale.stet, route.stet)
-- An invitation adds its guest after the others, and changes only the way ahead. The settled part, the creature's place, the copies that it has left and earlier rumors stay as they were. It's refused as home or settled just when that's so. A refusal changes nothing, and nor does an invitation with no creature, while the pen could still draw, or during a walk back. That the new way is the shortest, and that a guest is only called out of reach if there's no route, are only tested. (tale.stet, picture.stet, session.stet)
-- A withdrawal strikes off just that guest, and the others stay invited in the same order. The creature's place, the rail that it's making for, the copies that it has left and earlier rumors stay as they were. It works on any guest whom the creature has yet to reach, unless the pen could still draw or a walk back is under way, and otherwise changes nothing. That the new way is the one that there would have been, and that one is always found, are only tested. (route.stet, tale.stet, picture.stet, session.stet)
-- A rumor has a copy at each rail that it has reached, and at no other. Painting them is only tested. (picture.stet)
-- While anything is held, a creature that isn't still standing up or walking back goes along its route just as far as the time that it's given, and stops at home. While nothing is held, only Undo moves it. Only a press or a pen that has rested takes hold, and letting go of one key or finger leaves the others held. That the page notices each press and release, tells them apart, sees that a pen is moving and times its frames is only tested. (session.stet, picture.stet)
-- A pen only takes hold if it was pressed on the creature's balcony, or has just stood a new line up. On that balcony it does take hold once it has rested, unless the creature has got home. On any other, until it has drawn a line, waiting keeps what it has drawn, takes hold of nothing and moves nothing. Finding the balcony under the pen, telling a line from a dot, and timing the rest are only tested. (session.stet)
-- A hold that moves the creature is one step for Undo, however long it lasts and however soon the next begins. Lifting the pen stands up its line's mark, if it makes one, and that's one step too. So is an invitation or a withdrawal. Any of those three during a hold divides that hold in two. Undo gives back exactly the rumors that there were before the latest step, with their ways ahead, or drops the line that's being drawn. Neither creeping nor Undo changes an earlier rumor. That the steps outlast a reload is only tested. (session.stet, picture.stet)
-- After Undo, the rumors that are shown start from where they were and only go backward. They get nearer whenever time passes, and stop just when their places and copies match the restored picture, whose way ahead is then shown. That holds if Undo is pressed again on the way, but a new line cuts the walk short. Its speed, the creature's poses and the pixels are only tested. (session.stet, rewind.stet)
-- Merging two tabs' pictures keeps each rumor that either has added, moved or steered, and drops only what one of them has taken away or replaced. Their order, and that the page merges the right pictures, are only tested. (saved.stet)
-- Nothing calls Clear without a yes in a dialog, and the page listens for being hidden. These two rely on Stet's experimental model of a page. That no other control wipes the picture is only tested. (app.stet, state.stet)
+**Proved,** and where each proof stops:
 
-The proofs about holding and Undo are about one tab's own steps. Another tab's save can also change the picture, divide a hold in two, or cut a walk back short. If it brings a different creature, it's proved that the pen lets go, and no longer counts as pressed on the creature's balcony.
+- **Copies.** Each is made from the one before, next door to it, and the first from the mark. Its shape depends only on its resident's manner and on the wire that they heard. A rumor has a copy at each rail that it has reached, and at no other. The resemblance, and who counts as next door, are only tested. (tale.stet, picture.stet)
+- **Routes.** However it's steered, a route passes nine to fifteen neighbors, tells nobody twice, visits its guests in the order that they were invited and ends at home. (tale.stet, route.stet)
+- **Inviting** adds the guest after the others, and leaves the settled part of the route as it was. A refusal changes nothing. Who's refused and why, and that the new way is the shortest, are only tested. (tale.stet, picture.stet)
+- **Withdrawing** works on any guest whom the creature has yet to reach, and on nobody else. The other guests stay invited, in the same order. That a new way is always found, and is the one described above, is only tested. (route.stet, tale.stet, picture.stet)
+- **Inviting and withdrawing change only the way ahead.** The creature's place, the rail that it's making for, its copies and earlier rumors stay as they were. Both do nothing with no creature, while the pen could still draw, or while Undo is walking the creature back. (picture.stet, session.stet)
+- **Holding.** While the button is held, the creature keeps a steady pace along its route and stops at home, unless it's still standing up or walking back. Otherwise only Undo moves it. Only a press or a resting pen takes hold. Letting go of a key, or of one finger on the red button, leaves the others held. That drawing, tapping or lifting the pen leaves them held too isn't proved. (session.stet, picture.stet)
+- **A resting pen** only holds the button if it was pressed on the creature's balcony, or has just stood a new line up. On that balcony it always does once it has rested, unless the creature has got home. On any other, until it has drawn a line, it can wait without moving anything or losing its start. What counts as resting is only tested. (session.stet)
+- **Steps for Undo.** Lifting the pen after a line stands that line up, and is one step. So is an invitation, a withdrawal, or a hold that moves the creature, however long it lasts. A line, an invitation or a withdrawal during a hold divides that hold in two. (session.stet, picture.stet)
+- **Undo** gives back exactly the rumors that there were before the latest step, with their ways ahead. If a line is being drawn, it drops just that line. Neither creeping nor Undo changes an earlier rumor. (session.stet, picture.stet)
+- **The walk back** after Undo starts from what was shown, only goes backward, and keeps going until it matches the restored picture. That holds if Undo is pressed again on the way. It's only proved while the pen is up, and a new line cuts the walk short. Its speed is only tested. (session.stet, rewind.stet)
+- **Merging** two tabs' pictures keeps each rumor that either has added, moved or steered, and drops only what one of them has taken away or replaced. If the creature is then one from a different line, the pen lets go. The rumors' order, and that the page merges the right pictures, are only tested. (saved.stet, session.stet)
+- **Clear** needs a yes in a dialog, and the page listens for being hidden. These two rely on Stet's experimental model of a page. That no other control wipes the picture is only tested. (app.stet, state.stet)
 
-**Checked each time that a route is planned or steered:** it passes nine to fifteen neighbors, tells nobody twice and comes home, and a steered one keeps its settled part and reaches its guest. The first four proofs above rely on that check. A test plans every possible route that has no guests.
+The proofs about holding and Undo are about one tab's own steps. Another tab's save can also change the picture, divide a hold in two, or cut a walk back short.
+
+**Checked each time that a route is planned or steered:** it goes from neighbor to neighbor, passes nine to fifteen of them, tells nobody twice and comes home. A steered one also keeps its settled part and reaches its guest. The search for a route isn't proved, so the proofs about copies, routes, inviting and withdrawing rely on this check, which stops the step with an error if it fails. A test plans every possible route that has no guests.
 
 **Only tested:**
 
