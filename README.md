@@ -5,7 +5,7 @@ Draw a small mark on a balcony of a white card apartment block. It stands up as 
 It's a web page written in Stet, whose pages are experimental. It has only been tried in Chromium.
 
     stet run --watch    # serves it at http://127.0.0.1:8080, and needs Node 22.15 or later
-    stet test           # the page's tests need Chromium
+    stet test           # the page's tests need Chromium, and --scripts adds those in test/
     stet prove
 
 ## Questions for the owner
@@ -23,7 +23,8 @@ A withdrawal can't always give the route that there would have been without that
 - **Doodle is enough for drawing by keyboard.** The keys choose the balcony, but not the shape or the way that it sets off.
 - **There's no Redo** for now.
 - **A killed browser may lose its latest work:** the hold that's under way, any line drawn or invitation made or withdrawn during it, and its last minute of saves. The picture outlasts a reload or a closed tab.
-- **A tab that's still running an older version may drop steps that it doesn't know,** such as invitations and withdrawals.
+- **A tab that's still running an older version may drop steps that it doesn't know,** such as invitations and withdrawals. If it has fallen behind, it may also save over another tab's work, or have its own Undo missed.
+- **What one tab has saved survives whatever another does,** unless you undo or clear it, and what you've undone stays undone. That holds for two saves at the same moment, and if the first tab has since been closed. The limit is the browser's storage: if that's too full to hold a second copy of the work that a tab has missed, the work only comes back while the tab that saved it is open.
 
 ## Using it
 
@@ -68,7 +69,7 @@ A withdrawal can't always give the route that there would have been without that
 - While Undo is walking the creature back, its balcony is where it's seen, and not where it will stop.
 - If there's no creature, a waiting pen is only told to draw, since the red button would do nothing.
 - Outside a dialog, Space always holds the red button. Enter presses the others. Only the arrows repeat when they're held.
-- Tabs share one picture, and their changes are merged. If two move or steer the same rumor before hearing of each other, both versions are kept. A withdrawal counts as steering. Clear removes only what its tab has heard of.
+- Tabs share one picture, and their changes are merged. If two change the same rumor before hearing of each other, each one's version is kept, even if the two are alike. So a tab that moves or steers a rumor just as another undoes it keeps its version, since that's new work. Undo and Clear remove only what their tab has heard of.
 - An upright window scrolls its portraits to the newest whenever they change or it's resized. If it's 660 pixels high or less, the title is smaller, and the portraits or the instructions are one row that scrolls sideways.
 - If the device asks for reduced motion, nothing trembles or twitches.
 
@@ -88,7 +89,7 @@ The proofs are about the rules behind the page, and say nothing of a step that c
 - **Steps for Undo.** Lifting the pen after a line stands that line up, and is one step. So is an invitation, a withdrawal, or a hold that moves the creature, however long it lasts. A line, an invitation or a withdrawal during a hold divides that hold in two. (session.stet, picture.stet)
 - **Undo** gives back exactly the rumors that there were before the latest step, with their ways ahead. If a line is being drawn, it drops just that line. Neither creeping nor Undo changes an earlier rumor. (session.stet, picture.stet)
 - **The walk back** after Undo starts from what was shown, only goes backward, and keeps going until it matches the restored picture. That holds if Undo is pressed again on the way. It's only proved while the pen is up, and a new line cuts the walk short. Its speed is only tested. (session.stet, rewind.stet)
-- **Merging** two tabs' pictures keeps each rumor that either has added, moved or steered, and drops only what one of them has taken away or replaced. If the creature is then one from a different line, the pen lets go. The rumors' order, and that the page merges the right pictures, are only tested. (saved.stet, session.stet)
+- **Merging** two tabs' pictures, however far behind either is, keeps each version of a rumor that either has, unless the other has had it and taken it away. What has been taken away stays away in every later merge. If the creature is then one from a different line, the pen lets go. Giving each version its stamp, the spare copy, the rumors' order, and that the page merges the right pictures, are only tested. (edition.stet, session.stet)
 - **Clear** needs a yes in a dialog, and the page listens for being hidden. These two rely on Stet's experimental model of a page. That no other control wipes the picture is only tested. (app.stet, state.stet)
 
 The proofs about holding and Undo are about one tab's own steps. Another tab's save can also change the picture, divide a hold in two, or cut a walk back short.
@@ -103,6 +104,7 @@ The proofs about holding and Undo are about one tab's own steps. Another tab's s
 - A tap or the I key withdraws a guest who shows a number, and their nameplate offers that only while it would work. (withdrawing.tests)
 - The nameplate's portrait is the copy that the guest makes, and there's none for anyone who'd be refused. Telling a tap from a line or a long press is only tested too. (tale.tests, steering.tests)
 - Four pictures saved on 2027-01-08 open with the same copies in the same places, and undo by the same steps. One has invitations and one has withdrawals too, and those have the same way ahead at each step. Every possible route without guests passes the same rails and manners as it did then. Their colors and strokes aren't compared. (keepsakes.tests)
+- Three tabs that hear of each other late, or are closed, end with just the rumors that were made and not taken back, on generated steps. The page is tried with each kind of step against a tab that's behind, and in a real browser with a busy tab and nearly full storage. (edition.tests, lagging.tests, test/two_tabs.mjs)
 - A mark follows the line that was drawn, even a long scribble. (sketch.tests)
 - Each manner does what its name says, and none leaves a ruled line straight. On generated scribbles, every retelling is larger, the ninth spans three floors, and the copies touch their rails and stay in the picture, steered or not.
 - The creature sets off the way that the pen went, never jumps, and keeps its feet planted.
@@ -115,7 +117,7 @@ The proofs about holding and Undo are about one tab's own steps. Another tab's s
 
 ## The code
 
-site/src/rules/ has the rules, with no vars, views or canvas. Start with tale.stet, picture.stet and session.stet. site/src/paint/ paints the model, and the files in site/src/ are the state and the views.
+site/src/rules/ has the rules, with no vars, views or canvas. Start with tale.stet, picture.stet and session.stet. site/src/paint/ paints the model, and the files in site/src/ are the state and the views. edition.stet and spares.stet say how tabs share the picture. The scripts in test/ drive the built page in a real browser.
 
 It uses Stet's look, icons, dialog, toasts and shortcuts. It leaves out:
 

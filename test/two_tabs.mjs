@@ -30,10 +30,20 @@ async function expectRumors(tab, homes) {
   assert.deepEqual(newest.sort(), [...homes].sort());
 }
 
-for (const { undoes, closes } of [{}, { undoes: true, closes: true }]) {
+// This leaves room for the picture to grow, but not for a whole second copy of it.
+const fillStorage = `{
+  let size = 0;
+  for (let step = 2 ** 23; step >= 1; step /= 2) {
+    try { localStorage.filler = "x".repeat(size + step); size += step; } catch {}
+  }
+  localStorage.filler = "x".repeat(size - localStorage.picture.length - 5000);
+}`;
+
+for (const { undoes, closes, isCrowded } of [{}, { undoes: true, closes: true, isCrowded: true }]) {
   await withBrowser(async (browser) => {
     const empty = await browser.open("/nothing");
     await empty.read(`localStorage.picture = '${JSON.stringify({ rumors })}'`);
+    if (isCrowded) await empty.read(fillStorage);
     const second = await browser.open();
     await second.pointAt("1B");
     const first = await browser.open();

@@ -1,7 +1,9 @@
 // The rules prove that nothing creeps once they're told of a release. These tests are about whether
 // the page tells them, when a hold ends in some other way than the usual one.
 import test_tabs { BrowserTab, css, wait }
-import ./gestures { camera_of, flat_2f, flat_3c, hold_button, open_page, point_to, whisper }
+import ./gestures {
+  camera_of, flat_2f, flat_3c, hold_button, open_page, point_to, saved_picture, whisper,
+}
 import ./rules/shapes { knot }
 
 with test_tabs
@@ -190,7 +192,7 @@ test "whatever holds the button can let go while a dialog covers it" {
 test "a pen that hesitates on another balcony still draws, and the old creature stays put" {
   set_time_limit(120s)
   tab = page_with_creature()
-  before = tab.stored(:local, "picture")
+  before = saved_picture(tab)
   point_to(tab, flat_2f.rail())
   tab.pointer_down()
   wait(5s)
@@ -199,7 +201,7 @@ test "a pen that hesitates on another balcony still draws, and the old creature 
   expect tab.texts(css("h2")) == ["The rumor from 2F", "The rumor from 3C"]
   expect tab.texts(css(".family li")) == ["You", "You"]
   tab.click("Undo")
-  expect has_stopped(tab) and tab.stored(:local, "picture") == before
+  expect has_stopped(tab) and saved_picture(tab) == before
 }
 
 test "a pen that hesitates gets a hint, and leaves no step for Undo if it's lifted" {

@@ -1,26 +1,35 @@
 // What the page knows, and the only ways to change it.
 import json
+import page
 import storage
 import widgets/toasts
 import ./rules/block { Balcony, balconies, balcony_at, balcony_in }
 import ./rules/doodles { Doodle }
+import ./rules/edition { Edition }
 import ./rules/geometry { Point }
 import ./rules/narration { explain, narrate }
 import ./rules/picture { Picture }
-import ./rules/saved { Saved, merge }
+import ./rules/saved { Saved }
 import ./rules/session { Grip, Session }
 import ./rules/sketch { Sketch }
 import ./rules/tale { Tale, Telling }
 import ./rules/wire { Wire }
+import ./spares
 
 const storage_key = "picture"
 
-live store = storage.slot(storage_key, Saved {}, on.outside_change: load())
+live store = storage.slot(storage_key, Saved {})
 
-// The saved picture that this tab's own has grown from. Any difference is this tab's unsaved work.
-var base = @store.value
+// This hears of the spares too, since their keys start in the same way.
+live other_tabs = storage.watch(storage_key, on.outside_change: sync(really_saved() else Saved {}))
 
 pub var session = Session(@store.value.replay())
+
+// The saved picture that this tab's own has grown from. Any difference is this tab's unsaved work.
+var base = Edition().reading(@store.value, spares.unheard_by(@store.value), @session.picture)
+
+// This tab's name in the stamps, until it's reloaded.
+var author: Text = page.uuid()[24..]
 
 // The copy that's picked out from the rest. Whatever changes the picture puts it back.
 pub var singled_out: Telling? = none
@@ -194,24 +203,33 @@ fn leaving() {
   await Window.wait_for(["blur", "visibilitychange"])
 }
 
-fn load() {
-  merged = merge(@base, ours: Saved.of(@session.picture), theirs: @store.value)
-  @base = @store.value
-  @session = @session.with_picture(merged.replay())
-}
-
-// The picture changes on every frame of a run, so that's saved only when the button is let go.
+// A tab that was frozen isn't told what it has missed, so it also looks when it's shown again.
 task save {
   run while @session.grips.is_empty()
-  restart on @session.picture
+  restart on @session.picture, Window.is_visible()
 
-  ours = Saved.of(@session.picture)
-  if ours == @base and not @store.has_failed { return }
-  theirs = really_saved() else @base
-  merged = merge(@base, ours, theirs)
-  @store.set(merged)
-  @base = if @store.has_failed { theirs } else { merged }
-  if merged != ours { @session = @session.with_picture(merged.replay()) }
+  sync(really_saved() else @base.saved())
+}
+
+// Takes in what other tabs have saved, and saves whatever the storage then lacks.
+fn sync(saved: Saved) {
+  var merged = @base.catch_up(saved, spares.unheard_by(saved), @session.picture, @author)
+  latest = merged.saved()
+  if latest.rumors != Saved.of(@session.picture).rumors {
+    @session = @session.with_picture(latest.replay(known: @session.picture))
+  }
+
+  // The picture changes on every frame of a run, so that's saved only when the button is let go.
+  if not @session.grips.is_empty() { return }
+  if latest.rumors == saved.rumors and not @store.has_failed { return }
+  stamp = merged.next_stamp(@author)
+
+  // This save has all that the spares have, and mustn't fail for want of the room that they take.
+  spares.drop_all()
+  @store.set(merged.saved())
+  if @store.has_failed { return }
+  spares.keep(stamp, merged.saved())
+  @base = merged
 }
 
 // The slot misses another tab's save while this one is frozen, or after a save of its own has

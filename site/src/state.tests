@@ -74,6 +74,18 @@ test "a tab that has been asleep doesn't erase what was drawn in another meanwhi
   expect tab.texts(css("h2")) == ["The rumor from 3C", "The rumor from 2F"]
 }
 
+test "nor does it bring back a line that was undone meanwhile, by moving its creature" {
+  set_time_limit(120s)
+  tab = open_page()
+  whisper(tab, flat_3c)
+  tab.hide()
+  tab.store(:local, "picture", json.encode(Saved {}), is_heard: false)
+  tab.show()
+  hold_for(tab, 1s)
+  tab.reload()
+  expect tab.count(css(".family")) == 0
+}
+
 test "a line that's being drawn isn't lost when another tab saves" {
   set_time_limit(120s)
   tab = open_page()

@@ -166,7 +166,7 @@ test "if two tabs each withdraw someone before hearing of the other, both versio
 test "it's neither offered nor done while Undo walks the creature back, or a line is being drawn" {
   set_time_limit(120s)
   tab = page_after_taps("3F")
-  before = tab.stored(:local, "picture")
+  before = saved_picture(tab)
   hold_for(tab, 4s)
   tab.click("Undo")
   tap(tab, "3F")
@@ -176,7 +176,7 @@ test "it's neither offered nor done while Undo walks the creature back, or a lin
   expect tab.is_visible(offer)
   draw_without_lifting(tab, flat("3F"))
   tab.press("i")
-  expect not tab.is_visible(offer) and tab.stored(:local, "picture") == before
+  expect not tab.is_visible(offer) and saved_picture(tab) == before
 }
 
 test "one finger can withdraw while another holds, on the red button or the creature's balcony" {

@@ -151,6 +151,9 @@ pub fn Picture.whisper(edit self, take tale: Tale) {
   @rumors.push(Rumor { tale: Frozen.of(tale) })
 }
 
+// Adds one of another picture's rumors, with all its steps.
+pub fn Picture.add_from(edit self, other: Picture, index: Int) { @rumors.push(other.rumors[index]) }
+
 // Begins a run, which is one step for Undo however far it goes.
 pub fn Picture.set_off(edit self) {
   claim identical(undone(@rumors), old @rumors[..])

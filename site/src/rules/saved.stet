@@ -26,7 +26,20 @@ pub data SavedRumor {
   withdrawals: List<SavedWithdrawal> = [],
 }
 
-pub data Saved { rumors: List<SavedRumor> = [] }
+// Names one version of a rumor, or one save. Each author numbers their own from 1.
+pub data Stamp { author: Text, number: Int }
+
+pub fn Stamp.is_among(self, heard: Map<Text, Int>) -> Bool {
+  heard.get(@author) is some(latest) and @number <= latest
+}
+
+// `stamps` and `heard` are for merging, as edition.stet explains.
+pub data Saved {
+  rumors: List<SavedRumor> = [],
+  stamps: List<Stamp> = [],
+  heard: Map<Text, Int> = Map(),
+}
+
 pub Saved is Json
 
 pub fn Saved.of(picture: Picture) -> Saved {
@@ -64,32 +77,18 @@ pub fn Saved.of(picture: Picture) -> Saved {
   Saved { rumors }
 }
 
-// Puts together what this tab and another have each made of the same picture. If both have moved or
-// steered one rumor, both of its versions are kept.
-pub fn merge(base: Saved, ours: Saved, theirs: Saved) -> Saved {
-  // Whatever either has added is kept, and a rumor only goes if one of them has taken it away.
-  claim every rumor: SavedRumor {
-    result.rumors.has(rumor)
-      == if base.rumors.has(rumor) {
-        ours.rumors.has(rumor) and theirs.rumors.has(rumor)
-      } else {
-        ours.rumors.has(rumor) or theirs.rumors.has(rumor)
-      }
-  }
-
-  claim if theirs == base { identical(result, ours) }
-
-  if theirs == base { return ours }
-  kept = theirs.rumors.filter(it => ours.rumors.has(it) or not base.rumors.has(it))
-  added = ours.rumors.filter(it => not base.rumors.has(it) and not theirs.rumors.has(it))
-  Saved { rumors: kept + added }
-}
-
 // Does it all again, so Undo still works afterward. A mark that nobody could have drawn is left
-// out, and so is a guest that nobody could have invited or withdrawn.
-pub fn Saved.replay(self) -> Picture {
+// out, and so is a guest that nobody could have invited or withdrawn. Replaying is slow, so a
+// rumor that's in `known` is taken from there.
+pub fn Saved.replay(self, known: Picture = Picture()) -> Picture {
+  ready = Saved.of(known).rumors
   var picture = Picture()
   for rumor in @rumors {
+    if ready.find(rumor) is some(i) {
+      picture.add_from(known, i)
+      continue
+    }
+
     home = balcony_in(rumor.bay, rumor.floor) else continue
     mark = Mark.of(home, rumor.line.map(((x, y)) => Point(x, y))) else continue
     picture.whisper(Tale(mark))

@@ -22,13 +22,6 @@ test "damaged marks are left out, and a run that's too long ends at home" {
   expect Saved { rumors }.replay().rumors.map(rumor => rumor.is_home()) == [true]
 }
 
-test "a merge puts this tab's work last, and keeps both versions of a rumor that both have moved" {
-  shared = SavedRumor { bay: 0, floor: 1, line: [(9.0, -150.0), (50.0, -160.0)], runs: [] }
-  (near, far) = (SavedRumor { ..shared, runs: [100] }, SavedRumor { ..shared, runs: [900] })
-  merged = merge(Saved { rumors: [shared] }, Saved { rumors: [near] }, Saved { rumors: [far] })
-  expect merged.rumors == [far, near]
-}
-
 type Move = run(u16) | invite(u8) | withdraw(u8)
 
 test "so does a steered one, with each invitation and withdrawal in its place among the runs" (
