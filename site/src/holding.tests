@@ -217,3 +217,56 @@ test "a pen that hesitates gets a hint, and leaves no step for Undo if it's lift
   tab.click("Undo")
   expect tab.is_disabled("Undo")
 }
+
+// The pixel that's nearest to the middle of 3C's rail.
+fn pixel_on_3c(tab: BrowserTab) -> (F64, F64) {
+  place = camera_of(tab).to_screen(flat_3c.rail())
+  (place.x.round(), place.y.round())
+}
+
+test "a finger that wobbles on the creature's balcony holds after 0.9 seconds, in any window" {
+  set_time_limit(180s)
+  (width, height, wobble) =
+    each((320, 500, 1.0), (320, 500, 5.0), (390, 800, 5.0), (1280, 800, 5.0))
+  tab = open_page()
+  tab.resize(width, height)
+  whisper(tab, flat_3c)
+  (before, (x, y)) = (saved_picture(tab), pixel_on_3c(tab))
+  tab.finger_down(css("canvas"), x, y)
+  for turn in 1..=9 {
+    wait(500ms)
+    expect tab.is_visible(css(".held")) == (turn >= 2)
+    tab.finger_move(css("canvas"), x + wobble * F64(turn % 2), y)
+  }
+
+  tab.finger_up()
+  expect 3500 <= saved_picture(tab).rumors[0].distance <= 3700
+  expect not tab.has_text(css("main"), "too faint")
+  tab.click("Undo")
+  expect saved_picture(tab) == before
+}
+
+test "a slow line doesn't stand up while it's drawn, and does once the finger only wobbles" {
+  set_time_limit(120s)
+  tab = open_page()
+  tab.resize(390, 800)
+  (x, y) = pixel_on_3c(tab)
+  tab.finger_down(css("canvas"), x, y)
+  for step in 1..=30 {
+    wait(100ms)
+    tab.finger_move(css("canvas"), x + F64(step), y)
+    expect tab.is_disabled("Undo")
+  }
+
+  for turn in 1..=8 {
+    wait(500ms)
+    expect turn < 4 or tab.is_visible(css(".held"))
+    tab.finger_move(css("canvas"), x + 30.0 + 2.0 * F64(turn % 2), y)
+  }
+
+  tab.finger_up()
+  rumor = saved_picture(tab).rumors[0]
+  expect rumor.distance > 0 and rumor.tale.mark.line.span() * camera_of(tab).scale() > 29.5
+  wait(1s)
+  expect saved_picture(tab).rumors == [rumor] and not tab.is_visible(css(".held"))
+}
