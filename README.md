@@ -33,7 +33,7 @@ A withdrawal can't always give the route that there would have been without that
 - **Follow the pencil guide** to see the rest of the creature's route, which way it runs and who's invited. Earlier rumors are paler meanwhile.
 - **Invite** a resident by tapping their balcony, or choose it with the arrows and press I. A tap is a press that's lifted within 0.9 seconds, having drawn no line. Nobody can be invited while a line is being drawn, or while Undo is walking the creature back.
 - **Withdraw** an invitation by tapping a balcony that shows a guest's number, or choose it and press I. Its nameplate says "Tap to withdraw". You can withdraw whenever you could invite.
-- **Rest the pen** for 0.9 seconds after drawing a line, and it stands the line up and holds the button.
+- **Rest the pen** for 0.9 seconds after drawing a line, and it stands the line up and holds the button. At every window size, a pen is resting while it stays within 6 screen pixels of where it came to rest, which is its press if it has drawn no line.
 - **A pen that has drawn no line** holds the button after 0.9 seconds only if it was pressed on the creature's balcony. That's the one that the creature last reached, or either of the two if it's between rails, as things stood at the press. On any other balcony the pen waits for as long as you like, and then draws. After 0.9 seconds of that, the sentence tells you to draw, or to hold the red button.
 - **Point** at a balcony to see how its resident exaggerates. There are 36 residents, and nine manners among them. If they could be invited, the nameplate also shows the copy that they'd make. On a phone, keep a finger on the balcony for a second to look without inviting. Point at one of the small portraits to pick that copy out on the wall.
 - **Undo** (Ctrl+Z or ⌘Z) takes back one hold, invitation or withdrawal at a time, and then the line itself. An invitation or a withdrawal during a hold divides that hold in two.
@@ -64,6 +64,7 @@ A withdrawal can't always give the route that there would have been without that
 - A refusal stays in the sentence for five seconds, or until something else is done. A pen that stayed to look at a portrait, or at "Tap to withdraw", isn't told that its line was too faint.
 - The guide stays while a portrait picks out its copy, though the creature is hidden then. A guest's number goes when the creature reaches them, and they can be withdrawn until then.
 - While Undo is walking the creature back, the guide shows the route that it's walking on. If an invitation or a withdrawal is undone on the way, the guide changes when it stops.
+- In a very large window, a pen can go a little more than 6 pixels and still have too little to count as a line. It isn't resting until it comes back to its press or draws on.
 - A mark of any size stands up at about half a floor, so a finger can draw large on a phone. Size means width or height, whichever is more.
 - There's one creature at a time. A new line ends the last rumor where it stands, and undoing that line brings its creature back.
 - While Undo is walking the creature back, its balcony is where it's seen, and not where it will stop.
@@ -85,7 +86,7 @@ The proofs are about the rules behind the page, and say nothing of a step that c
 - **Withdrawing** works on any guest whom the creature has yet to reach, and on nobody else. The other guests stay invited, in the same order. That a new way is always found, and is the one described above, is only tested. (route.stet, tale.stet, picture.stet)
 - **Inviting and withdrawing change only the way ahead.** The creature's place, the rail that it's making for, its copies and earlier rumors stay as they were. Both do nothing with no creature, while the pen could still draw, or while Undo is walking the creature back. (picture.stet, session.stet)
 - **Holding.** While the button is held, the creature keeps a steady pace along its route and stops at home, unless it's still standing up or walking back. Otherwise only Undo moves it. Only a press or a resting pen takes hold. Letting go of a key, or of one finger on the red button, leaves the others held. That drawing, tapping or lifting the pen leaves them held too isn't proved. (session.stet, picture.stet)
-- **A resting pen** only holds the button if it was pressed on the creature's balcony, or has just stood a new line up. On that balcony it always does once it has rested, unless the creature has got home. On any other, until it has drawn a line, it can wait without moving anything or losing its start. What counts as resting is only tested. (session.stet)
+- **A resting pen** only holds the button if it was pressed on the creature's balcony, or has just stood a new line up. On that balcony it always does once it has rested, unless the creature has got home. On any other, until it has drawn a line, it can wait without moving anything or losing its start. A move that's within its slack of where it came to rest never cuts that rest short. That the slack is 6 screen pixels, where a rest begins and that a longer move ends it are only tested. (session.stet, sketch.stet)
 - **Steps for Undo.** Lifting the pen after a line stands that line up, and is one step. So is an invitation, a withdrawal, or a hold that moves the creature, however long it lasts. A line, an invitation or a withdrawal during a hold divides that hold in two. (session.stet, picture.stet)
 - **Undo** gives back exactly the rumors that there were before the latest step, with their ways ahead. If a line is being drawn, it drops just that line. Neither creeping nor Undo changes an earlier rumor. (session.stet, picture.stet)
 - **The walk back** after Undo starts from what was shown, only goes backward, and keeps going until it matches the restored picture. That holds if Undo is pressed again on the way. It's only proved while the pen is up, and a new line cuts the walk short. Its speed is only tested. (session.stet, rewind.stet)
@@ -105,6 +106,7 @@ The proofs about holding and Undo are about one tab's own steps. Another tab's s
 - The nameplate's portrait is the copy that the guest makes, and there's none for anyone who'd be refused. Telling a tap from a line or a long press is only tested too. (tale.tests, steering.tests)
 - Four pictures saved on 2027-01-08 open with the same copies in the same places, and undo by the same steps. One has invitations and one has withdrawals too, and those have the same way ahead at each step. Every possible route without guests passes the same rails and manners as it did then. Their colors and strokes aren't compared. (keepsakes.tests)
 - Three tabs that hear of each other late, or are closed, end with just the rumors that were made and not taken back, on generated steps. The page is tried with each kind of step against a tab that's behind, and in a real browser with a busy tab and nearly full storage. (edition.tests, lagging.tests, test/two_tabs.mjs)
+- A pen rests just when a plain model says so, on generated paths and with the block at five sizes. (resting.tests)
 - A mark follows the line that was drawn, even a long scribble. (sketch.tests)
 - Each manner does what its name says, and none leaves a ruled line straight. On generated scribbles, every retelling is larger, the ninth spans three floors, and the copies touch their rails and stay in the picture, steered or not.
 - The creature sets off the way that the pen went, never jumps, and keeps its feet planted.

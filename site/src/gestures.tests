@@ -50,7 +50,7 @@ pub fn tick_on(tab: BrowserTab, home: Balcony) -> List<Point> {
 
 // What the rules make of that tick.
 pub fn tale_from(tab: BrowserTab, home: Balcony) -> Tale {
-  sketch = Sketch { home, points: tick_on(tab, home), resting_place: Point {} }
+  sketch = Sketch { home, points: tick_on(tab, home) }
   Tale(sketch.mark() else panic("a tick is a mark"))
 }
 

@@ -64,10 +64,11 @@ fn paint_number(pen: Pen, number: Int, at: Point, radius: F64) {
 // While the pen rests, a ring closes round it to warn that the line is about to stand up.
 pub fn paint_sketch(pen: Pen, sketch: Sketch) {
   paint_pencil(pen, sketch.points)
-  closed = ease(F64(sketch.rested), 0.25 * F64(rest_time), F64(rest_time))
+  rest = sketch.rests.first() else return
+  closed = ease(F64(rest.time), 0.25 * F64(rest_time), F64(rest_time))
   if closed == 0.0 { return }
   pen.begin_path()
-  pen.arc(sketch.resting_place.x, sketch.resting_place.y, 18, -tau / 4.0, tau * (closed - 0.25))
+  pen.arc(rest.place.x, rest.place.y, 18, -tau / 4.0, tau * (closed - 0.25))
   stroke(pen, "rgb(208 32 42 / 0.7)", 2.0)
 }
 

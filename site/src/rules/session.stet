@@ -81,6 +81,10 @@ spec fn is_creatures_balcony(session: Session, balcony: Balcony) -> Bool {
   }
 }
 
+spec fn will_have_rested(sketch: Sketch, time: Int) -> Bool {
+  sketch.rests.first() is some(rest) and rest.time + time >= rest_time
+}
+
 pub fn Session.new(take picture: Picture) -> Session { Session { picture } }
 
 // Carries on over another picture, with the same line half drawn and the same things held.
@@ -313,12 +317,12 @@ pub fn Session.advance(edit self, time: Size) {
   // Time takes hold of nothing but a pen that has rested for long enough.
   claim every grip in @grips {
     (old @grips).has(grip)
-      or (grip == :pen and old @sketch is some(sketch) and sketch.rested + time >= rest_time)
+      or (grip == :pen and old @sketch is some(sketch) and will_have_rested(sketch, time))
   }
 
   // On the creature's balcony, such a pen always does take hold.
   claim if old @sketch is some(sketch) and sketch.is_by_creature and @picture.has_creature() {
-    sketch.rested + time < rest_time or @grips.has(:pen)
+    not will_have_rested(sketch, time) or @grips.has(:pen)
   }
 
   // Anywhere else, no amount of waiting takes away a line that hasn't started.
@@ -363,13 +367,13 @@ fn Session.rest_pen(edit self, time: Size) {
   edit current = @sketch else return
   current.age += time
   has_creature = current.is_by_creature and @picture.has_creature()
-  if not has_creature and not current.is_line() {
+  if current.rests.is_empty() or (not has_creature and not current.is_line()) {
     current.hesitated += time
     return
   }
 
-  current.rested += time
-  if current.rested < rest_time { return }
+  for edit rest in current.rests { rest.time += time }
+  if current.rests[0].time < rest_time { return }
   if @finish_line() or has_creature { @hold(:pen) }
 }
 

@@ -7,18 +7,19 @@ import ./wire { Wire }
 // A pen that stays down and still for this many milliseconds has finished its line.
 pub const rest_time = 900
 
-// A pen that has stayed within this many screen pixels of its press has drawn no line. The extra
-// thousandth keeps rounding from counting a slip of exactly 6.
+// A pen that has stayed within this many screen pixels of a place is resting there, and if that's
+// its press, it has drawn no line. The extra thousandth keeps rounding from counting a slip of
+// exactly 6.
 pub const longest_slip = 6.001
-
-// A hand that's keeping still wanders this far.
-const tremor = 4.0
 
 // A line is smoothed in steps of one unit. Past this many they lengthen, so that it's never slow.
 const most_steps = 30_000
 
 // A mark is saved, so it keeps no more points than this.
 const most_points = 600
+
+// How long the pen has stayed near a place, counting only while that could hold the button.
+pub data Rest { place: Point, time: Int = 0 }
 
 pub data Sketch {
   home: Balcony,
@@ -27,9 +28,8 @@ pub data Sketch {
   // How far `longest_slip` reaches on the wall, at the size that the block is shown.
   slack: F64 = 0.0,
   points: List<Point>,
-  resting_place: Point,
-  // How long the pen has been still, counting only while that could hold the button.
-  rested: Int = 0,
+  // Each place where it may have come to rest and hasn't left, with the longest rest first.
+  rests: List<Rest> = [],
   // How long it has been down with no line to stand up, and no creature to spread.
   hesitated: Int = 0,
   // How long it has been down in all.
@@ -42,12 +42,18 @@ pub fn Sketch.new(
   is_by_creature: Bool = false,
   slack: F64 = 0.0,
 ) -> Sketch {
-  Sketch { home, is_by_creature, slack, points: [start], resting_place: start }
+  Sketch { home, is_by_creature, slack, points: [start], rests: [Rest { place: start }] }
 }
 
 pub fn Sketch.extend(edit self, to: Point) {
+  // No wobble cuts a rest short.
+  claim if (old @rests).first() is some(rest) and to.distance_to(rest.place) <= @slack {
+    @rests.size > 0 and identical(@rests[0], rest)
+  }
+
   if stage.contains(to) { @points.push(to) }
-  if to.distance_to(@resting_place) > tremor { (@resting_place, @rested) = (to, 0) }
+  @rests.push(Rest { place: if @is_line() { to } else { @points[0] } })
+  @rests.retain(rest => to.distance_to(rest.place) <= @slack)
 }
 
 fn Sketch.has_strayed(self) -> Bool { @points.any(point => point.distance_to(@points[0]) > @slack) }

@@ -24,7 +24,7 @@ test "however long a line is, its mark passes by each of its corners, and is sma
 
   line = line_from(corners)
   passed = line.resampled(line.length().to_int_clamped()).points
-  expect corners.all(corner => passed.any(point => point.distance_to(corner) < tremor))
+  expect corners.all(corner => passed.any(point => point.distance_to(corner) < 4.0))
   expect line.points.size <= 600
 }
 
