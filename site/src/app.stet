@@ -1,6 +1,7 @@
 import widgets/dialog
 import widgets/toasts
 import ./controls { Controls }
+import ./download
 import ./easel { Easel }
 import ./help { Help }
 import ./keyboard
@@ -9,6 +10,9 @@ import ./state
 
 // Clear can't be undone, so no handler does it without a yes.
 claim before state.clear() { dialog.confirm returned true }
+
+// A toast covers the balconies on a small screen, so it's only for a picture that wasn't saved.
+claim never uses toasts.show except [download.download_picture]
 
 view Page() {
   <main class="light" on.keydown={keyboard.key_down(event)} on.keyup={keyboard.key_up(event)}>

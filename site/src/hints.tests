@@ -1,6 +1,6 @@
 // What the page says to a press that comes to nothing, and where it says it.
 import test_tabs { BrowserTab, css, wait }
-import ./gestures { camera_of, open_page }
+import ./gestures { camera_of, open_page, picture_of, point_to, put_up, tale_from, tap }
 import ./rules/geometry { Point }
 import ./rules/route { flat }
 import ./steering { finger_down, too_faint }
@@ -46,4 +46,36 @@ test "a finger that stays for a second on a blank block is only looking" {
   wait(1s)
   tab.finger_up()
   expect hints(tab).is_empty()
+}
+
+test "in any window, a hint is all in sight, and clear of the block and the nameplate" {
+  set_time_limit(180s)
+  tab = open_page()
+  for (width, height) in [(320, 500), (390, 664), (390, 800), (660, 660), (760, 390), (1280, 800)] {
+    tab.resize(width, height)
+    for (place, hint) in [(flat("2C").rail(), too_faint), (sky, unheard)] {
+      point_to(tab, place)
+      tab.click(css("canvas"))
+      point_to(tab, flat("6D").rail())
+      box = tab.bounding_boxes(css("main *", text: hint))[0]
+      expect not tab.bounding_boxes(css("canvas, .nameplate, .hold")).any(it => it.overlaps(box))
+      expect box.x >= 0.0 and box.x + box.width <= F64(width) and hints(tab) == [hint]
+    }
+  }
+}
+
+test "only a tap with no creature to steer is told that it's too faint" {
+  set_time_limit(180s)
+  tab = open_page()
+  distance = each(none, some(0), some(99_000))
+  if distance is some(it) { put_up(tab, picture_of(tale_from(tab, flat("3C")), it)) }
+
+  // Nobody could be invited on 3D once 3E is, so its nameplate has no portrait.
+  if distance == 0 { tap(tab, "3E") }
+  for stay in [1s, 3s, 700ms] {
+    finger_down(tab, "3D", slip: 4.0)
+    wait(stay)
+    tab.finger_up()
+    expect hints(tab).has(too_faint) == (stay < 900ms and distance != 0)
+  }
 }
