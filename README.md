@@ -59,9 +59,9 @@ A withdrawal can't always give the route that there would have been without that
 - A rumor calls first on the neighbor that the pen was traveling toward. Until someone is invited, the line decides the rest of its route, which passes nine or eleven neighbors. At home it's retold once more, and sits down.
 - Of the shortest ways to a guest, a rumor takes one that has the shortest way home. If there are still several, each hop goes down if it can, or else left, right or up, in that order.
 - The sentence names whoever was invited or withdrawn until the next step, and for the first hop's time of a hold that follows.
-- Until the pen has drawn a line, or has waited long enough for a hint, the sentence is the one that would show with the pen up, even if that's a refusal.
+- Until the pen has drawn a line, or has waited long enough to be told to, the sentence is the one that would show with the pen up, even if that's a hint or a refusal.
 - The I key does nothing while the pen is down and could still draw. Once a resting pen is holding the button, the key invites or withdraws, and so does a second finger's tap.
-- A refusal stays in the sentence for five seconds, or until something else is done. A pen that stayed to look at a portrait, or at "Tap to withdraw", isn't told that its line was too faint.
+- Hints, such as "That's too faint to repeat" and "Nobody would hear it there", show in the sentence as refusals do, so there's one at a time and it covers nothing. The latest stays for five seconds, or until something else is done. Only a tap with no creature is too faint. A pen that stays for 0.9 seconds without drawing is only looking.
 - The guide stays while a portrait picks out its copy, though the creature is hidden then. A guest's number goes when the creature reaches them, and they can be withdrawn until then.
 - While Undo is walking the creature back, the guide shows the route that it's walking on. If an invitation or a withdrawal is undone on the way, the guide changes when it stops.
 - In a very large window, a pen can go a little more than 6 pixels and still have too little to count as a line. It isn't resting until it comes back to its press or draws on.
@@ -91,6 +91,7 @@ The proofs are about the rules behind the page, and say nothing of a step that c
 - **Undo** gives back exactly the rumors that there were before the latest step, with their ways ahead. If a line is being drawn, it drops just that line. Neither creeping nor Undo changes an earlier rumor. (session.stet, picture.stet)
 - **The walk back** after Undo starts from what was shown, only goes backward, and keeps going until it matches the restored picture. That holds if Undo is pressed again on the way. It's only proved while the pen is up, and a new line cuts the walk short. Its speed is only tested. (session.stet, rewind.stet)
 - **Merging** two tabs' pictures, however far behind either is, keeps each version of a rumor that either has, unless the other has had it and taken it away. What has been taken away stays away in every later merge. If the creature is then one from a different line, the pen lets go. Giving each version its stamp, the spare copy, the rumors' order, and that the page merges the right pictures, are only tested. (edition.stet, session.stet)
+- **No hint is a toast.** The page's own code only shows one for a PNG that couldn't be made. Where hints do show is only tested. (app.stet)
 - **Clear** needs a yes in a dialog, and the page listens for being hidden. These two rely on Stet's experimental model of a page. That no other control wipes the picture is only tested. (app.stet, state.stet)
 
 The proofs about holding and Undo are about one tab's own steps. Another tab's save can also change the picture, divide a hold in two, or cut a walk back short.
@@ -123,6 +124,7 @@ site/src/rules/ has the rules, with no vars, views or canvas. Start with tale.st
 
 It uses Stet's look, icons, dialog, toasts and shortcuts. It leaves out:
 
+- Toasts for hints, since they pile up and cover the block on a phone.
 - extra/undo, which keeps whole copies. A rumor only needs its runs, invitations and withdrawals, and that's small enough to save, so Undo outlasts a reload.
 - extra/zoomable, because dragging pans it, and here dragging draws.
 - Tooltips, since the buttons have words, and a tip would cover the portraits being compared.

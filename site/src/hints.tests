@@ -55,7 +55,8 @@ test "in any window, a hint is all in sight, and clear of the block and the name
     tab.resize(width, height)
     for (place, hint) in [(flat("2C").rail(), too_faint), (sky, unheard)] {
       point_to(tab, place)
-      tab.click(css("canvas"))
+      tab.pointer_down()
+      tab.pointer_up()
       point_to(tab, flat("6D").rail())
       box = tab.bounding_boxes(css("main *", text: hint))[0]
       expect not tab.bounding_boxes(css("canvas, .nameplate, .hold")).any(it => it.overlaps(box))

@@ -2,7 +2,6 @@
 import json
 import page
 import storage
-import widgets/toasts
 import ./rules/block { Balcony, balconies, balcony_at, balcony_in }
 import ./rules/doodles { Doodle }
 import ./rules/edition { Edition }
@@ -39,9 +38,10 @@ var pointed_at: Balcony? = none
 // While a resting pen holds the button, a second finger can tap, though it can't draw.
 var finger: Sketch? = none
 
-// Why a guest has just been refused. It isn't a toast, since those would cover the nameplate.
-var refusal: Text? = none
-pub live sentence = narrate(@session, refusal: @refusal)
+// Why a press has just come to nothing, or a guest has been refused. It takes the sentence's place,
+// where it covers nothing.
+var hint: Text? = none
+pub live sentence = narrate(@session, hint: @hint)
 
 // The balcony whose resident is being introduced.
 pub live chosen = if @session.sketch is some(sketch) {
@@ -80,7 +80,7 @@ pub fn single_out(telling: Telling?) { @singled_out = telling }
 // Whatever is done to the picture puts back a copy that's picked out, and the usual sentence.
 fn turn_to_picture() {
   single_out(none)
-  @refusal = none
+  @hint = none
 }
 
 // Chooses the next balcony in a direction, if there is one. The first step starts in the middle.
@@ -102,24 +102,22 @@ pub fn invite_or_withdraw(guest: Balcony) {
   if not @session.takes_guests() { return }
   turn_to_picture()
   if @session.picture.expects(guest) { return @session.withdraw(guest) }
-  @session.invite(guest) catch reason { show_refusal(explain(reason, guest)) }
+  @session.invite(guest) catch reason { show_hint(explain(reason, guest)) }
 }
 
-action show_refusal(text: Text) {
+action show_hint(text: Text) {
   restart if running
 
-  @refusal = text
+  @hint = text
   await sleep(5s)
-  @refusal = none
+  @hint = none
 }
 
-// A press on a balcony leaves the sentence as it is. A refusal goes when the pen lifts or takes
-// hold.
+// A press on a balcony leaves the sentence as it is. A hint goes when the pen lifts or takes hold.
 pub fn press_pen(at: Point, slack: F64) {
   single_out(none)
   if not @session.press_pen(at, slack: slack) {
-    @refusal = none
-    toasts.show("Nobody would hear it there. Start on a balcony.")
+    show_hint("Nobody would hear it there. Start on a balcony.")
   }
 }
 
@@ -127,15 +125,14 @@ pub fn move_pen(to: Point) { @session.move_pen(to) }
 pub fn drop_pen() { @session.drop_pen() }
 
 pub fn lift_pen() {
-  (tapped, has_looked) = (tapped_by(@session.sketch), @preview is not none or @offers_withdrawal)
-  if @session.sketch is not none { @refusal = none }
-  if @session.lift_pen() { return }
-  if tapped is some(guest) and @session.picture.has_creature() { return invite_or_withdraw(guest) }
+  tapped = tapped_by(@session.sketch)
+  if @session.sketch is not none { @hint = none }
+  @session.lift_pen()
 
-  // Staying on a balcony is how a finger looks at its nameplate, which a toast would then cover.
-  if not has_looked {
-    toasts.show("That's too faint to repeat. Drag to draw a line.")
-  }
+  // A pen that stayed for longer than a tap has either drawn, or was only looking.
+  guest = tapped else return
+  if @session.picture.has_creature() { return invite_or_withdraw(guest) }
+  show_hint("That's too faint to repeat. Drag to draw a line.")
 }
 
 fn tapped_by(sketch: Sketch?) -> Balcony? {
@@ -181,7 +178,7 @@ pub fn clear() {
 pub fn advance(time: Size) {
   could_draw = @session.sketch is not none
   @session.advance(time)
-  if could_draw and @session.sketch is none { @refusal = none }
+  if could_draw and @session.sketch is none { @hint = none }
   if edit @finger is some(press) { press.age += time }
 
   // A portrait that's removed from under the pointer never hears the pointer leave.

@@ -276,13 +276,13 @@ test "on a small phone, a finger that stays on a balcony shows the portrait, cle
   tab.finger_up()
   expect guests(tab) == [""] and not tab.is_visible(too_faint)
 
-  // Once 3E is settled it has no portrait, and staying there is taken for a line that didn't start.
+  // Once 3E is settled it has no portrait, and staying there is still only looking.
   finger_down(tab, "3F")
   tab.finger_up()
   finger_down(tab, "3E")
   wait(1s)
   tab.finger_up()
-  expect tab.is_visible(too_faint)
+  expect not tab.is_visible(too_faint)
 }
 
 test "the opening instructions teach it" {

@@ -10,8 +10,8 @@ const ordinals: List<Text> = [
   "Eleventh", "Twelfth", "Thirteenth", "Fourteenth", "Fifteenth",
 ]
 
-// `refusal` is why a guest has just been refused, if one has.
-pub fn narrate(session: Session, refusal: Str? = none) -> Text {
+// `hint` is why a press or an invitation has just come to nothing, if one has.
+pub fn narrate(session: Session, hint: Str? = none) -> Text {
   if session.sketch is some(sketch) {
     if sketch.is_line() { return "Let go, and it will stand up." }
     if sketch.is_hesitant() {
@@ -20,7 +20,7 @@ pub fn narrate(session: Session, refusal: Str? = none) -> Text {
     }
   }
 
-  if refusal is some(reason) { return reason }
+  if hint is some(reason) { return reason }
   if session.phase is :rewinding(_) { return "Taking it back…" }
   rumor = session.picture.rumors.last() else return "Draw one small line on any balcony."
   if rumor.is_home() {
