@@ -1,0 +1,80 @@
+// When a portrait picks out its copy, and when it mustn't.
+import test_tabs { BrowserTab, css, role, wait }
+import ./gestures {
+  flat_3c, open_page, picture_of, point_to, put_up, saved_picture, shows_wire, tale_from,
+}
+import ./rules/creature { creature_of }
+import ./rules/route { flat }
+
+with test_tabs
+
+fn portrait() -> Text { role(:button, "Mr Banerjee put a hook on the end") }
+
+// A rumor has gone home from 3C by way of 3D, and a new mark waits on 5E.
+fn page_with_portraits() -> BrowserTab {
+  tab = open_page()
+  var picture = picture_of(tale_from(tab, flat_3c), 99_000)
+  picture.whisper(tale_from(tab, flat("5E")))
+  put_up(tab, picture)
+  tab.set_reduced_motion(true)
+  tab
+}
+
+// While his copy is picked out, the nameplate is his, and the mark on 5E is hidden.
+fn is_picked_out(tab: BrowserTab) -> Bool {
+  wait(200ms)
+  is_named = tab.texts(css(".nameplate strong")) == ["Mr Banerjee"]
+  creature = creature_of(saved_picture(tab).rumors[1], 0.0) else panic("it's waiting")
+  expect is_named != shows_wire(tab, creature.body)
+  is_named
+}
+
+fn expect_invites_mrs_bellamy(tab: BrowserTab) {
+  point_to(tab, flat("4G").rail())
+  expect not is_picked_out(tab) and tab.texts(css(".nameplate strong")) == ["Mrs Bellamy"]
+  tab.press("i")
+  expect saved_picture(tab).rumors[1].steps.map(it => it.deed) == [:invitation(flat("4G"))]
+}
+
+type Absence = other_tab | help
+
+fn Absence.leave_and_return(self, tab: BrowserTab) {
+  match self {
+    :other_tab => {
+      // A browser tells the focused element of both, though a test's tab doesn't.
+      tab.fire_event(portrait(), "blur")
+      tab.hide()
+      tab.show()
+      tab.fire_event(portrait(), "focus")
+    }
+    :help => {
+      tab.press("?")
+      expect tab.is_visible(role(:dialog))
+      tab.press("escape")
+    }
+  }
+}
+
+fn tab_to_portrait(tab: BrowserTab) {
+  tab.focus("Help")
+  for _ in 0..3 { tab.press("tab") }
+  expect tab.is_focused(portrait())
+}
+
+test "a portrait that was clicked isn't picked out again on coming back" {
+  set_time_limit(120s)
+  tab = page_with_portraits()
+  tab.click(portrait())
+  point_to(tab, flat("2B").rail())
+  each(Absence.all).leave_and_return(tab)
+  expect not is_picked_out(tab)
+  expect_invites_mrs_bellamy(tab)
+}
+
+test "a portrait that has the focus gives way to the balcony under the pointer" {
+  set_time_limit(120s)
+  tab = page_with_portraits()
+  tab_to_portrait(tab)
+  expect is_picked_out(tab)
+  expect_invites_mrs_bellamy(tab)
+}
