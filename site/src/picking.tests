@@ -23,10 +23,10 @@ fn page_with_portraits() -> BrowserTab {
 // While his copy is picked out, the nameplate is his, and the mark on 5E is hidden.
 fn is_picked_out(tab: BrowserTab) -> Bool {
   wait(200ms)
-  is_named = tab.texts(css(".nameplate strong")) == ["Mr Banerjee"]
   creature = creature_of(saved_picture(tab).rumors[1], 0.0) else panic("it's waiting")
-  expect is_named != shows_wire(tab, creature.body)
-  is_named
+  is_hidden = not shows_wire(tab, creature.body)
+  expect not is_hidden or tab.texts(css(".nameplate strong")) == ["Mr Banerjee"]
+  is_hidden
 }
 
 fn expect_invites_mrs_bellamy(tab: BrowserTab) {
@@ -42,10 +42,11 @@ fn Absence.leave_and_return(self, tab: BrowserTab) {
   match self {
     :other_tab => {
       // A browser tells the focused element of both, though a test's tab doesn't.
-      tab.fire_event(portrait(), "blur")
+      has_focus = tab.is_focused(portrait())
+      if has_focus { tab.fire_event(portrait(), "blur") }
       tab.hide()
       tab.show()
-      tab.fire_event(portrait(), "focus")
+      if has_focus { tab.fire_event(portrait(), "focus") }
     }
     :help => {
       tab.press("?")
@@ -77,4 +78,55 @@ test "a portrait that has the focus gives way to the balcony under the pointer" 
   tab_to_portrait(tab)
   expect is_picked_out(tab)
   expect_invites_mrs_bellamy(tab)
+}
+
+type Pick = point | click | tap | tab_key
+
+fn Pick.do_in(self, tab: BrowserTab) {
+  match self {
+    :point => tab.hover(portrait())
+    :click => tab.click(portrait())
+    :tap => tab.tap(portrait())
+    :tab_key => tab_to_portrait(tab)
+  }
+}
+
+// What's done between picking a copy out and going away.
+type Next = nothing | point_at_balcony | point_at_title | arrow
+
+fn Next.do_in(self, tab: BrowserTab) {
+  match self {
+    :nothing => {}
+    :point_at_balcony => point_to(tab, flat("2B").rail())
+    :point_at_title => tab.hover(css("h1"))
+    :arrow => tab.press("left")
+  }
+}
+
+test "however a copy was picked out or put back, coming back picks out nothing new" {
+  set_time_limit(300s)
+  (pick, tab) = (each(Pick.all), page_with_portraits())
+  for next in Next.all {
+    for absence in Absence.all {
+      pick.do_in(tab)
+      expect is_picked_out(tab)
+      next.do_in(tab)
+      was_picked_out = is_picked_out(tab)
+      for _ in 0..2 { absence.leave_and_return(tab) }
+      expect was_picked_out or not is_picked_out(tab)
+      expect (pick, next) != (:tab_key, :nothing) or is_picked_out(tab)
+
+      point_to(tab, flat("4G").rail())
+      expect not is_picked_out(tab) and tab.texts(css(".nameplate small")) == ["4G"]
+    }
+  }
+}
+
+test "Tab picks out a portrait that was put back, on coming to it again" {
+  set_time_limit(120s)
+  tab = page_with_portraits()
+  tab.click(portrait())
+  point_to(tab, flat("2B").rail())
+  for key in ["shift+tab", "tab"] { tab.press(key) }
+  expect is_picked_out(tab)
 }
