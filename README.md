@@ -35,7 +35,7 @@ A withdrawal can't always give the route that there would have been without that
 - **Withdraw** an invitation by tapping a balcony that shows a guest's number, or choose it and press I. Its nameplate says "Tap to withdraw". You can withdraw whenever you could invite.
 - **Rest the pen** for 0.9 seconds after drawing a line, and it stands the line up and holds the button. At every window size, a pen is resting while it stays within 6 screen pixels of where it came to rest, which is its press if it has drawn no line.
 - **A pen that has drawn no line** holds the button after 0.9 seconds only if it was pressed on the creature's balcony. That's the one that the creature last reached, or either of the two if it's between rails, as things stood at the press. On any other balcony the pen waits for as long as you like, and then draws. After 0.9 seconds of that, the sentence tells you to draw, or to hold the red button.
-- **Point** at a balcony to see how its resident exaggerates. There are 36 residents, and nine manners among them. If they could be invited, the nameplate also shows the copy that they'd make. On a phone, keep a finger on the balcony for a second to look without inviting. Point at one of the small portraits to pick that copy out on the wall.
+- **Point** at a balcony to see how its resident exaggerates. There are 36 residents, and nine manners among them. If they could be invited, the nameplate also shows the copy that they'd make. On a phone, keep a finger on the balcony for a second to look without inviting. Point at one of the small portraits, tap it or tab to it, to pick that copy out on the wall.
 - **Undo** (Ctrl+Z or ⌘Z) takes back one hold, invitation or withdrawal at a time, and then the line itself. An invitation or a withdrawal during a hold divides that hold in two.
 - **Save** downloads a PNG, with no guide and nothing paled. The picture is also kept in the browser, until you **Clear** it.
 
@@ -62,6 +62,7 @@ A withdrawal can't always give the route that there would have been without that
 - Until the pen has drawn a line, or has waited long enough to be told to, the sentence is the one that would show with the pen up, even if that's a hint or a refusal.
 - The I key does nothing while the pen is down and could still draw. Once a resting pen is holding the button, the key invites or withdraws, and so does a second finger's tap.
 - Hints, such as "That's too faint to repeat" and "Nobody would hear it there", show in the sentence as refusals do, so there's one at a time and it covers nothing. The latest stays for five seconds, or until something else is done. Only a tap with no creature is too faint. A pen that stays for 0.9 seconds without drawing is only looking.
+- Moving the pointer over a balcony puts back a copy that's picked out, even if its portrait keeps the focus. Coming back to the page or closing a dialog only picks out a copy that was picked out on leaving. While a line could be drawn, the nameplate stays on the balcony where the pen was pressed.
 - The guide stays while a portrait picks out its copy, though the creature is hidden then. A guest's number goes when the creature reaches them, and they can be withdrawn until then.
 - While Undo is walking the creature back, the guide shows the route that it's walking on. If an invitation or a withdrawal is undone on the way, the guide changes when it stops.
 - In a very large window, a pen can go a little more than 6 pixels and still have too little to count as a line. It isn't resting until it comes back to its press or draws on.
@@ -108,6 +109,7 @@ The proofs about holding and Undo are about one tab's own steps. Another tab's s
 - Four pictures saved on 2027-01-08 open with the same copies in the same places, and undo by the same steps. One has invitations and one has withdrawals too, and those have the same way ahead at each step. Every possible route without guests passes the same rails and manners as it did then. Their colors and strokes aren't compared. (keepsakes.tests)
 - Three tabs that hear of each other late, or are closed, end with just the rumors that were made and not taken back, on generated steps. The page is tried with each kind of step against a tab that's behind, and in a real browser with a busy tab and nearly full storage. (edition.tests, lagging.tests, test/two_tabs.mjs)
 - A pen rests just when a plain model says so, on generated paths and with the block at five sizes. (resting.tests)
+- However a copy was picked out or put back, coming back picks out nothing new, and the balcony under the pointer gets the nameplate. (picking.tests)
 - A mark follows the line that was drawn, even a long scribble. (sketch.tests)
 - Each manner does what its name says, and none leaves a ruled line straight. On generated scribbles, every retelling is larger, the ninth spans three floors, and the copies touch their rails and stay in the picture, steered or not.
 - The creature sets off the way that the pen went, never jumps, and keeps its feet planted.

@@ -1,5 +1,6 @@
 // The keyboard.
 import widgets/shortcuts { Command, Listener }
+import ./lineage
 import ./rules/session { Grip }
 import ./state
 
@@ -32,6 +33,10 @@ pub fn show_help(is_shown: Bool) {
 // again.
 pub fn key_down(event: KeyEvent) {
   if event.key == " " { return hold_by_key(event) }
+  if event.key == "Tab" and not (event.ctrl or event.alt or event.meta) {
+    lineage.expect_new_focus()
+  }
+
   command = @listener.press(event, commands) else return
 
   // Only the arrows repeat. There's no Redo, and a held Ctrl+Z would soon erase the whole picture.

@@ -2,6 +2,7 @@
 import ./rules/narration { describe }
 import ./rules/picture { Rumor, hop_time }
 import ./rules/residents { name_at }
+import ./rules/tale { Telling }
 import ./rules/wire { Wire }
 import ./state
 
@@ -13,6 +14,21 @@ live families =
 live portraits = @families.map(rumor => rumor.copies().list())
 
 const newest_id = "newest-portrait"
+
+// The rumor and hop of the last portrait to lose the focus, if its copy had been put back by then.
+// The browser hands the focus back after a dialog or another tab, and that isn't a new choice.
+var passed_over: (Int, Int)? = none
+
+pub fn expect_new_focus() { @passed_over = none }
+
+fn focus(place: (Int, Int), telling: Telling) {
+  if @passed_over != place { state.single_out(telling) }
+}
+
+fn blur(place: (Int, Int), telling: Telling) {
+  @passed_over = if state.singled_out == telling { none } else { place }
+  state.single_out(none)
+}
 
 pub view Lineage() {
   // An upright screen has room for only a few portraits.
@@ -28,7 +44,7 @@ pub view Lineage() {
   <section class="lineage" aria-label="Family resemblance" key={@families.is_empty()}>
     if @families.is_empty() { <Instructions/> }
     for i, rumor in reverse @families key i {
-      <Family rumor={rumor} is_latest={i == @families.size - 1}/>
+      <Family rumor={rumor} index={i} is_latest={i == @families.size - 1}/>
     }
   </section>
 }
@@ -51,7 +67,7 @@ view Instructions() {
 
 // A portrait waits for the pointer to move. One that appears under a still mouse is entered too,
 // and picking that out would hide the creature unasked.
-view Family(rumor: Rumor, is_latest: Bool) {
+view Family(rumor: Rumor, index: Int, is_latest: Bool) {
   <h2>"The rumor from {rumor.tale.mark.home.number()}"</h2>
   <ol class="family">
     for hop, telling in rumor.copies() key hop {
@@ -60,10 +76,10 @@ view Family(rumor: Rumor, is_latest: Bool) {
           class="plain"
           aria-label={describe(rumor, hop)}
           on.pointermove={state.single_out(telling)}
-          on.focus={state.single_out(telling)}
+          on.focus={focus((index, hop), telling)}
           on.click={state.single_out(telling)}
           on.pointerleave={state.single_out(none)}
-          on.blur={state.single_out(none)}
+          on.blur={blur((index, hop), telling)}
         >
           <Portrait wire={telling.wire}/>
           <span>

@@ -74,7 +74,11 @@ pub live preview: Wire? = if @prospect is some((tale, reached, guest)) {
 // Whether a tap would withdraw the chosen resident's invitation.
 pub live offers_withdrawal = @prospect is some((_, _, guest)) and @session.picture.expects(guest)
 
-pub fn point_at(balcony: Balcony?) { @pointed_at = balcony }
+pub fn point_at(balcony: Balcony?) {
+  @pointed_at = balcony
+  if balcony is not none { single_out(none) }
+}
+
 pub fn single_out(telling: Telling?) { @singled_out = telling }
 
 // Whatever is done to the picture puts back a copy that's picked out, and the usual sentence.
@@ -85,7 +89,6 @@ fn turn_to_picture() {
 
 // Chooses the next balcony in a direction, if there is one. The first step starts in the middle.
 pub fn step(bays: Int, floors: Int) {
-  single_out(none)
   here = @pointed_at else return point_at(balcony_in(3, 3))
   point_at(balcony_in(here.bay + bays, here.floor + floors) else here)
 }
