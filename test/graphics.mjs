@@ -43,3 +43,38 @@ await withBrowser(async (browser) => {
   await tab.space("keyUp");
   await expectWhole(tab);
 });
+
+// The page also paints on canvases that aren't shown, and a browser may take any one of them alone.
+await withBrowser(async (browser) => {
+  const tab = await openStill(browser);
+  await tab.read(`{
+    window.canvases = new Set();
+    const { getContext } = HTMLCanvasElement.prototype;
+    HTMLCanvasElement.prototype.getContext = function (...options) {
+      canvases.add(this);
+      return getContext.apply(this, options);
+    };
+  }`);
+
+  const whole = await look(tab);
+  for (let i = 0, count = 1; i < count; i++) {
+    // A resize has the page ask for each canvas that it needs.
+    await tab.resize(1200, 800);
+    await look(tab);
+    await tab.read(`window.canvases = new Set()`);
+    await tab.resize(1280, 800);
+    await look(tab);
+    count = await tab.read(`canvases.size`);
+    await tab.read(`{
+      const canvas = [...canvases][${i}];
+      canvas.getContext("2d").reset();
+      for (const type of ["contextlost", "contextrestored"]) canvas.dispatchEvent(new Event(type));
+    }`);
+
+    // Pointing makes the page paint another frame from what it has kept.
+    await tab.pointAt("2B");
+    await look(tab);
+    await tab.send("Input.dispatchMouseEvent", { type: "mouseMoved", x: 5, y: 5 });
+    assert.ok(whole === (await look(tab)), `The picture hasn't come back with canvas ${i}.`);
+  }
+});
