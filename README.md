@@ -73,6 +73,7 @@ A withdrawal can't always give the route that there would have been without that
 - Outside a dialog, Space always holds the red button. Enter presses the others. Only the arrows repeat when they're held.
 - Tabs share one picture, and their changes are merged. If two change the same rumor before hearing of each other, each one's version is kept, even if the two are alike. So a tab that moves or steers a rumor just as another undoes it keeps its version, since that's new work. Undo and Clear remove only what their tab has heard of.
 - An upright window scrolls its portraits to the newest whenever they change or it's resized. If it's 660 pixels high or less, the title is smaller, and the portraits or the instructions are one row that scrolls sideways.
+- If the browser's graphics restart, the picture is painted afresh on the first frame after the canvas comes back.
 - If the device asks for reduced motion, nothing trembles or twitches.
 
 ## The rules
@@ -115,6 +116,7 @@ The proofs about holding and Undo are about one tab's own steps. Another tab's s
 - The creature sets off the way that the pen went, never jumps, and keeps its feet planted.
 - At sampled pixels, the canvas shows the figures, rails and shadows, the pencil line, the copies and their tracks, and the creature with its six legs. It trembles unless motion is reduced, blinds twitch when it's near, and the pixels are the same after Undo. The guide joins just the rails that are left, with its arrowheads and guests, and earlier rumors are pale only while there's a creature. An invitation doesn't change the PNG. (paint/)
 - It stops when the window loses the focus, the tab is hidden, its touch is canceled, or it's let go under a dialog. (holding.tests, easel.tests)
+- The whole picture comes back after a real browser's graphics restart, or after any one of the page's canvases is wiped. (test/graphics.mjs)
 - At sampled window sizes, a balcony is large enough, everything fits, the newest portrait shows and all can be reached, and no block has shrunk. (layout.tests)
 - The portraits, names and sentences, the keys, touch, a phone's screen, reloading, a second tab, full storage and the PNG.
 

@@ -3,7 +3,7 @@ import browser
 import ./lineage { Portrait }
 import ./paint/camera { Camera }
 import ./paint/scene { Scene, paint_scene }
-import ./paint/sheets { Sheets, pen_for }
+import ./paint/sheets { Sheets, is_wiped, pen_for }
 import ./rules/block { Balcony, balcony_at }
 import ./rules/geometry { Point }
 import ./rules/picture { Rumor }
@@ -83,10 +83,10 @@ fn on_wall(event: PointerEvent) -> Point { camera_under(event).to_wall(Point(eve
 fn slack_for(event: PointerEvent) -> F64 { longest_slip / camera_under(event).scale() }
 
 fn keep_painted(canvas: HTMLCanvasElement) {
-  loop { await paint_until_resized(canvas) }
+  loop { await paint_until_resized_or_wiped(canvas) }
 }
 
-fn paint_until_resized(canvas: HTMLCanvasElement) {
+fn paint_until_resized_or_wiped(canvas: HTMLCanvasElement) {
   camera = camera_for(canvas)
   pen = pen_for(canvas, camera)
   var sheets = Sheets(camera), painted: Scene? = none, clock: F64? = none
@@ -98,6 +98,7 @@ fn paint_until_resized(canvas: HTMLCanvasElement) {
     now = (await Window.next_frame()).round()
     state.advance((now - (clock else now)).to_int_clamped(0, longest_frame))
     clock = now
+    if is_wiped(pen) or sheets.are_wiped() { return }
   }
 }
 

@@ -21,7 +21,7 @@ var passed_over: (Int, Int)? = none
 
 pub fn expect_new_focus() { @passed_over = none }
 
-fn focus(place: (Int, Int), telling: Telling) {
+fn focus(place: (Int, Int), take telling: Telling) {
   if @passed_over != place { state.single_out(telling) }
 }
 

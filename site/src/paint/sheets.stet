@@ -53,6 +53,14 @@ pub fn Sheets.put_on_front(edit self, rumors: [Rumor], are_pale: Bool) {
   @rumors_on_front = rumors.list()
 }
 
+pub fn Sheets.are_wiped(self) -> Bool { [@walls, @floors, @front].any(pen => is_wiped(pen)) }
+
+// After its graphics restart, a browser gives a canvas back blank, and without the transform that
+// `pen_for` set. Until it does, there's no point in painting again.
+pub fn is_wiped(pen: Pen) -> Bool {
+  pen.get_transform().is_identity and not (pen.is_context_lost() catch _ { false })
+}
+
 pub fn new_sheet(camera: Camera) -> Pen { pen_for(document.create_element("canvas"), camera) }
 
 // Sizes and wipes the canvas, and returns a pen that draws in the wall's own coordinates.
