@@ -8,20 +8,17 @@ It's a web page written in Stet, whose pages are experimental. It has only been 
     stet test           # the page's tests need Chromium, and --scripts adds those in test/
     stet prove
 
-## Questions for the owner
-
-A withdrawal can't always give the route that there would have been without that guest. These two answers were chosen here. Saved pictures replay them, so another answer could only apply to new withdrawals.
-
-- **What if the creature has already turned off toward the guest?** It stays where it is, with the copies that it has left, and only the way ahead changes.
-- **What if a later guest would have been refused, but for the one who's withdrawn?** They stay invited, in their turn, and the route takes the next best way that allows it.
-
 ## The owner's decisions and limits
 
 - **A saved picture looks the same in every later version,** and undoes by the same steps. Only the marks, the holds, the invitations and the withdrawals are saved, so the manners, the routes, the way that ties are broken and the block mustn't change for a rumor that's already saved.
 - **In any upright window of 320 by 500 or more,** a balcony is at least 32 by 24 pixels. The block, the sentence and the buttons show without scrolling, and the block keeps its place and size as portraits and sentences come and go.
 - **Three floors tall or wide is enough.** The resemblance matters more, so a copy is never stood on end.
 - **Doodle is enough for drawing by keyboard.** The keys choose the balcony, but not the shape or the way that it sets off.
+- **A withdrawal can't always give the route that there would have been without that guest.** If the creature has already turned off toward them, even after the briefest hold, it stays where it is with the copies that it has left, and only the way ahead changes. A later guest who'd have been refused, but for the one who's withdrawn, stays invited in their turn, and the route takes the next best way that allows it.
+- **Undo acts at once,** and the wall may take a while to catch up.
 - **There's no Redo** for now.
+- **No size of block is promised in a sideways window.**
+- **At about 5 frames a second, a long look may count as a tap.**
 - **A killed browser may lose its latest work:** the hold that's under way, any line drawn or invitation made or withdrawn during it, and its last minute of saves. The picture outlasts a reload or a closed tab.
 - **A tab that's still running an older version may drop steps that it doesn't know,** such as invitations and withdrawals. If it has fallen behind, it may also save over another tab's work, or have its own Undo missed.
 - **What one tab has saved survives whatever another does,** unless you undo or clear it, and what you've undone stays undone. That holds for two saves at the same moment, and if the first tab has since been closed. The limit is the browser's storage: if that's too full to hold a second copy of the work that a tab has missed, the work only comes back while the tab that saved it is open.
@@ -120,7 +117,7 @@ The proofs about holding and Undo are about one tab's own steps. Another tab's s
 - At sampled window sizes, a balcony is large enough, everything fits, the newest portrait shows and all can be reached, and no block has shrunk. (layout.tests)
 - The portraits, names and sentences, the keys, touch, a phone's screen, reloading, a second tab, full storage and the PNG.
 
-**Measured by hand,** in Chromium on a desktop, with 30 rumors of 15 guests each on the wall: pointing takes about 3 ms and inviting about 5, and the creature keeps to 60 frames a second. That picture takes about 2 seconds to open, or 4.5 if nearly all its guests were then withdrawn. Withdrawing takes 13 to 20 ms there, and about 35 for the hardest route that half a million tries found.
+**Measured by hand,** in Chromium on a desktop, with 30 rumors of 15 guests each on the wall: pointing takes about 3 ms and inviting about 8, and the creature keeps to 60 frames a second. That picture takes about 2 seconds to open, or 4.5 if nearly all its guests were then withdrawn. Withdrawing takes 13 to 20 ms there, and about 35 for the hardest route that half a million tries found. After the graphics restart, that picture is back in 0.4 seconds with no GPU, and one of 200 such rumors in 1.3.
 
 ## The code
 
