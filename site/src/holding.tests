@@ -111,9 +111,12 @@ test "it goes on for as long as Space is held, even if a touch on the block is c
   tab.key_down("space")
   tab.finger_down(css("canvas"), 20.0, 20.0)
   tab.cancel_touch()
-  expect is_creeping(tab)
+
+  // That was the sky, so the sentence has a hint, and only the copies show how far it goes.
+  wait(1600ms)
   tab.key_up("space")
-  expect has_stopped(tab)
+  wait(5s)
+  expect tab.texts(css(".family li")) == ["You", "Mr Banerjee"]
 }
 
 type Holder = space | enter | mouse | finger | thumb | resting_palm
