@@ -21,7 +21,7 @@ It's a web page written in Stet, whose pages are experimental. It has only been 
 - **At about 5 frames a second, a long look may count as a tap.**
 - **A killed browser may lose its latest work:** the hold that's under way, any line drawn or invitation made or withdrawn during it, and its last minute of saves. The picture outlasts a reload or a closed tab.
 - **A tab that's still running an older version may drop steps that it doesn't know,** such as invitations and withdrawals. If it has fallen behind, it may also save over another tab's work, or have its own Undo missed.
-- **What one tab has saved survives whatever another does,** unless you undo or clear it, and what you've undone stays undone. That holds for two saves at the same moment, and if the first tab has since been closed. The limit is the browser's storage: if that's too full to hold a second copy of the work that a tab has missed, the work only comes back while the tab that saved it is open.
+- **What one tab has saved survives whatever another does,** unless you undo or clear it, and what you've undone stays undone. That holds for two saves at the same moment, and if the first tab has since been closed. There are two limits. If a tab moves or steers a rumor before hearing that another has undone it, that's new work, and its version is kept. And if the browser's storage is too full to hold a second copy of the work that a tab has missed, the work only comes back while the tab that saved it is open.
 
 ## Using it
 
@@ -68,7 +68,7 @@ It's a web page written in Stet, whose pages are experimental. It has only been 
 - While Undo is walking the creature back, its balcony is where it's seen, and not where it will stop.
 - If there's no creature, a waiting pen is only told to draw, since the red button would do nothing.
 - Outside a dialog, Space always holds the red button. Enter presses the others. Only the arrows repeat when they're held.
-- Tabs share one picture, and their changes are merged. If two change the same rumor before hearing of each other, each one's version is kept, even if the two are alike. So a tab that moves or steers a rumor just as another undoes it keeps its version, since that's new work. Undo and Clear remove only what their tab has heard of.
+- Tabs share one picture, and their changes are merged. If two change the same rumor before hearing of each other, each one's version is kept, even if the two are alike. Undo and Clear remove only what their tab has heard of.
 - An upright window scrolls its portraits to the newest whenever they change or it's resized. If it's 660 pixels high or less, the title is smaller, and the portraits or the instructions are one row that scrolls sideways.
 - If the browser's graphics restart, the picture is painted afresh on the first frame after the canvas comes back.
 - If the device asks for reduced motion, nothing trembles or twitches.

@@ -51,14 +51,18 @@ for (const { undoes, closes, isCrowded } of [{}, { undoes: true, closes: true, i
     await invite(first, "3F");
     await second.until(`document.querySelector(".narration").innerText.includes("is invited")`);
 
-    const isDrawn = second.read(`for (const end = Date.now() + 6000; Date.now() < end;); ${clickOn("Doodle")}`);
+    // A busy tab still sees a new cookie, so it can be kept busy for just as long as this takes.
+    const isDrawn = second.read(`while (!document.cookie); ${clickOn("Doodle")}`);
     for (const guest of ["5F", "5C"]) await invite(first, guest);
-    await first.hold(2000);
+    await first.space("keyDown");
+    await first.until(`document.querySelector(".family").children.length > 1`);
+    await first.space("keyUp");
     await first.until(`JSON.parse(localStorage.picture).rumors.some((it) => it.invitations.length === 3)`);
     for (const home of ["5E", "6C"]) await doodleOn(first, home);
     if (undoes) await first.click("Undo");
     await sleep(200);
     if (closes) await first.close();
+    await empty.read(`document.cookie = "go=1"`);
     await isDrawn;
     await sleep(2000);
 
