@@ -1,12 +1,10 @@
 // What the page tests do with the canvas, and how they read it back.
-import json
 import test_tabs { BrowserTab, TestColor, css, open_blank_tab, wait }
 import ./paint/camera { Camera }
 import ./rules/block { Balcony, balconies }
 import ./rules/geometry { Point }
+import ./rules/helpers { as_json, flat, opened }
 import ./rules/picture { Picture }
-import ./rules/route { flat }
-import ./rules/saved { Saved }
 import ./rules/sketch { Sketch }
 import ./rules/tale { Tale }
 import ./rules/wire { Wire }
@@ -25,7 +23,7 @@ pub fn open_page() -> BrowserTab {
 
 // Hands the page a picture as another tab would, so that a test knows just where its creature is.
 pub fn put_up(tab: BrowserTab, picture: Picture) {
-  tab.store(:local, "picture", json.encode(Saved.of(picture)))
+  tab.store(:local, "picture", as_json(picture))
   wait(200ms)
 }
 
@@ -54,15 +52,6 @@ pub fn tale_from(tab: BrowserTab, home: Balcony) -> Tale {
   Tale(sketch.mark() else panic("a tick is a mark"))
 }
 
-// A picture of one rumor, which has gone this far.
-pub fn picture_of(tale: Tale, distance: Size) -> Picture {
-  var picture = Picture()
-  picture.whisper(tale)
-  picture.set_off()
-  picture.creep(distance)
-  picture
-}
-
 pub fn draw_without_lifting(tab: BrowserTab, home: Balcony) {
   for i, corner in tick_on(tab, home) {
     point_to(tab, corner)
@@ -86,7 +75,7 @@ pub fn tap(tab: BrowserTab, number: Str) {
 
 // The picture that the page has saved.
 pub fn saved_picture(tab: BrowserTab) -> Picture {
-  json.decode<Saved>(tab.stored(:local, "picture") else "\{}").replay()
+  opened(tab.stored(:local, "picture") else "\{}")
 }
 
 pub fn hold_for(tab: BrowserTab, time: Duration) {

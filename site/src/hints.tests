@@ -1,8 +1,8 @@
 // What the page says to a press that comes to nothing, and where it says it.
 import test_tabs { BrowserTab, css, wait }
-import ./gestures { camera_of, open_page, picture_of, point_to, put_up, tale_from, tap }
+import ./gestures { camera_of, open_page, point_to, put_up, tale_from, tap }
 import ./rules/geometry { Point }
-import ./rules/route { flat }
+import ./rules/helpers { flat, picture_of }
 import ./steering { finger_down, too_faint }
 
 with test_tabs

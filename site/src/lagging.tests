@@ -2,9 +2,9 @@
 // the test carries their writes across when it chooses, whatever keys they use.
 import json
 import test_tabs { BrowserTab, css, open_blank_tab, wait }
-import ./gestures { flat_2f, flat_3c, hold_for, picture_of, point_to, saved_picture, tap }
+import ./gestures { flat_2f, flat_3c, hold_for, point_to, saved_picture, tap }
 import ./rules/doodles { Doodle }
-import ./rules/route { flat }
+import ./rules/helpers { as_json, flat, picture_of }
 import ./rules/saved { Saved, SavedRumor }
 import ./rules/tale { Tale }
 
@@ -25,7 +25,7 @@ fn open_lagging(browser: Str) -> LaggingTab {
   picture.invite(flat("3F"))
   tab = open_blank_tab(browser: browser)
   tab.set_frame_rate(4)
-  tab.store(:local, "picture", json.encode(Saved.of(picture)))
+  tab.store(:local, "picture", as_json(picture))
   tab.visit("/")
   LaggingTab { tab, sent: entries(tab) }
 }

@@ -3,7 +3,7 @@ import test_tabs { BoundingBox, BrowserTab, css, wait }
 import ./gestures { camera_of, hold_button, open_page, put_up, tap, whisper }
 import ./paint/camera { Camera }
 import ./rules/block { Balcony, bay_width, floor_height }
-import ./rules/keepsakes { five_doodles, opened }
+import ./rules/helpers { five_doodles, opened }
 import ./rules/picture { Picture }
 
 with test_tabs

@@ -1,8 +1,9 @@
 import test_tabs { BrowserTab, css, role, wait }
+import ./gestures { flat_2f, flat_3c, hold_for, open_page, put_up, shows_wire, tale_from, whisper }
 import ./rules/features { loops }
 import ./rules/geometry { Point }
+import ./rules/helpers { picture_of }
 import ./rules/picture { Picture }
-import ./gestures { flat_2f, flat_3c, hold_for, open_page, put_up, shows_wire, tale_from, whisper }
 
 with test_tabs
 
@@ -84,7 +85,7 @@ type Shuffle = doodle | undo | other_tab
 test "however the portraits are shuffled, none is picked out until the mouse moves" {
   set_time_limit(120s)
   (tab, list, nameplate) = (open_page(), css(".lineage"), css(".nameplate"))
-  picture = gestures.picture_of(tale_from(tab, flat_3c), 5 * hop_time)
+  picture = picture_of(tale_from(tab, flat_3c), 5 * hop_time)
   shuffle = each(Shuffle.all)
   if shuffle != :other_tab { put_up(tab, picture) }
   if shuffle == :undo { tab.press("d") }

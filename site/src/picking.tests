@@ -1,10 +1,8 @@
 // When a portrait picks out its copy, and when it mustn't.
 import test_tabs { BrowserTab, css, role, wait }
-import ./gestures {
-  flat_3c, open_page, picture_of, point_to, put_up, saved_picture, shows_wire, tale_from,
-}
+import ./gestures { flat_3c, open_page, point_to, put_up, saved_picture, shows_wire, tale_from }
 import ./rules/creature { creature_of }
-import ./rules/route { flat }
+import ./rules/helpers { flat, picture_of }
 
 with test_tabs
 

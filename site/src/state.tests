@@ -1,10 +1,10 @@
 import json
 import test_tabs { BrowserTab, css, open_blank_tab, wait }
 import ./gestures {
-  draw_without_lifting, flat_2f, flat_3c, hold_for, open_page, picture_of, put_up, shows_wire,
-  tale_from, whisper,
+  draw_without_lifting, flat_2f, flat_3c, hold_for, open_page, put_up, shows_wire, tale_from,
+  whisper,
 }
-import ./rules/keepsakes { five_doodles, opened }
+import ./rules/helpers { as_json, five_doodles, opened, picture_of }
 
 with test_tabs
 
@@ -162,7 +162,7 @@ test "whatever a tab is doing when another saves, and whether or not it hears, n
   // The other tab's rumor goes underneath, so that this tab's creature stays the latest.
   var elsewhere = picture_of(tale_from(tab, Balcony { bay: 0, floor: 1 }), 100)
   elsewhere.whisper(tale_from(tab, flat_2f))
-  tab.store(:local, "picture", json.encode(Saved.of(elsewhere)), is_heard: is_heard)
+  tab.store(:local, "picture", as_json(elsewhere), is_heard: is_heard)
   errand.finish(tab)
   wait(1s)
 

@@ -6,8 +6,8 @@ import ./gestures {
   saved_picture, shows_guide, tap, whisper,
 }
 import ./rules/geometry { Point }
+import ./rules/helpers { as_json, flat }
 import ./rules/residents { name_at }
-import ./rules/route { flat }
 import ./rules/saved { Saved }
 
 with test_tabs
@@ -190,7 +190,7 @@ test "if two tabs each invite someone before hearing of the other, both versions
   tab = page_with_creature()
   var elsewhere = saved_picture(tab)
   elsewhere.invite(flat("3F"))
-  tab.store(:local, "picture", json.encode(Saved.of(elsewhere)), is_heard: false)
+  tab.store(:local, "picture", as_json(elsewhere), is_heard: false)
   tap(tab, "5C")
   expect guests(tab) == ["3F", "5C"] and tab.count(css(".family")) == 2
 }

@@ -6,9 +6,8 @@ import ./gestures {
   shows_guide, tap,
 }
 import ./rules/geometry { Point }
-import ./rules/inviting { numbered_way }
+import ./rules/helpers { as_json, flat, numbered_way }
 import ./rules/residents { name_at }
-import ./rules/route { flat }
 import ./rules/saved { Saved }
 import ./steering { finger_down, page_with_creature, preview_at, sentence, too_faint }
 
@@ -158,7 +157,7 @@ test "if two tabs each withdraw someone before hearing of the other, both versio
   tab = page_after_taps("3F 5F")
   var elsewhere = saved_picture(tab)
   elsewhere.withdraw(flat("3F"))
-  tab.store(:local, "picture", json.encode(Saved.of(elsewhere)), is_heard: false)
+  tab.store(:local, "picture", as_json(elsewhere), is_heard: false)
   tap(tab, "5F")
   expect saved_picture(tab).rumors.map(it => it.tale.guest_hops) == [[5], [3]]
 }

@@ -1,13 +1,11 @@
 // The way ahead, read back from the canvas.
 import test_tabs { BrowserTab, css, wait }
 import ../gestures {
-  camera_of, colors_at, flat_2f, flat_3c, is_pencil, open_page, picture_of, put_up, shows_guide,
-  tale_from, tap,
+  colors_at, flat_2f, flat_3c, is_pencil, open_page, put_up, shows_guide, tale_from, tap,
 }
 import ../rules/creature { creature_of }
-import ../rules/keepsakes { five_doodles, opened }
+import ../rules/helpers { five_doodles, flat, opened, picture_of }
 import ../rules/picture { Picture, hop_time }
-import ../rules/route { flat }
 import ../rules/wire { Wire }
 
 with test_tabs

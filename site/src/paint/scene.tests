@@ -1,9 +1,9 @@
 import test_tabs { BrowserTab, wait }
 import ../gestures {
-  colors_at, flat_2f, flat_3c, hold_for, open_page, picture_of, put_up, shows_wire, tale_from,
-  whisper,
+  colors_at, flat_2f, flat_3c, hold_for, open_page, put_up, shows_wire, tale_from, whisper,
 }
 import ../rules/geometry { Point }
+import ../rules/helpers { picture_of }
 import ../rules/picture { hop_time }
 
 with test_tabs

@@ -1,10 +1,10 @@
 // The rules' tests say what a pose should be. These read that pose back from the canvas.
 import test_tabs { BrowserTab, css, wait }
 import ../gestures {
-  camera_of, draw_without_lifting, flat_3c, open_page, picture_of, put_up, shows_wire, tale_from,
-  tick_on,
+  camera_of, draw_without_lifting, flat_3c, open_page, put_up, shows_wire, tale_from, tick_on,
 }
 import ../rules/creature { Leg, creature_of }
+import ../rules/helpers { picture_of }
 import ../rules/picture { hop_time }
 
 with test_tabs

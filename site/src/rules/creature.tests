@@ -1,8 +1,8 @@
-import ./block { Balcony }
+import ./helpers { flat }
 import ./shapes { mark_on, wobble }
 
 fn new_rumor() -> Rumor {
-  Rumor { tale: Frozen.of(Tale(mark_on(Balcony { bay: 3, floor: 3 }, wobble()))) }
+  Rumor { tale: Frozen.of(Tale(mark_on(flat("3D"), wobble()))) }
 }
 
 fn pose(rumor: Rumor, distance: Int, clock: F64 = 0.0) -> Creature {

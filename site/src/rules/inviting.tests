@@ -2,16 +2,14 @@
 import ./block { Balcony, balconies }
 import ./doodles { Doodle }
 import ./geometry { Point }
+import ./helpers { any_flat, flat, numbered_way, run_for, space }
 import ./manners { retell }
 import ./narration { narrate }
 import ./picture { Picture, hop_time, rise_time }
 import ./residents { manner_at }
-import ./route { flat }
 import ./session { Grip, Session }
 import ./shapes { mark_on, through }
 import ./tale { Refusal }
-
-const space = Grip.key("Space")
 
 // A mark that has just been drawn, toward the right or the left.
 fn rising_on(home: Str, toward: Int = 40) -> Session {
@@ -25,12 +23,6 @@ fn waiting_on(home: Str, toward: Int = 40, distance: Size = 0) -> Session {
   session.advance(rise_time)
   run_for(edit session, distance)
   session
-}
-
-fn run_for(edit session: Session, time: Size) {
-  session.hold(space)
-  session.advance(time)
-  session.let_go(space)
 }
 
 fn undo_and_wait(edit session: Session) {
@@ -154,17 +146,6 @@ fn with_guests(take session: Session, guests: Str) -> Session {
   session
 }
 
-// The route, with each guest's number.
-pub fn numbered_way(picture: Picture) -> Text {
-  tale = picture.rumors[0].tale
-  stops = List.filled_by(tale.tellings.size, hop => {
-    number = tale.guest_hops.find(hop).map(place => "#{place + 1}") else ""
-    "{tale.tellings[hop].balcony.number()}{number}"
-  })
-
-  stops.join(" ")
-}
-
 test "a withdrawal gives the route that there would have been, and the numbers close up" {
   (distance, guests, withdrawn, route) = each(
     (0, "5B 5E 2E", "5B", "3C 3D 3E 4E 5E#1 5F 4F 3F 2F 2E#2 2D 2C 3C"),
@@ -242,12 +223,12 @@ test "however it's steered, Undo agrees with a pile of pictures, and it visits i
   set_time_limit(120s)
   var session = Session(Picture()), pile = List<(Picture, List<Balcony>)>()
   var guests = List<Balcony>(), is_hold_on_pile = false
-  session.whisper(Doodle.curl.on(balconies[Int(home) % balconies.size]))
+  session.whisper(Doodle.curl.on(any_flat(home)))
   for move in moves {
     before = copy session.picture
     match move {
       :invite(place) => {
-        guest = balconies[Int(place) % balconies.size]
+        guest = any_flat(place)
         session.invite(guest) catch _ {}
         if session.picture == before { continue }
         expect session.picture.rumors[0].copies() == before.rumors[0].copies()
@@ -257,7 +238,7 @@ test "however it's steered, Undo agrees with a pile of pictures, and it visits i
       }
       :withdraw(place) => {
         if guests.is_empty() { continue }
-        guest = guests[Int(place) % guests.size]
+        guest = any_flat(place, among: guests)
         is_allowed =
           session.takes_guests() and not before.rumors[0].copies().any(it => it.balcony == guest)
         session.withdraw(guest)

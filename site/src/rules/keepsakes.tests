@@ -8,13 +8,13 @@ import sha256
 import ./block { balconies }
 import ./creature { creature_of }
 import ./geometry { Point }
+import ./helpers { five_doodles, opened }
 import ./picture { Picture }
 import ./residents { manner_at }
 import ./route { plan, whim_count }
 import ./saved { Saved }
 import ./wire { Wire }
 
-pub const five_doodles: Str = embed "keepsakes/doodles.json"
 const doodles_survey: Str = embed "keepsakes/doodles.txt"
 
 // These reach what the doodles don't: lines that are ruled, retraced, barely bent, tiny, huge and
@@ -33,8 +33,6 @@ const steered_ways: Str = embed "keepsakes/steered_ways.txt"
 const withdrawn: Str = embed "keepsakes/withdrawn.json"
 const withdrawn_survey: Str = embed "keepsakes/withdrawn.txt"
 const withdrawn_ways: Str = embed "keepsakes/withdrawn_ways.txt"
-
-pub fn opened(text: Str) -> Picture { json.decode<Saved>(text).replay() }
 
 // Every copy, and then what's left before each Undo, with the creature where it waits.
 fn survey(take picture: Picture) -> List<Text> {

@@ -1,6 +1,7 @@
+import ./helpers { flat }
 import ./shapes { knot, mark_on }
 
-const home = Balcony { bay: 2, floor: 3 }
+const home = flat("3C")
 
 test "a click, a twitch and a line off the stage aren't marks" {
   start = home.rail()

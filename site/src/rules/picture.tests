@@ -1,24 +1,17 @@
 import ./block { Balcony }
+import ./helpers { picture_of }
 import ./shapes { mark_on, wobble }
 
 fn tale_from(bay: Int) -> Tale { Tale(mark_on(Balcony { bay, floor: 2 }, wobble())) }
 
-fn after_running(time: Size) -> Picture {
-  var picture = Picture()
-  picture.whisper(tale_from(1))
-  picture.set_off()
-  picture.creep(time)
-  picture
-}
-
 test "a copy is left on reaching each rail, and no sooner" {
   for (time, count) in [(0, 1), (1399, 1), (1400, 2), (9 * 1400, 10)] {
-    expect after_running(time).rumors[0].copies().size == count
+    expect picture_of(tale_from(1), time).rumors[0].copies().size == count
   }
 }
 
 test "a rumor stops when it comes home" {
-  picture = after_running(1_000_000)
+  picture = picture_of(tale_from(1), 1_000_000)
   expect not picture.has_creature()
   expect picture.rumors[0].copies().last()?.balcony.number() == "2B"
 }

@@ -1,9 +1,10 @@
 import ./creature { creature_of }
+import ./helpers { flat }
 import ./shapes { mark_on, wobble }
 import ./tale { Tale }
 
 // A wobble is drawn toward the right, so it calls on 3D first.
-const home = Balcony { bay: 2, floor: 3 }
+const home = flat("3C")
 
 fn reactions(bay: Int, distance: Int) -> List<Reaction> {
   var rumor = Rumor { tale: Frozen.of(Tale(mark_on(home, wobble()))) }

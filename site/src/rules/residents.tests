@@ -1,5 +1,7 @@
+import ./helpers { flat }
+
 expect names.size == balconies.size and Set.of(names).size == names.size
-expect name_at(Balcony { bay: 2, floor: 3 }) == "Mme Roux"
+expect name_at(flat("3C")) == "Mme Roux"
 
 test "every manner has at least three residents, and none of them are neighbors" {
   for manner in Manner.all { expect balconies.count(it => manner_at(it) == manner) >= 3 }

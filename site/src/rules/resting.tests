@@ -2,8 +2,8 @@
 // press if it has drawn no line. These try that on any path, with the block at any size.
 import ./doodles { Doodle }
 import ./geometry { Point }
+import ./helpers { flat }
 import ./picture { Picture, rise_time }
-import ./route { flat }
 import ./session { Session }
 import ./sketch { longest_slip }
 

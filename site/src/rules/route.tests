@@ -1,5 +1,6 @@
 import random
 import ./block { balconies, balcony_in }
+import ./helpers { flat }
 
 test "there's a round trip from every balcony, toward every neighbor, on every whim" {
   set_time_limit(120s)
@@ -18,17 +19,13 @@ test "there's a round trip from every balcony, toward every neighbor, on every w
 }
 
 test "a rumor that's aimed off the edge of the block takes the nearest way" {
-  route = plan(Balcony { bay: 0, floor: 2 }, Point(-10.0, -1.0), 0)
+  route = plan(flat("2A"), Point(-10.0, -1.0), 0)
   expect route[1].number() == "3A"
 }
 
 test "whims lead different ways" {
-  home = Balcony { bay: 3, floor: 3 }
+  home = flat("3D")
   expect Set.of(List.filled_by(whim_count, whim => plan(home, Point(1.0, 0.0), whim))).size > 15
-}
-
-pub fn flat(number: Str) -> Balcony {
-  balconies.first_where(it => it.number() == number) else panic("nobody lives there")
 }
 
 fn diverted(settled: Str, guest: Str) -> Text? {

@@ -1,7 +1,7 @@
 import ./block { Balcony, balconies }
 import ./doodles { Doodle }
+import ./helpers { any_flat, as_json, flat, opened }
 import ./picture { Deed }
-import ./route { flat }
 
 test "a picture comes back from JSON exactly" (rumors: [(Doodle, List<u16>); 2]) {
   var picture = Picture()
@@ -13,7 +13,7 @@ test "a picture comes back from JSON exactly" (rumors: [(Doodle, List<u16>); 2])
     }
   }
 
-  expect json.decode<Saved>(json.encode(Saved.of(picture))).replay() == picture
+  expect opened(as_json(picture)) == picture
 }
 
 test "damaged marks are left out, and a run that's too long ends at home" {
@@ -30,22 +30,22 @@ test "so does a steered one, with each invitation and withdrawal in its place am
   moves: [Move; 15],
 ) {
   var picture = Picture()
-  picture.whisper(Tale(doodle.on(balconies[Int(home) % balconies.size])))
+  picture.whisper(Tale(doodle.on(any_flat(home))))
   for move in moves {
     match move {
       :run(time) => {
         picture.set_off()
         picture.creep(time % 3000)
       }
-      :invite(place) => picture.invite(balconies[Int(place) % balconies.size]) catch _ { continue }
+      :invite(place) => picture.invite(any_flat(place)) catch _ { continue }
       :withdraw(place) => {
         guests = balconies.filter(it => picture.expects(it))
-        if not guests.is_empty() { picture.withdraw(guests[Int(place) % guests.size]) }
+        if not guests.is_empty() { picture.withdraw(any_flat(place, among: guests)) }
       }
     }
   }
 
-  expect json.decode<Saved>(json.encode(Saved.of(picture))).replay() == picture
+  expect opened(as_json(picture)) == picture
 }
 
 test "damaged invitations are left out, and the rest are kept" {

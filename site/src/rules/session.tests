@@ -1,5 +1,6 @@
 import ./block { balconies }
 import ./doodles { Doodle }
+import ./helpers { any_flat, flat, run_for, space }
 import ./narration { narrate }
 
 // This is on balcony 3C.
@@ -11,7 +12,6 @@ const on_3d = Point(490.0, -400.0)
 const on_2f = Point(790.0, -288.0)
 
 const mouse = Grip.pointer(1)
-const space = Grip.key("Space")
 
 // Generated steps choose among a few grips, so that they often let go of one that's held.
 const some_grips: List<Grip> = [mouse, :pointer(2), space, :key("Enter"), :pen]
@@ -95,7 +95,7 @@ test "wherever the creature is, a still pen holds on its balcony, and draws late
   extra_wait: u8,
 ) {
   var waiting = Session(Picture())
-  waiting.whisper(doodle.on(balconies[Int(place) % balconies.size]))
+  waiting.whisper(doodle.on(any_flat(place)))
   waiting.advance(rise_time)
   run_for(edit waiting, hops * 1400 + pause.beyond)
   route = waiting.picture.rumors[0].tale.tellings.map(it => it.balcony)
@@ -235,13 +235,6 @@ test "a line that strays off the stage keeps the part that's on it" {
   expect session.picture.rumors[0].tale.mark.line.span().is_near(40.0, 0.01)
 }
 
-fn run_for(edit session: Session, time: Size) {
-  session.hold(mouse)
-  session.advance(time)
-  session.let_go(mouse)
-  session.advance(1)
-}
-
 fn settle(edit session: Session) {
   session.interrupt()
   while session.phase is not :waiting { session.advance(50) }
@@ -324,7 +317,7 @@ test "Undo agrees with a plain pile of pictures, one for each line and each hold
       :leave => session.interrupt()
       :frame => session.advance(16)
       :long_wait => for _ in 0..6 { session.advance(2000) }
-      :doodle => session.whisper(Doodle.curl.on(Balcony { bay: 1, floor: 1 }))
+      :doodle => session.whisper(Doodle.curl.on(flat("1B")))
       :undo => session.undo()
     }
 

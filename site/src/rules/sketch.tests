@@ -1,6 +1,7 @@
 import random
+import ./helpers { flat }
 
-const home = Balcony { bay: 2, floor: 3 }
+const home = flat("3C")
 
 fn line_from(points: [Point]) -> Wire {
   var sketch = Sketch(home, points[0])

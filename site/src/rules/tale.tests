@@ -1,7 +1,7 @@
 import random
 import ./block { balconies, floor_height }
 import ./doodles { Doodle }
-import ./route { flat }
+import ./helpers { any_flat, flat }
 import ./shapes { knot, mark_on, straight, through, wobble }
 
 test "a slight wobble spans three floors by the ninth balcony, wherever it starts" {
@@ -26,7 +26,7 @@ test "every copy touches its rail, and stays on the stage" {
 
 test "any scribble grows all the way round" (zigzag: [(i8, i8); 6], place: u8) {
   line = through([(0, 0), (9, 0)] + zigzag.map(((x, y)) => (Int(x), Int(y))))
-  tellings = Tale(mark_on(balconies[Int(place) % balconies.size], line)).tellings
+  tellings = Tale(mark_on(any_flat(place), line)).tellings
   for i in 1..tellings.size {
     expect tellings[i - 1].wire.span() < tellings[i].wire.span() <= 3.5 * floor_height
   }
@@ -44,14 +44,14 @@ test "any scribble spans three floors by the ninth balcony, and stays on its rai
   place: u8,
 ) {
   line = through([(0, 0), (9, 0)] + zigzag.map(((x, y)) => (Int(x), Int(y))))
-  tellings = Tale(mark_on(balconies[Int(place) % balconies.size], line)).tellings
+  tellings = Tale(mark_on(any_flat(place), line)).tellings
   expect tellings[9].wire.span() >= 3.0 * floor_height
   for telling in tellings { expect_on_rail_and_stage(telling) }
 }
 
 test "it calls first on the neighbor that the pen was traveling toward" {
   for (end, neighbor) in [((40, 9), "3D"), ((-40, 9), "3B"), ((9, -40), "4C"), ((9, 40), "2C")] {
-    tale = Tale(mark_on(Balcony { bay: 2, floor: 3 }, through([(0, 0), (5, 5), end])))
+    tale = Tale(mark_on(flat("3C"), through([(0, 0), (5, 5), end])))
     expect tale.tellings[1].balcony.number() == neighbor
   }
 }
@@ -88,9 +88,9 @@ test "the copy that's foretold is the one that a guest makes, and there's none f
   home: u8,
   invitations: [(u8, u8); 6],
 ) {
-  var tale = Tale(doodle.on(balconies[Int(home) % balconies.size])), reached = 0
+  var tale = Tale(doodle.on(any_flat(home))), reached = 0
   for (hops, place) in invitations {
-    guest = balconies[Int(place) % balconies.size]
+    guest = any_flat(place)
     reached = min(reached + Int(hops) % 3, tale.tellings.size - 1)
     foretold = tale.copy_by(reached, guest)
     tale = tale.steered(reached, guest) catch _ {
