@@ -1,6 +1,6 @@
 import test_tabs { css, open_tab, wait }
 import ./gestures {
-  draw_without_lifting, flat_2f, flat_3c, hold_button, hold_for, open_page, shows_wire, tale_from,
+  draw_without_lifting, hold_button, hold_for, open_page, page_with_creature, shows_wire, tale_from,
   whisper,
 }
 
@@ -17,8 +17,8 @@ test "the model is white, and throws a shadow to its right" {
 test "a line waits, spreads while the button is held, and stops when it's let go" {
   set_time_limit(120s)
   tab = open_page()
-  copies = tale_from(tab, flat_3c).tellings.map(telling => telling.on_rail())
-  whisper(tab, flat_3c)
+  copies = tale_from(tab, "3C").tellings.map(telling => telling.on_rail())
+  whisper(tab, "3C")
   wait(2s)
   expect not shows_wire(tab, copies[1])
   hold_for(tab, 3300ms)
@@ -29,8 +29,8 @@ test "a line waits, spreads while the button is held, and stops when it's let go
 test "keeping the mouse button down after drawing spreads it too" {
   set_time_limit(120s)
   tab = open_page()
-  copies = tale_from(tab, flat_3c).tellings.map(telling => telling.on_rail())
-  draw_without_lifting(tab, flat_3c)
+  copies = tale_from(tab, "3C").tellings.map(telling => telling.on_rail())
+  draw_without_lifting(tab, "3C")
   wait(4s)
   tab.pointer_up()
   wait(2s)
@@ -39,8 +39,7 @@ test "keeping the mouse button down after drawing spreads it too" {
 
 test "the button is let go even if the pointer has slid off it" {
   set_time_limit(120s)
-  tab = open_page()
-  whisper(tab, flat_3c)
+  tab = page_with_creature()
   tab.pointer_down()
   tab.hover(css("h1"))
   expect tab.is_visible(css(".held"))
@@ -51,25 +50,25 @@ test "the button is let go even if the pointer has slid off it" {
 test "Undo picks up the copies from the last to the first, and leaves an earlier rumor alone" {
   set_time_limit(120s)
   tab = open_page()
-  for home in [flat_2f, flat_3c] {
+  for home in ["2F", "3C"] {
     whisper(tab, home)
     hold_for(tab, 3300ms)
   }
 
-  copies = tale_from(tab, flat_3c).tellings[..3].map(telling => telling.on_rail())
+  copies = tale_from(tab, "3C").tellings[..3].map(telling => telling.on_rail())
   tab.click("Undo")
   wait(300ms)
   expect copies.map(wire => shows_wire(tab, wire)) == [true, true, false]
   wait(1s)
   expect not copies.any(wire => shows_wire(tab, wire))
-  expect tale_from(tab, flat_2f).tellings[..3].all(telling => shows_wire(tab, telling.on_rail()))
+  expect tale_from(tab, "2F").tellings[..3].all(telling => shows_wire(tab, telling.on_rail()))
 }
 
 test "a rumor that's held long enough comes home, and goes no further" {
   set_time_limit(120s)
   tab = open_page()
   expect tab.is_visible("Draw one small line on any balcony.")
-  whisper(tab, flat_3c)
+  whisper(tab, "3C")
   expect tab.is_visible("It waits, trembling. Keep the button held down.")
   hold_for(tab, 19s)
 
@@ -77,7 +76,7 @@ test "a rumor that's held long enough comes home, and goes no further" {
   expect tab.is_visible("It has come home, 7 times the size. Dare you start another?")
   expect tab.texts(css(".family li")).last() == "Mme Roux"
   expect tab.attribute(hold_button, "aria-disabled") == "true"
-  expect tale_from(tab, flat_3c).tellings.all(telling => shows_wire(tab, telling.on_rail()))
+  expect tale_from(tab, "3C").tellings.all(telling => shows_wire(tab, telling.on_rail()))
 }
 
 test "it fits a phone, and a line lands under the finger there" {
@@ -85,7 +84,7 @@ test "it fits a phone, and a line lands under the finger there" {
   tab = open_page()
   (width, height) = each((390, 760), (760, 390))
   tab.resize(width, height, pixel_ratio: 2.0)
-  whisper(tab, flat_2f)
+  whisper(tab, "2F")
   expect tab.texts(css("h2")) == ["The rumor from 2F"]
   expect not tab.overflows_horizontally(css("html"))
   tools = tab.bounding_box(css(".tools"))

@@ -1,5 +1,5 @@
 import test_tabs { BrowserTab, becomes_true }
-import ./gestures { flat_2f, flat_3c, hold_for, open_page, tap, whisper }
+import ./gestures { hold_for, open_page, page_with_creature, tap, whisper }
 
 with test_tabs
 
@@ -13,12 +13,12 @@ fn save(tab: BrowserTab) -> List<u8> {
 test "Save gives a PNG, which is the same byte for byte after an Undo" {
   set_time_limit(120s)
   tab = open_page()
-  whisper(tab, flat_2f)
+  whisper(tab, "2F")
   hold_for(tab, 1800ms)
   before = save(tab)
   expect before[1..4] == "PNG".bytes and before.be32(16) == 2900 and before.be32(20) == 2260
 
-  whisper(tab, flat_3c)
+  whisper(tab, "3C")
   expect save(tab) != before
   tab.click("Undo")
   expect save(tab) == before
@@ -26,8 +26,7 @@ test "Save gives a PNG, which is the same byte for byte after an Undo" {
 
 test "the PNG has no guide, so an invitation doesn't change it" {
   set_time_limit(120s)
-  tab = open_page()
-  whisper(tab, flat_3c)
+  tab = page_with_creature()
   before = save(tab)
   tap(tab, "5F")
   expect tab.is_visible("Captain Moss is invited, and twists everything.") and save(tab) == before

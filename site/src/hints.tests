@@ -1,19 +1,13 @@
 // What the page says to a press that comes to nothing, and where it says it.
 import test_tabs { BrowserTab, css, wait }
-import ./gestures { camera_of, open_page, point_to, put_up, tale_from, tap }
+import ./gestures {
+  click_at, finger_down, open_page, point_to_rail, put_up, sky, tale_from, tap, too_faint, touch,
+  unheard,
+}
 import ./rules/geometry { Point }
 import ./rules/helpers { flat, picture_of }
-import ./steering { finger_down, too_faint }
 
 with test_tabs
-
-const unheard = "Nobody would hear it there. Start on a balcony."
-const sky = Point(0.0, -900.0)
-
-fn touch(tab: BrowserTab, place: Point) {
-  pixel = camera_of(tab).to_screen(place)
-  tab.finger_down(css("canvas"), pixel.x, pixel.y)
-}
 
 // Every hint on the page, once for each copy.
 fn hints(tab: BrowserTab) -> List<Text> {
@@ -54,10 +48,8 @@ test "in any window, a hint is all in sight, and clear of the block and the name
   for (width, height) in [(320, 500), (390, 664), (390, 800), (660, 660), (760, 390), (1280, 800)] {
     tab.resize(width, height)
     for (place, hint) in [(flat("2C").rail(), too_faint), (sky, unheard)] {
-      point_to(tab, place)
-      tab.pointer_down()
-      tab.pointer_up()
-      point_to(tab, flat("6D").rail())
+      click_at(tab, place)
+      point_to_rail(tab, "6D")
       box = tab.bounding_boxes(css("main *", text: hint))[0]
       expect not tab.bounding_boxes(css("canvas, .nameplate, .hold")).any(it => it.overlaps(box))
       expect box.x >= 0.0 and box.x + box.width <= F64(width) and hints(tab) == [hint]
@@ -69,7 +61,7 @@ test "only a tap with no creature to steer is told that it's too faint" {
   set_time_limit(180s)
   tab = open_page()
   distance = each(none, some(0), some(99_000))
-  if distance is some(it) { put_up(tab, picture_of(tale_from(tab, flat("3C")), it)) }
+  if distance is some(it) { put_up(tab, picture_of(tale_from(tab, "3C"), it)) }
 
   // Nobody could be invited on 3D once 3E is, so its nameplate has no portrait.
   if distance == 0 { tap(tab, "3E") }

@@ -2,28 +2,24 @@
 // the page tells them, when a hold ends in some other way than the usual one.
 import test_tabs { BrowserTab, css, wait }
 import ./gestures {
-  camera_of, flat_2f, flat_3c, hold_button, open_page, point_to, saved_picture, whisper,
+  camera_of, finger_down, hold_button, open_page, page_with_creature, point_to_rail, point_to,
+  saved_picture, sentence, slide_finger, whisper,
 }
+import ./rules/helpers { flat }
 import ./rules/shapes { knot }
 
 with test_tabs
 
-fn page_with_creature() -> BrowserTab {
-  tab = open_page()
-  whisper(tab, flat_3c)
-  tab
-}
-
 fn is_creeping(tab: BrowserTab) -> Bool {
   wait(300ms)
-  tab.texts(css(".narration")) == ["It creeps next door…"]
+  sentence(tab) == "It creeps next door…"
 }
 
 // A creature that was still creeping would reach the first neighbor during this wait.
 fn has_stopped(tab: BrowserTab) -> Bool {
   wait(1500ms)
   tab.texts(css(".family li")) == ["You"]
-    and tab.texts(css(".narration")) == ["It waits, trembling. Keep the button held down."]
+    and sentence(tab) == "It waits, trembling. Keep the button held down."
 }
 
 test "it stops when the window loses the focus, though the page still shows" {
@@ -51,8 +47,7 @@ test "it stops when a touch on the red button is canceled" {
 test "it stops when the touch of a finger that's resting on the block is canceled" {
   set_time_limit(120s)
   tab = page_with_creature()
-  place = camera_of(tab).to_screen(flat_3c.rail())
-  tab.finger_down(css("canvas"), place.x, place.y)
+  finger_down(tab, "3C")
   wait(1s)
   expect is_creeping(tab)
   tab.cancel_touch()
@@ -62,7 +57,7 @@ test "it stops when the touch of a finger that's resting on the block is cancele
 test "it stops when a resting pen slides off the canvas and is lifted there" {
   set_time_limit(120s)
   tab = page_with_creature()
-  point_to(tab, flat_3c.rail())
+  point_to_rail(tab, "3C")
   tab.pointer_down()
   wait(1s)
   tab.hover(css("h1"))
@@ -134,8 +129,7 @@ fn Holder.take_hold(self, tab: BrowserTab) {
     :finger => tab.finger_down(hold_button, 40.0, 20.0)
     :thumb => tab.finger_down(hold_button, 90.0, 20.0, finger: 2)
     :resting_palm => {
-      place = camera_of(tab).to_screen(flat_3c.rail())
-      tab.finger_down(css("canvas"), place.x, place.y, finger: 3)
+      finger_down(tab, "3C", finger: 3)
       wait(1s)
     }
   }
@@ -196,10 +190,10 @@ test "a pen that hesitates on another balcony still draws, and the old creature 
   set_time_limit(120s)
   tab = page_with_creature()
   before = saved_picture(tab)
-  point_to(tab, flat_2f.rail())
+  point_to_rail(tab, "2F")
   tab.pointer_down()
   wait(5s)
-  for corner in knot().moved(flat_2f.rail()).points { point_to(tab, corner) }
+  for corner in knot().moved(flat("2F").rail()).points { point_to(tab, corner) }
   tab.pointer_up()
   expect tab.texts(css("h2")) == ["The rumor from 2F", "The rumor from 3C"]
   expect tab.texts(css(".family li")) == ["You", "You"]
@@ -211,7 +205,7 @@ test "a pen that hesitates gets a hint, and leaves no step for Undo if it's lift
   set_time_limit(120s)
   tab = page_with_creature()
   before = tab.stored(:local, "picture")
-  point_to(tab, flat_2f.rail())
+  point_to_rail(tab, "2F")
   tab.pointer_down()
   wait(5s)
   expect tab.is_visible("Draw a line, or hold the red button to spread the rumor.")
@@ -221,25 +215,19 @@ test "a pen that hesitates gets a hint, and leaves no step for Undo if it's lift
   expect tab.is_disabled("Undo")
 }
 
-// The pixel that's nearest to the middle of 3C's rail.
-fn pixel_on_3c(tab: BrowserTab) -> (F64, F64) {
-  place = camera_of(tab).to_screen(flat_3c.rail())
-  (place.x.round(), place.y.round())
-}
-
 test "a finger that wobbles on the creature's balcony holds after 0.9 seconds, in any window" {
   set_time_limit(180s)
   (width, height, wobble) =
     each((320, 500, 1.0), (320, 500, 5.0), (390, 800, 5.0), (1280, 800, 5.0))
   tab = open_page()
   tab.resize(width, height)
-  whisper(tab, flat_3c)
-  (before, (x, y)) = (saved_picture(tab), pixel_on_3c(tab))
-  tab.finger_down(css("canvas"), x, y)
+  whisper(tab, "3C")
+  before = saved_picture(tab)
+  finger_down(tab, "3C")
   for turn in 1..=9 {
     wait(500ms)
     expect tab.is_visible(css(".held")) == (turn >= 2)
-    tab.finger_move(css("canvas"), x + wobble * F64(turn % 2), y)
+    slide_finger(tab, "3C", wobble * F64(turn % 2))
   }
 
   tab.finger_up()
@@ -253,18 +241,17 @@ test "a slow line doesn't stand up while it's drawn, and does once the finger on
   set_time_limit(120s)
   tab = open_page()
   tab.resize(390, 800)
-  (x, y) = pixel_on_3c(tab)
-  tab.finger_down(css("canvas"), x, y)
+  finger_down(tab, "3C")
   for step in 1..=30 {
     wait(100ms)
-    tab.finger_move(css("canvas"), x + F64(step), y)
+    slide_finger(tab, "3C", F64(step))
     expect tab.is_disabled("Undo")
   }
 
   for turn in 1..=8 {
     wait(500ms)
     expect turn < 4 or tab.is_visible(css(".held"))
-    tab.finger_move(css("canvas"), x + 30.0 + 2.0 * F64(turn % 2), y)
+    slide_finger(tab, "3C", 30.0 + 2.0 * F64(turn % 2))
   }
 
   tab.finger_up()

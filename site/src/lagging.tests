@@ -2,7 +2,7 @@
 // the test carries their writes across when it chooses, whatever keys they use.
 import json
 import test_tabs { BrowserTab, css, open_blank_tab, wait }
-import ./gestures { flat_2f, flat_3c, hold_for, point_to, saved_picture, tap }
+import ./gestures { hold_for, point_to_rail, saved_picture, tap }
 import ./rules/doodles { Doodle }
 import ./rules/helpers { as_json, flat, picture_of }
 import ./rules/saved { Saved, SavedRumor }
@@ -20,8 +20,8 @@ fn entries(tab: BrowserTab) -> Map<Text, Text> {
 
 // A rumor from 2F has gone home, and one from 3C has a guest on 3F.
 fn open_lagging(browser: Str) -> LaggingTab {
-  var picture = picture_of(Tale(Doodle.curl.on(flat_2f)), 99_000)
-  picture.whisper(Tale(Doodle.wobble.on(flat_3c)))
+  var picture = picture_of(Tale(Doodle.curl.on(flat("2F"))), 99_000)
+  picture.whisper(Tale(Doodle.wobble.on(flat("3C"))))
   picture.invite(flat("3F"))
   tab = open_blank_tab(browser: browser)
   tab.set_frame_rate(4)
@@ -70,7 +70,7 @@ fn Work.do_in(self, tab: BrowserTab) {
 fn rumors_in(tab: BrowserTab) -> List<SavedRumor> { Saved.of(saved_picture(tab)).rumors }
 
 fn doodle_on(tab: BrowserTab, number: Str) -> SavedRumor {
-  point_to(tab, flat(number).rail())
+  point_to_rail(tab, number)
   tab.press("d")
   rumors_in(tab).last() else panic("a doodle is saved")
 }

@@ -40,7 +40,7 @@ test "on a short phone a balcony is large enough for a finger, and keeps still a
   tab.resize(width, height)
   expect_fits(tab, width, height)
   canvas = tab.bounding_box(css("canvas"))
-  whisper(tab, Balcony { bay: 3, floor: 2 })
+  whisper(tab, "2D")
   tab.pointer_down()
   for _ in 0..18 {
     expect_fits(tab, width, height)
@@ -99,7 +99,7 @@ test "an invitation leaves the portraits where they were scrolled to" {
   tab = open_page()
   tab.resize(320, 500)
   put_up(tab, opened(five_doodles))
-  whisper(tab, Balcony { bay: 2, floor: 3 })
+  whisper(tab, "3C")
   tab.scroll_by(css(".lineage"), 900.0, 0.0)
   tap(tab, "3F")
   wait(200ms)

@@ -1,5 +1,5 @@
 import test_tabs { BrowserTab, css, role, wait }
-import ./gestures { flat_2f, flat_3c, hold_for, open_page, put_up, shows_wire, tale_from, whisper }
+import ./gestures { hold_for, open_page, put_up, sentence, shows_wire, tale_from, whisper }
 import ./rules/features { loops }
 import ./rules/geometry { Point }
 import ./rules/helpers { picture_of }
@@ -17,14 +17,14 @@ fn portrait(tab: BrowserTab, place: Int) -> Wire {
 test "the copies are listed in order, with the latest rumor first, until they're undone" {
   set_time_limit(120s)
   tab = open_page()
-  whisper(tab, flat_2f)
-  whisper(tab, flat_3c)
+  whisper(tab, "2F")
+  whisper(tab, "3C")
   hold_for(tab, 3s)
 
   // The tick points right, to 3D. From there this one goes down to 2D.
   expect tab.texts(css("h2")) == ["The rumor from 3C", "The rumor from 2F"]
   expect tab.texts(css(".family li")) == ["You", "Mr Banerjee", "Auntie Bo", "You"]
-  expect tab.texts(css(".narration")) == ["Second balcony: Auntie Bo embroidered it."]
+  expect sentence(tab) == "Second balcony: Auntie Bo embroidered it."
 
   // Auntie Bo's portrait is the first to have a loop in it.
   expect [1, 2, 3].map(place => loops(portrait(tab, place).resampled(600)).size) == [0, 0, 1]
@@ -39,8 +39,8 @@ test "the copies are listed in order, with the latest rumor first, until they're
 test "pointing at a portrait picks its copy out on the wall" {
   set_time_limit(120s)
   tab = open_page()
-  copies = tale_from(tab, flat_3c).tellings[..3].map(telling => telling.on_rail())
-  whisper(tab, flat_3c)
+  copies = tale_from(tab, "3C").tellings[..3].map(telling => telling.on_rail())
+  whisper(tab, "3C")
   hold_for(tab, 3300ms)
   tab.hover(role(:button, "Mr Banerjee put a hook on the end"))
   wait(200ms)
@@ -54,8 +54,8 @@ test "a copy that's picked out doesn't stay on the wall once Undo or another tab
   set_time_limit(120s)
   tab = open_page()
   is_undone = each(true, false)
-  first_copy = tale_from(tab, flat_3c).tellings[1].on_rail()
-  whisper(tab, flat_3c)
+  first_copy = tale_from(tab, "3C").tellings[1].on_rail()
+  whisper(tab, "3C")
   hold_for(tab, 4s)
   if is_undone { tab.click("Undo") }
   tab.hover(role(:button, "Mr Banerjee put a hook on the end"))
@@ -70,8 +70,8 @@ test "a copy that's picked out doesn't stay on the wall once Undo or another tab
 test "the creature stays in sight when a new portrait appears under a mouse that's keeping still" {
   set_time_limit(120s)
   tab = open_page()
-  copies = tale_from(tab, flat_3c).tellings[..3].map(telling => telling.on_rail())
-  whisper(tab, flat_3c)
+  copies = tale_from(tab, "3C").tellings[..3].map(telling => telling.on_rail())
+  whisper(tab, "3C")
 
   // This is where the second portrait will be.
   tab.point_at(css(".lineage"), 125.0, 70.0)
@@ -85,7 +85,7 @@ type Shuffle = doodle | undo | other_tab
 test "however the portraits are shuffled, none is picked out until the mouse moves" {
   set_time_limit(120s)
   (tab, list, nameplate) = (open_page(), css(".lineage"), css(".nameplate"))
-  picture = picture_of(tale_from(tab, flat_3c), 5 * hop_time)
+  picture = picture_of(tale_from(tab, "3C"), 5 * hop_time)
   shuffle = each(Shuffle.all)
   if shuffle != :other_tab { put_up(tab, picture) }
   if shuffle == :undo { tab.press("d") }

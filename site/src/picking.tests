@@ -1,6 +1,6 @@
 // When a portrait picks out its copy, and when it mustn't.
 import test_tabs { BrowserTab, css, role, wait }
-import ./gestures { flat_3c, open_page, point_to, put_up, saved_picture, shows_wire, tale_from }
+import ./gestures { open_page, point_to_rail, put_up, saved_picture, shows_wire, tale_from }
 import ./rules/creature { creature_of }
 import ./rules/helpers { flat, picture_of }
 
@@ -11,8 +11,8 @@ fn portrait() -> Text { role(:button, "Mr Banerjee put a hook on the end") }
 // A rumor has gone home from 3C by way of 3D, and a new mark waits on 5E.
 fn page_with_portraits() -> BrowserTab {
   tab = open_page()
-  var picture = picture_of(tale_from(tab, flat_3c), 99_000)
-  picture.whisper(tale_from(tab, flat("5E")))
+  var picture = picture_of(tale_from(tab, "3C"), 99_000)
+  picture.whisper(tale_from(tab, "5E"))
   put_up(tab, picture)
   tab.set_reduced_motion(true)
   tab
@@ -28,7 +28,7 @@ fn is_picked_out(tab: BrowserTab) -> Bool {
 }
 
 fn expect_invites_mrs_bellamy(tab: BrowserTab) {
-  point_to(tab, flat("4G").rail())
+  point_to_rail(tab, "4G")
   expect not is_picked_out(tab) and tab.texts(css(".nameplate strong")) == ["Mrs Bellamy"]
   tab.press("i")
   expect saved_picture(tab).rumors[1].steps.map(it => it.deed) == [:invitation(flat("4G"))]
@@ -64,7 +64,7 @@ test "a portrait that was clicked isn't picked out again on coming back" {
   set_time_limit(120s)
   tab = page_with_portraits()
   tab.click(portrait())
-  point_to(tab, flat("2B").rail())
+  point_to_rail(tab, "2B")
   each(Absence.all).leave_and_return(tab)
   expect not is_picked_out(tab)
   expect_invites_mrs_bellamy(tab)
@@ -95,7 +95,7 @@ type Next = nothing | point_at_balcony | point_at_title | arrow
 fn Next.do_in(self, tab: BrowserTab) {
   match self {
     :nothing => {}
-    :point_at_balcony => point_to(tab, flat("2B").rail())
+    :point_at_balcony => point_to_rail(tab, "2B")
     :point_at_title => tab.hover(css("h1"))
     :arrow => tab.press("left")
   }
@@ -114,7 +114,7 @@ test "however a copy was picked out or put back, coming back picks out nothing n
       expect was_picked_out or not is_picked_out(tab)
       expect (pick, next) != (:tab_key, :nothing) or is_picked_out(tab)
 
-      point_to(tab, flat("4G").rail())
+      point_to_rail(tab, "4G")
       expect not is_picked_out(tab) and tab.texts(css(".nameplate small")) == ["4G"]
     }
   }
@@ -124,7 +124,7 @@ test "Tab picks out a portrait that was put back, on coming to it again" {
   set_time_limit(120s)
   tab = page_with_portraits()
   tab.click(portrait())
-  point_to(tab, flat("2B").rail())
+  point_to_rail(tab, "2B")
   for key in ["shift+tab", "tab"] { tab.press(key) }
   expect is_picked_out(tab)
 }

@@ -1,22 +1,21 @@
 import json
 import test_tabs { BrowserTab, css, open_blank_tab, wait }
 import ./gestures {
-  draw_without_lifting, flat_2f, flat_3c, hold_for, open_page, put_up, shows_wire, tale_from,
-  whisper,
+  draw_without_lifting, hold_for, open_page, page_with_creature, point_to_rail, put_up, shows_wire,
+  tale_from, whisper,
 }
-import ./rules/helpers { as_json, five_doodles, opened, picture_of }
+import ./rules/helpers { as_json, five_doodles, flat, opened, picture_of }
 
 with test_tabs
 
 test "the picture outlasts a reload, and can still be undone" {
   set_time_limit(120s)
-  tab = open_page()
-  whisper(tab, flat_3c)
+  tab = page_with_creature()
   hold_for(tab, 1600ms)
   hold_for(tab, 1700ms)
   tab.reload()
   wait(200ms)
-  expect shows_wire(tab, tale_from(tab, flat_3c).tellings[2].on_rail())
+  expect shows_wire(tab, tale_from(tab, "3C").tellings[2].on_rail())
   tab.click("Undo")
   wait(1s)
   expect tab.texts(css(".family li")) == ["You", "Mr Banerjee"]
@@ -42,8 +41,8 @@ test "a picture from an earlier version opens with all its copies, and all its s
 test "two tabs add to the same picture" {
   set_time_limit(120s)
   (first, second) = (open_page(), open_page())
-  whisper(first, flat_3c)
-  whisper(second, flat_2f)
+  whisper(first, "3C")
+  whisper(second, "2F")
   for tab in [first, second] {
     expect tab.texts(css("h2")) == ["The rumor from 2F", "The rumor from 3C"]
   }
@@ -65,19 +64,18 @@ test "Clear asks first, and what's cleared stays cleared" {
 test "a tab that has been asleep doesn't erase what was drawn in another meanwhile" {
   set_time_limit(120s)
   tab = open_page()
-  elsewhere = Saved.of(picture_of(tale_from(tab, flat_2f), 100))
+  elsewhere = Saved.of(picture_of(tale_from(tab, "2F"), 100))
   tab.hide()
   tab.store(:local, "picture", json.encode(elsewhere), is_heard: false)
   tab.show()
-  whisper(tab, flat_3c)
+  whisper(tab, "3C")
   tab.reload()
   expect tab.texts(css("h2")) == ["The rumor from 3C", "The rumor from 2F"]
 }
 
 test "nor does it bring back a line that was undone meanwhile, by moving its creature" {
   set_time_limit(120s)
-  tab = open_page()
-  whisper(tab, flat_3c)
+  tab = page_with_creature()
   tab.hide()
   tab.store(:local, "picture", json.encode(Saved {}), is_heard: false)
   tab.show()
@@ -89,8 +87,8 @@ test "nor does it bring back a line that was undone meanwhile, by moving its cre
 test "a line that's being drawn isn't lost when another tab saves" {
   set_time_limit(120s)
   tab = open_page()
-  draw_without_lifting(tab, flat_3c)
-  put_up(tab, picture_of(tale_from(tab, flat_2f), 100))
+  draw_without_lifting(tab, "3C")
+  put_up(tab, picture_of(tale_from(tab, "2F"), 100))
   tab.pointer_up()
   expect tab.texts(css("h2")) == ["The rumor from 3C", "The rumor from 2F"]
 }
@@ -98,11 +96,11 @@ test "a line that's being drawn isn't lost when another tab saves" {
 test "a still pen doesn't move a creature that another tab has just put on another balcony" {
   set_time_limit(120s)
   tab = open_page()
-  var picture = picture_of(tale_from(tab, flat_3c), 100)
+  var picture = picture_of(tale_from(tab, "3C"), 100)
   put_up(tab, picture)
-  gestures.point_to(tab, flat_3c.rail())
+  point_to_rail(tab, "3C")
   tab.pointer_down()
-  picture.whisper(tale_from(tab, flat_2f))
+  picture.whisper(tale_from(tab, "2F"))
   put_up(tab, picture)
   wait(3s)
   tab.pointer_up()
@@ -121,9 +119,9 @@ table Errand     | homes: Str | copy_count: Int {
 fn Errand.begin(self, tab: BrowserTab) {
   match self {
     :about_to_undo => tab.hover("Undo")
-    :drawing => draw_without_lifting(tab, flat_3c)
+    :drawing => draw_without_lifting(tab, "3C")
     :resting_pen => {
-      draw_without_lifting(tab, flat_3c)
+      draw_without_lifting(tab, "3C")
       wait(1200ms)
     }
     :holding => {
@@ -132,7 +130,7 @@ fn Errand.begin(self, tab: BrowserTab) {
     }
     :unable_to_save => {
       tab.set_storage_full(true)
-      whisper(tab, flat_3c)
+      whisper(tab, "3C")
       hold_for(tab, 800ms)
       tab.set_storage_full(false)
     }
@@ -155,13 +153,13 @@ test "whatever a tab is doing when another saves, and whether or not it hears, n
   set_time_limit(300s)
   (errand, is_heard, tab) = (each(Errand.all), each(true, false), open_page())
   var picture = Picture()
-  picture.whisper(tale_from(tab, flat_2f))
+  picture.whisper(tale_from(tab, "2F"))
   put_up(tab, picture)
   errand.begin(tab)
 
   // The other tab's rumor goes underneath, so that this tab's creature stays the latest.
-  var elsewhere = picture_of(tale_from(tab, Balcony { bay: 0, floor: 1 }), 100)
-  elsewhere.whisper(tale_from(tab, flat_2f))
+  var elsewhere = picture_of(tale_from(tab, "1A"), 100)
+  elsewhere.whisper(tale_from(tab, "2F"))
   tab.store(:local, "picture", as_json(elsewhere), is_heard: is_heard)
   errand.finish(tab)
   wait(1s)
@@ -177,7 +175,7 @@ test "whatever a tab is doing when another saves, and whether or not it hears, n
 test "what couldn't be saved stays on the block, and is saved once when there's room" {
   set_time_limit(120s)
   tab = open_page()
-  whisper(tab, flat_2f)
+  whisper(tab, "2F")
   Errand.unable_to_save.begin(tab)
   Errand.unable_to_save.finish(tab)
   tab.reload()

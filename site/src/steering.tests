@@ -2,8 +2,9 @@
 import json
 import test_tabs { BrowserTab, css, wait }
 import ./gestures {
-  camera_of, draw_without_lifting, flat_2f, flat_3c, hold_button, hold_for, open_page, point_to,
-  saved_picture, shows_guide, tap, whisper,
+  camera_of, draw_without_lifting, finger_down, hold_button, hold_for, open_page,
+  page_with_creature, point_to_rail, preview_at, saved_picture, sentence, shows_guide, tap,
+  too_faint, whisper, whisper_leftward,
 }
 import ./rules/geometry { Point }
 import ./rules/helpers { as_json, flat }
@@ -12,16 +13,6 @@ import ./rules/saved { Saved }
 
 with test_tabs
 
-pub const too_faint = "That's too faint to repeat. Drag to draw a line."
-
-pub fn page_with_creature() -> BrowserTab {
-  tab = open_page()
-  whisper(tab, flat_3c)
-  tab
-}
-
-pub fn sentence(tab: BrowserTab) -> Text { tab.texts(css(".narration"))[0] }
-
 // For each saved rumor, the balconies that it's invited to.
 fn guests(tab: BrowserTab) -> List<Text> {
   saved_picture(tab).rumors.map(
@@ -29,12 +20,6 @@ fn guests(tab: BrowserTab) -> List<Text> {
       .filter_map(step => if step.deed is :invitation(guest) { some(guest.number()) } else { none })
       .join(" ")
   )
-}
-
-pub fn finger_down(tab: BrowserTab, number: Str, slip: F64 = 0.0, finger: Int = 1) {
-  place = camera_of(tab).to_screen(flat(number).rail())
-  tab.finger_down(css("canvas"), place.x, place.y, finger: finger)
-  tab.finger_move(css("canvas"), place.x + slip, place.y, finger: finger)
 }
 
 test "a refusal says why and saves nothing, and each invitation is one step for Undo" {
@@ -81,7 +66,7 @@ test "a refusal stays while the pen is down, until that draws, waits for a hint 
 
   tap(tab, "3C")
   expect sentence(tab) == refusal
-  draw_without_lifting(tab, flat_2f)
+  draw_without_lifting(tab, "2F")
   expect sentence(tab) == "Let go, and it will stand up."
   tab.pointer_up()
   expect sentence(tab) == "It waits, trembling. Keep the button held down."
@@ -91,7 +76,7 @@ test "a tap during a hold divides it in two, and the steps outlast a reload" {
   set_time_limit(120s)
   tab = page_with_creature()
   first = saved_picture(tab).rumors[0]
-  point_to(tab, flat("1D").rail())
+  point_to_rail(tab, "1D")
   tab.key_down("space")
   wait(700ms)
   tap(tab, "1D")
@@ -118,7 +103,7 @@ test "on a small phone, a finger that slips invites if it's lifted at once, and 
   set_time_limit(120s)
   tab = open_page()
   tab.resize(320, 500)
-  whisper(tab, flat_3c)
+  whisper(tab, "3C")
   (before, canvas) = (tab.stored(:local, "picture"), tab.bounding_box(css("canvas")))
   for stay in [2s, 1s] {
     finger_down(tab, "3F", slip: 4.0)
@@ -153,7 +138,7 @@ test "nobody is invited while a line is being drawn, or while Undo walks the cre
   tab.press("i")
   expect sentence(tab) == "Taking it back…"
   wait(2s)
-  draw_without_lifting(tab, flat_2f)
+  draw_without_lifting(tab, "2F")
   tab.press("i")
   finger_down(tab, "3F")
   tab.finger_up()
@@ -195,13 +180,6 @@ test "if two tabs each invite someone before hearing of the other, both versions
   expect guests(tab) == ["3F", "5C"] and tab.count(css(".family")) == 2
 }
 
-pub fn preview_at(tab: BrowserTab, number: Str) -> Text? {
-  point_to(tab, flat(number).rail())
-  expect tab.texts(css(".nameplate small")) == [number]
-  if tab.count(css(".nameplate polyline")) == 0 { return none }
-  tab.attribute(css(".nameplate polyline"), "points")
-}
-
 fn portrait_by(tab: BrowserTab, number: Str) -> Text? {
   tab.attribute(css("button[aria-label^='{name_at(flat(number))}'] polyline"), "points")
 }
@@ -209,13 +187,7 @@ fn portrait_by(tab: BrowserTab, number: Str) -> Text? {
 test "the portrait that shows before each tap is the copy that's left, along the guide's rails" {
   set_time_limit(180s)
   tab = open_page()
-  for i, x in [30.0, 15.0, -20.0] {
-    point_to(tab, flat_3c.rail() + Point(x, if i == 1 { -12.0 } else { -35.0 }))
-    if i == 0 { tab.pointer_down() }
-  }
-
-  tab.pointer_up()
-  wait(1300ms)
+  whisper_leftward(tab, "3C")
   expect saved_picture(tab).rumors[0].tale.tellings[1].balcony == flat("3B")
   previews = ["3F", "5F", "5C"].map(number => {
     preview = preview_at(tab, number)
@@ -236,7 +208,7 @@ test "there's no portrait for anyone who couldn't be invited now" {
   set_time_limit(120s)
   tab = open_page()
   expect preview_at(tab, "5C") is none
-  whisper(tab, flat_3c)
+  whisper(tab, "3C")
   for number in ["3F", "5F"] { tap(tab, number) }
   for number in ["3E", "3C", "2D", "4G"] { expect preview_at(tab, number) is none }
   hold_for(tab, 3s)
@@ -244,7 +216,7 @@ test "there's no portrait for anyone who couldn't be invited now" {
   expect preview_at(tab, "5C") is none
   wait(1s)
   expect preview_at(tab, "5C") is not none
-  draw_without_lifting(tab, flat("5C"))
+  draw_without_lifting(tab, "5C")
   expect preview_at(tab, "5C") is none
 }
 
@@ -264,7 +236,7 @@ test "on a small phone, a finger that stays on a balcony shows the portrait, cle
   set_time_limit(120s)
   tab = open_page()
   tab.resize(320, 500)
-  whisper(tab, flat_3c)
+  whisper(tab, "3C")
   canvas = tab.bounding_box(css("canvas"))
   finger_down(tab, "3F", slip: 4.0)
   wait(1s)

@@ -2,14 +2,13 @@
 import json
 import test_tabs { BrowserTab, css, role, wait }
 import ./gestures {
-  draw_without_lifting, flat_3c, hold_button, hold_for, open_page, point_to, saved_picture,
-  shows_guide, tap,
+  draw_without_lifting, finger_down, hold_button, hold_for, open_page, page_with_creature,
+  preview_at, saved_picture, sentence, shows_guide, tap, too_faint, whisper_leftward,
 }
 import ./rules/geometry { Point }
 import ./rules/helpers { as_json, flat, numbered_way }
 import ./rules/residents { name_at }
 import ./rules/saved { Saved }
-import ./steering { finger_down, page_with_creature, preview_at, sentence, too_faint }
 
 with test_tabs
 
@@ -62,13 +61,7 @@ test "the I key withdraws a chosen guest, which outlasts a reload and is one ste
 test "withdrawing the only guest brings back the first guide and their portrait" {
   set_time_limit(180s)
   tab = open_page()
-  for i, x in [30.0, 15.0, -20.0] {
-    point_to(tab, flat_3c.rail() + Point(x, if i == 1 { -12.0 } else { -35.0 }))
-    if i == 0 { tab.pointer_down() }
-  }
-
-  tab.pointer_up()
-  wait(1300ms)
+  whisper_leftward(tab, "3C")
   (first, portrait) = (numbered_way(saved_picture(tab)), preview_at(tab, "3F"))
   expect first.starts_with("3C 3B") and portrait is not none
   for _ in 0..2 { tap(tab, "3F") }
@@ -173,7 +166,7 @@ test "it's neither offered nor done while Undo walks the creature back, or a lin
   expect sentence(tab) == "Taking it back…" and not tab.is_visible(offer)
   wait(2s)
   expect tab.is_visible(offer)
-  draw_without_lifting(tab, flat("3F"))
+  draw_without_lifting(tab, "3F")
   tab.press("i")
   expect not tab.is_visible(offer) and saved_picture(tab) == before
 }

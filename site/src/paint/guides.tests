@@ -1,8 +1,6 @@
 // The way ahead, read back from the canvas.
 import test_tabs { BrowserTab, css, wait }
-import ../gestures {
-  colors_at, flat_2f, flat_3c, is_pencil, open_page, put_up, shows_guide, tale_from, tap,
-}
+import ../gestures { colors_at, is_pencil, open_page, put_up, shows_guide, tale_from, tap }
 import ../rules/creature { creature_of }
 import ../rules/helpers { five_doodles, flat, opened, picture_of }
 import ../rules/picture { Picture, hop_time }
@@ -11,7 +9,7 @@ import ../rules/wire { Wire }
 with test_tabs
 
 fn led_round(tab: BrowserTab, distance: Size) -> Picture {
-  var picture = picture_of(tale_from(tab, flat_3c), 0)
+  var picture = picture_of(tale_from(tab, "3C"), 0)
   for number in ["3F", "5F", "5C"] { picture.invite(flat(number)) }
   picture.set_off()
   picture.creep(distance)
@@ -61,12 +59,12 @@ test "earlier rumors are paler only while there's a creature, which is bold even
   (tab, (width, height)) = (open_page(), each((1280, 800), (320, 500)))
   tab.resize(width, height, pixel_ratio: 2.0)
   tab.set_reduced_motion(true)
-  var picture = picture_of(tale_from(tab, flat_2f), 20 * hop_time)
+  var picture = picture_of(tale_from(tab, "2F"), 20 * hop_time)
   earlier = picture.rumors[0].latest().on_rail()
   put_up(tab, picture)
   expect redness(tab, earlier) > 130
 
-  picture.whisper(tale_from(tab, flat("1A")))
+  picture.whisper(tale_from(tab, "1A"))
   put_up(tab, picture)
   expect 60 < redness(tab, earlier) < 90
   body = creature_of(picture.rumors[1], 0.0)?.body else panic("it hasn't set off")
@@ -98,7 +96,7 @@ test "a picture from an earlier version has no guide until Undo, and then it can
 test "the guide changes at once with a tap, and Undo brings back the one before" {
   set_time_limit(180s)
   tab = open_page()
-  tale = tale_from(tab, flat_3c)
+  tale = tale_from(tab, "3C")
   put_up(tab, picture_of(tale, 0))
   tap(tab, "5F")
   wait(100ms)

@@ -1,9 +1,9 @@
 import test_tabs { BrowserTab, wait }
 import ../gestures {
-  colors_at, flat_2f, flat_3c, hold_for, open_page, put_up, shows_wire, tale_from, whisper,
+  colors_at, hold_for, open_page, point_to_rail, put_up, shows_wire, tale_from, whisper,
 }
 import ../rules/geometry { Point }
-import ../rules/helpers { picture_of }
+import ../rules/helpers { flat, picture_of }
 import ../rules/picture { hop_time }
 
 with test_tabs
@@ -21,11 +21,11 @@ fn peek_count(tab: BrowserTab, balcony: Balcony) -> Int {
 
 test "the blind next door twitches, and one far away doesn't" {
   set_time_limit(120s)
-  (tab, next_door) = (open_page(), Balcony { bay: 1, floor: 3 })
+  (tab, next_door) = (open_page(), flat("3B"))
   expect peek_count(tab, next_door) == 0
-  whisper(tab, flat_3c)
+  whisper(tab, "3C")
   expect 0 < peek_count(tab, next_door) < 20
-  expect peek_count(tab, flat_2f) == 0
+  expect peek_count(tab, flat("2F")) == 0
 }
 
 test "Undo restores the very pixels that a rumor covered, and the creature before it" {
@@ -34,14 +34,14 @@ test "Undo restores the very pixels that a rumor covered, and the creature befor
 
   // This stops the trembling, so that two frames can be compared.
   tab.set_reduced_motion(true)
-  places = [flat_2f, flat_3c].flat_map(home => {
+  places = ["2F", "3C"].flat_map(home => {
     tale_from(tab, home).tellings[..3].flat_map(telling => telling.on_rail().resampled(12).points)
   })
 
-  whisper(tab, flat_2f)
+  whisper(tab, "2F")
   hold_for(tab, 2s)
   before = colors_at(tab, places)
-  whisper(tab, flat_3c)
+  whisper(tab, "3C")
   hold_for(tab, 3s)
   tab.click("Doodle")
   wait(200ms)
@@ -57,7 +57,7 @@ test "every balcony has a figure in its doorway, a rail, and a long shadow" {
   tab.resize(1280, 800, pixel_ratio: 2.0)
 
   // A press on the block puts away the pencil that shows what to do.
-  gestures.point_to(tab, flat_3c.rail())
+  point_to_rail(tab, "3C")
   tab.pointer_down()
   wait(200ms)
   for balcony in balconies {
@@ -76,7 +76,7 @@ test "every balcony has a figure in its doorway, a rail, and a long shadow" {
 test "dots join each copy to the one before, both on the way and once it's home" {
   set_time_limit(120s)
   tab = open_page()
-  tale = tale_from(tab, flat_3c)
+  tale = tale_from(tab, "3C")
   (from, to) = (tale.tellings[1].perch, tale.tellings[2].perch)
   places = List.filled_by(40, i => from.toward(to, 0.1 + 0.25 * F64(i) / 40.0))
   for (distance, is_joined) in [(0, false), (4 * hop_time, true), (20 * hop_time, true)] {
@@ -89,7 +89,7 @@ test "dots join each copy to the one before, both on the way and once it's home"
 test "a finished rumor is wiped off when another tab puts a different one in its place" {
   set_time_limit(120s)
   tab = open_page()
-  tales = [flat_3c, flat_2f].map(home => tale_from(tab, home))
+  tales = ["3C", "2F"].map(home => tale_from(tab, home))
   for i, tale in tales {
     put_up(tab, picture_of(tale, 20 * hop_time))
     expect tales.map(it => shows_wire(tab, it.tellings[9].on_rail())) == [i == 0, i == 1]

@@ -1,7 +1,7 @@
 // The rules' tests say what a pose should be. These read that pose back from the canvas.
 import test_tabs { BrowserTab, css, wait }
 import ../gestures {
-  camera_of, draw_without_lifting, flat_3c, open_page, put_up, shows_wire, tale_from, tick_on,
+  colors_at, draw_without_lifting, open_page, put_up, shows_wire, tale_from, tick_on,
 }
 import ../rules/creature { Leg, creature_of }
 import ../rules/helpers { picture_of }
@@ -11,7 +11,7 @@ with test_tabs
 
 // Puts up a rumor that has gone this far, and gives its creature as it is when it's not trembling.
 fn creature_at(tab: BrowserTab, distance: Size) -> Creature {
-  picture = picture_of(tale_from(tab, flat_3c), distance)
+  picture = picture_of(tale_from(tab, "3C"), distance)
   put_up(tab, picture)
   creature_of(picture.rumors[0], 0.0) else panic("it isn't home yet")
 }
@@ -22,12 +22,7 @@ fn shows_leg(tab: BrowserTab, leg: Leg) -> Bool {
 
 // Card, pencil and shadows are all gray, so a blind that twitches behind a wire hardly alters this.
 fn redness_along(tab: BrowserTab, wire: Wire) -> List<Int> {
-  camera = camera_of(tab)
-  wire.resampled(12).points.map(place => {
-    pixel = camera.to_screen(place)
-    color = tab.color_at(css("canvas"), pixel.x, pixel.y)
-    color.r - color.g
-  })
+  colors_at(tab, wire.resampled(12).points).map(color => color.r - color.g)
 }
 
 // In how many of the next ten frames the wire's edge has moved since the frame before.
@@ -86,17 +81,15 @@ test "a line is gray pencil while it's drawn, and then stands up red on six legs
   set_time_limit(120s)
   tab = open_page()
   tab.set_reduced_motion(true)
-  draw_without_lifting(tab, flat_3c)
+  draw_without_lifting(tab, "3C")
   wait(200ms)
-  for corner in tick_on(tab, flat_3c) {
-    pixel = camera_of(tab).to_screen(corner)
-    color = tab.color_at(css("canvas"), pixel.x, pixel.y)
+  for color in colors_at(tab, tick_on(tab, "3C")) {
     expect color.r < 200 and (color.r - color.g).abs() <= 3
   }
 
   tab.pointer_up()
   wait(1300ms)
-  creature = creature_of(Rumor { tale: Frozen.of(tale_from(tab, flat_3c)) }, 0.0)
+  creature = creature_of(Rumor { tale: Frozen.of(tale_from(tab, "3C")) }, 0.0)
     else panic("it hasn't set off")
   expect shows_wire(tab, creature.body)
   expect creature.legs.count(leg => shows_leg(tab, leg)) == 6
