@@ -103,7 +103,7 @@ The proofs about holding and Undo are about one tab's own steps. Another tab's s
 - The way to a guest, its ties and its refusals agree with a slow model that lists every legal route. That's tried for every first guest from every home, and from generated settled parts. (route.tests)
 - A withdrawal gives the same rumor as making only the other invitations, wherever that would keep the creature's past and every guest. Whether or not it would, the route agrees with a slow model that lists every legal route. Both are tried on generated routes and guests. (tale.tests, route.tests)
 - A tap or the I key withdraws a guest who shows a number, and their nameplate offers that only while it would work. (withdrawing.tests)
-- The nameplate's portrait is the copy that the guest makes, and there's none for anyone who'd be refused. Telling a tap from a line or a long press is only tested too. (tale.tests, steering.tests)
+- The nameplate's portrait is the copy that the guest makes, and there's none for anyone who'd be refused. Telling a tap from a line or a long press is only tested too. (tale.tests, inviting.tests)
 - Four pictures saved on 2027-01-08 open with the same copies in the same places, and undo by the same steps. One has invitations and one has withdrawals too, and those have the same way ahead at each step. Every possible route without guests passes the same rails and manners as it did then. Their colors and strokes aren't compared. (keepsakes.tests)
 - Three tabs that hear of each other late, or are closed, end with just the rumors that were made and not taken back, on generated steps. The page is tried with each kind of step against a tab that's behind, and in a real browser with a busy tab and nearly full storage. (edition.tests, lagging.tests, test/two_tabs.mjs)
 - A pen rests just when a plain model says so, on generated paths and with the block at five sizes. (resting.tests)

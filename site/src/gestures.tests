@@ -135,6 +135,14 @@ pub fn sentence(tab: BrowserTab) -> Text {
   text
 }
 
+// Whether a new mark is waiting short of its first neighbor, whom it would reach during this wait
+// if it were still creeping.
+pub fn has_stopped(tab: BrowserTab) -> Bool {
+  wait(1500ms)
+  tab.texts(css(".family li")) == ["You"]
+    and sentence(tab) == "It waits, trembling. Keep the button held down."
+}
+
 // Points at a balcony, and gives the line in its nameplate's portrait, if there is one.
 pub fn preview_at(tab: BrowserTab, number: Str) -> Text? {
   point_to_rail(tab, number)

@@ -16,12 +16,6 @@ test "a picture comes back from JSON exactly" (rumors: [(Doodle, List<u16>); 2])
   expect opened(as_json(picture)) == picture
 }
 
-test "damaged marks are left out, and a run that's too long ends at home" {
-  good = SavedRumor { bay: 0, floor: 1, line: [(9.0, -150.0), (50.0, -160.0)], runs: [999_999] }
-  rumors = [SavedRumor { ..good, floor: 9 }, good, SavedRumor { ..good, line: [] }]
-  expect Saved { rumors }.replay().rumors.map(rumor => rumor.is_home()) == [true]
-}
-
 type Move = run(u16) | invite(u8) | withdraw(u8)
 
 test "so does a steered one, with each invitation and withdrawal in its place among the runs" (
@@ -46,6 +40,12 @@ test "so does a steered one, with each invitation and withdrawal in its place am
   }
 
   expect opened(as_json(picture)) == picture
+}
+
+test "damaged marks are left out, and a run that's too long ends at home" {
+  good = SavedRumor { bay: 0, floor: 1, line: [(9.0, -150.0), (50.0, -160.0)], runs: [999_999] }
+  rumors = [SavedRumor { ..good, floor: 9 }, good, SavedRumor { ..good, line: [] }]
+  expect Saved { rumors }.replay().rumors.map(rumor => rumor.is_home()) == [true]
 }
 
 test "damaged invitations are left out, and the rest are kept" {
