@@ -1,8 +1,9 @@
 import test_tabs { css, wait }
 import ./gestures {
-  finger_down, open_page, page_with_creature, point_to_rail, point_to, sky, slide_finger, too_faint,
-  unheard,
+  drag_through, finger_down, open_page, page_with_creature, point_to, point_to_rail, sky,
+  slide_finger, too_faint, unheard,
 }
+import ./rules/helpers { flat }
 
 with test_tabs
 
@@ -71,4 +72,14 @@ test "on a small phone a slip of 6 pixels stands nothing up, and a line of 7 doe
     tab.finger_up()
     expect tab.is_enabled("Undo") == (slip > 6.0)
   }
+}
+
+test "the nameplate stays where the pen was pressed, until it's lifted" {
+  set_time_limit(120s)
+  (tab, nameplate) = (open_page(), css(".nameplate small, .nameplate strong"))
+  drag_through(tab, [flat("5E").rail(), flat("5F").rail()])
+  expect tab.texts(nameplate) == ["5E", "Ms Adeyemi"]
+  tab.pointer_up()
+  expect tab.texts(nameplate) == ["5F", "Captain Moss"]
+  expect tab.texts(css("h2")) == ["The rumor from 5E"]
 }

@@ -151,22 +151,18 @@ pub fn preview_at(tab: BrowserTab, number: Str) -> Text? {
   tab.attribute(css(".nameplate polyline"), "points")
 }
 
-// Whether the canvas is red all along this wire.
-pub fn shows_wire(tab: BrowserTab, wire: Wire) -> Bool {
-  camera = camera_of(tab)
-  wire.resampled(12).points.all(place => {
-    pixel = camera.to_screen(place)
-    color = tab.color_at(css("canvas"), pixel.x, pixel.y)
-    color.r > color.g + 40
-  })
-}
-
 pub fn colors_at(tab: BrowserTab, places: [Point]) -> List<TestColor> {
   camera = camera_of(tab)
   places.map(place => camera.to_screen(place)).map(it => tab.color_at(css("canvas"), it.x, it.y))
 }
 
+pub fn is_red(color: TestColor) -> Bool { color.r > color.g + 40 }
 pub fn is_pencil(color: TestColor) -> Bool { color.r < 150 and (color.r - color.g).abs() < 20 }
+
+// Whether the canvas is red all along this wire.
+pub fn shows_wire(tab: BrowserTab, wire: Wire) -> Bool {
+  colors_at(tab, wire.resampled(12).points).all(it => is_red(it))
+}
 
 // Whether the guide joins these rails, such as "3C 3D 4D", and no others on the whole block.
 pub fn shows_guide(tab: BrowserTab, way: Str) -> Bool {

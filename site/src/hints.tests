@@ -1,8 +1,8 @@
 // What the page says to a press that comes to nothing, and where it says it.
 import test_tabs { BrowserTab, css, wait }
 import ./gestures {
-  click_at, finger_down, open_page, point_to_rail, put_up, sky, tale_from, tap, too_faint, touch,
-  unheard,
+  click_at, finger_down, open_page, page_with_creature, point_to_rail, put_up, sentence, sky,
+  tale_from, tap, too_faint, touch, unheard,
 }
 import ./rules/geometry { Point }
 import ./rules/helpers { flat, picture_of }
@@ -71,4 +71,45 @@ test "only a tap with no creature to steer is told that it's too faint" {
     tab.finger_up()
     expect hints(tab).has(too_faint) == (stay < 900ms and distance != 0)
   }
+}
+
+test "a second hint has five seconds of its own" {
+  set_time_limit(120s)
+  tab = open_page()
+  click_at(tab, sky)
+  wait(3s)
+  tap(tab, "2C")
+  wait(4s)
+  expect sentence(tab) == too_faint
+  wait(2s)
+  expect sentence(tab) == "Draw one small line on any balcony."
+}
+
+test "a hint goes at once with a hold, a doodle or an Undo" {
+  set_time_limit(120s)
+  (keys, next) = each(
+    ("space", "It creeps next door…"),
+    ("d", "It waits, trembling. Keep the button held down."),
+    ("ctrl z", "Taking it back…"),
+  )
+  tab = page_with_creature()
+  click_at(tab, sky)
+  expect sentence(tab) == unheard
+  for key in keys.words() { tab.key_down(key) }
+  wait(100ms)
+  expect sentence(tab) == next
+}
+
+test "a hint outlasts a touch that's canceled, but not one that's lifted after a look" {
+  set_time_limit(120s)
+  tab = open_page()
+  click_at(tab, sky)
+  finger_down(tab, "2C")
+  tab.cancel_touch()
+  wait(200ms)
+  expect sentence(tab) == unheard
+  finger_down(tab, "2C")
+  wait(1s)
+  tab.finger_up()
+  expect sentence(tab) == "Draw one small line on any balcony."
 }

@@ -1,7 +1,9 @@
 // The rules prove that nothing creeps once they're told of a release. These tests are about whether
 // the page tells them, however a hold ends and however many things are holding.
 import test_tabs { BrowserTab, css, wait }
-import ./gestures { finger_down, has_stopped, hold_button, page_with_creature, point_to_rail, sentence }
+import ./gestures {
+  finger_down, has_stopped, hold_button, page_with_creature, point_to_rail, sentence,
+}
 
 with test_tabs
 

@@ -8,6 +8,7 @@ import ./gestures {
 }
 import ./rules/geometry { Point }
 import ./rules/helpers { as_json, flat }
+import ./rules/picture { Deed }
 import ./rules/residents { name_at }
 import ./rules/saved { Saved }
 
@@ -159,6 +160,25 @@ test "one finger can tap while another holds, on the red button or on the creatu
   expect tab.is_visible(css(".held"))
   tab.finger_up()
   expect guests(tab) == ["1D"] and saved_picture(tab).rumors[0].steps.size == 3
+}
+
+test "a second finger that slides neither invites nor draws, and leaves the hold as one step" {
+  set_time_limit(120s)
+  (slide, deeds) = each((20.0, [Deed.run].list()), (0.0, [:run, :invitation(flat("5F")), :run]))
+  tab = open_page()
+  tab.resize(390, 800)
+  whisper(tab, "3C")
+  finger_down(tab, "3C")
+  wait(1300ms)
+  finger_down(tab, "5F", slip: slide, finger: 2)
+  wait(200ms)
+  tab.finger_up(finger: 2)
+  wait(300ms)
+  expect sentence(tab)
+    .starts_with(if slide > 0.0 { "It creeps" } else { "Captain Moss is invited" })
+  expect tab.is_visible(css(".held"))
+  tab.finger_up()
+  expect saved_picture(tab).rumors.map(it => it.steps.map(step => step.deed)) == [deeds]
 }
 
 test "another tab hears of an invitation" {

@@ -103,11 +103,9 @@ class Tab {
   click(label) { return this.read(clickOn(label)); }
   space(type) { return this.send("Input.dispatchKeyEvent", { type, key: " ", code: "Space" }); }
 
-  // Moves the mouse over a balcony such as "3C", in a window of 1280 by 800.
-  async pointAt([floor, bay]) {
-    const [x, y] = [452 + 109 * "ABCDEFG".indexOf(bay), 687 - 81 * floor];
-    await this.send("Input.dispatchMouseEvent", { type: "mouseMoved", x, y });
-    await this.until(`document.querySelector(".nameplate small")?.innerText === "${floor}${bay}"`);
+  async pointAt(number) {
+    await this.send("Input.dispatchMouseEvent", { type: "mouseMoved", ...railOf(number) });
+    await this.until(`document.querySelector(".nameplate small")?.innerText === "${number}"`);
   }
 
   async hold(ms) {
@@ -115,6 +113,11 @@ class Tab {
     await sleep(ms);
     await this.space("keyUp");
   }
+}
+
+// Where a balcony such as "3C" is, in a window of 1280 by 800.
+export function railOf([floor, bay]) {
+  return { x: 452 + 109 * "ABCDEFG".indexOf(bay), y: 687 - 81 * floor };
 }
 
 // An expression that clicks one of the page's buttons.
