@@ -2,7 +2,7 @@ import json
 import test_tabs { BrowserTab, css, open_blank_tab, wait }
 import ./gestures {
   draw_without_lifting, hold_for, open_page, page_with_creature, point_to_rail, put_up, shows_wire,
-  tale_from, whisper,
+  tale_from, tap, whisper,
 }
 import ./rules/helpers { as_json, five_doodles, flat, opened, picture_of }
 
@@ -180,4 +180,22 @@ test "what couldn't be saved stays on the block, and is saved once when there's 
   Errand.unable_to_save.finish(tab)
   tab.reload()
   expect tab.texts(css(".family li")) == ["You", "Mr Banerjee", "You"]
+}
+
+// Tabs that run different versions read each other's saves, so none of this may change.
+test "a save and its spare have the same keys and text as in earlier versions" {
+  set_time_limit(120s)
+  tab = open_page()
+  mark = `"bay":0,"floor":1,"line":[[9,-150],[50,-160]],"runs":[]`
+  tab.store(:local, "picture", `{"rumors":[{` + mark + `}]}`)
+  tap(tab, "3F")
+  [key] = tab.stored_keys(:local).filter(it => it.starts_with("picture/"))
+    else panic("there should be one spare")
+  writer = key.split('/').list()[1]
+  expect writer.size == 12 and key == "picture/{writer}/2"
+
+  steps = `"invitations":[{"bay":5,"floor":3,"runs_before":0}],"withdrawals":[]`
+  stamps = `"stamps":[{"author":"TAB","number":1}],"heard":{"cdd7f2336df1":1,"TAB":2}`
+  text = `{"rumors":[{` + "{mark},{steps}" + `}],` + stamps.replace("TAB", writer) + `}`
+  expect tab.stored(:local, "picture") == text and tab.stored(:local, key) == text
 }
