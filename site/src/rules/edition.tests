@@ -1,25 +1,27 @@
 import ./block { balconies }
 import ./doodles { Doodle }
+import ./helpers { waiting_rumor }
 import ./tale { Tale }
 
-const waiting = SavedRumor { bay: 0, floor: 1, line: [(9.0, -150.0), (50.0, -160.0)], runs: [] }
-
-fn moved(time: u32) -> SavedRumor { SavedRumor { ..waiting, runs: [time] } }
+fn moved(time: u32) -> SavedRumor { SavedRumor { ..waiting_rumor, runs: [time] } }
 
 test "a merge puts this tab's work last, and keeps both versions of a rumor that both have moved" {
-  base = Edition().revised([waiting], "first")
+  base = Edition().revised([waiting_rumor], "first")
   merged = merge(base.revised([moved(900)], "first"), base.revised([moved(100)], "second"))
   expect merged.saved().rumors == [moved(900), moved(100)]
 }
 
 test "a line that's just like an earlier one is a rumor of its own" {
-  base = Edition().revised([waiting], "first")
-  merged = merge(base.revised([moved(900)], "first"), base.revised([waiting, waiting], "second"))
-  expect merged.saved().rumors == [moved(900), waiting]
+  base = Edition().revised([waiting_rumor], "first")
+  merged = merge(
+    base.revised([moved(900)], "first"),
+    base.revised([waiting_rumor, waiting_rumor], "second"),
+  )
+  expect merged.saved().rumors == [moved(900), waiting_rumor]
 }
 
 test "two tabs that open an older version's picture agree on its rumors, even damaged ones" {
-  saved = Saved { rumors: [waiting, moved(999_999), waiting] }
+  saved = Saved { rumors: [waiting_rumor, moved(999_999), waiting_rumor] }
   editions = ["first", "second"].map(author => {
     var base = Edition().reading(saved, [], Picture())
     base.catch_up(saved, [], saved.replay(), author)

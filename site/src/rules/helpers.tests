@@ -2,12 +2,16 @@
 import json
 import ./block { Balcony, balconies }
 import ./picture { Picture }
-import ./saved { Saved }
+import ./saved { Saved, SavedRumor }
 import ./session { Grip, Session }
 import ./tale { Tale }
 
 pub const space = Grip.key("Space")
 pub const five_doodles: Str = embed "keepsakes/doodles.json"
+
+// A mark on 1A, which has taken no steps.
+pub const waiting_rumor =
+  SavedRumor { bay: 0, floor: 1, line: [(9.0, -150.0), (50.0, -160.0)], runs: [] }
 
 // The balcony with this number on its door, such as "3C".
 pub fn flat(number: Str) -> Balcony {

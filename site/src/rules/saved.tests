@@ -1,6 +1,6 @@
 import ./block { Balcony, balconies }
 import ./doodles { Doodle }
-import ./helpers { any_flat, as_json, flat, opened }
+import ./helpers { any_flat, as_json, flat, opened, waiting_rumor }
 import ./picture { Deed }
 
 test "a picture comes back from JSON exactly" (rumors: [(Doodle, List<u16>); 2]) {
@@ -43,18 +43,20 @@ test "so does a steered one, with each invitation and withdrawal in its place am
 }
 
 test "damaged marks are left out, and a run that's too long ends at home" {
-  good = SavedRumor { bay: 0, floor: 1, line: [(9.0, -150.0), (50.0, -160.0)], runs: [999_999] }
+  good = SavedRumor { ..waiting_rumor, runs: [999_999] }
   rumors = [SavedRumor { ..good, floor: 9 }, good, SavedRumor { ..good, line: [] }]
   expect Saved { rumors }.replay().rumors.map(rumor => rumor.is_home()) == [true]
+}
+
+fn deeds_in(rumor: SavedRumor) -> List<Deed> {
+  Saved { rumors: [rumor] }.replay().rumors[0].steps.map(step => step.deed)
 }
 
 test "damaged invitations are left out, and the rest are kept" {
   invitations = [(0, 9, 0), (0, 1, 0), (6, 4, 0), (1, 1, 7), (2, 2, 0)].map(
     ((bay, floor, runs_before)) => SavedInvitation { bay, floor, runs_before }
   )
-  line: List<(F64, F64)> = [(9.0, -150.0), (50.0, -160.0)]
-  saved = Saved { rumors: [SavedRumor { bay: 0, floor: 1, line, runs: [100], invitations }] }
-  expect saved.replay().rumors[0].steps.map(step => step.deed)
+  expect deeds_in(SavedRumor { ..waiting_rumor, runs: [100], invitations })
     == [Deed.invitation(flat("2C")), :run]
 }
 
@@ -63,8 +65,15 @@ test "so are damaged withdrawals" {
     ((bay, floor, deeds_before)) => SavedWithdrawal { bay, floor, deeds_before }
   )
   invitations: List<SavedInvitation> = [SavedInvitation { bay: 2, floor: 2, runs_before: 0 }]
-  line: List<(F64, F64)> = [(9.0, -150.0), (50.0, -160.0)]
-  rumor = SavedRumor { bay: 0, floor: 1, line, runs: [100], invitations, withdrawals }
-  expect Saved { rumors: [rumor] }.replay().rumors[0].steps.map(step => step.deed)
-    == [Deed.invitation(flat("2C")), :run, :withdrawal(flat("2C"))]
+  rumor = SavedRumor { ..waiting_rumor, runs: [100], invitations, withdrawals }
+  expect deeds_in(rumor) == [Deed.invitation(flat("2C")), :run, :withdrawal(flat("2C"))]
+}
+
+test "a withdrawal counts a damaged invitation before it, but not one that has no place" {
+  invitations = [(0, 9, 0), (1, 1, 7), (2, 2, 0)].map(
+    ((bay, floor, runs_before)) => SavedInvitation { bay, floor, runs_before }
+  )
+  withdrawals: List<SavedWithdrawal> = [SavedWithdrawal { bay: 2, floor: 2, deeds_before: 2 }]
+  rumor = SavedRumor { ..waiting_rumor, runs: [100], invitations, withdrawals }
+  expect deeds_in(rumor) == [Deed.invitation(flat("2C")), :withdrawal(flat("2C")), :run]
 }
