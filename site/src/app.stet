@@ -6,6 +6,7 @@ import ./easel { Easel }
 import ./help { Help }
 import ./keyboard
 import ./lineage { Lineage }
+import ./saving  // Nothing calls it, but its task starts with the page.
 import ./state
 
 // Clear can't be undone, so no handler does it without a yes.

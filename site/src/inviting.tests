@@ -10,7 +10,6 @@ import ./rules/geometry { Point }
 import ./rules/helpers { as_json, flat }
 import ./rules/picture { Deed }
 import ./rules/residents { name_at }
-import ./rules/saved { Saved }
 
 with test_tabs
 

@@ -5,7 +5,7 @@ import test_tabs { BrowserTab, css, open_blank_tab, wait }
 import ./gestures { hold_for, point_to_rail, saved_picture, tap }
 import ./rules/doodles { Doodle }
 import ./rules/helpers { as_json, flat, picture_of }
-import ./rules/saved { Saved, SavedRumor }
+import ./rules/saved { SavedRumor, saved_rumors }
 import ./rules/tale { Tale }
 
 with test_tabs
@@ -67,7 +67,7 @@ fn Work.do_in(self, tab: BrowserTab) {
   }
 }
 
-fn rumors_in(tab: BrowserTab) -> List<SavedRumor> { Saved.of(saved_picture(tab)).rumors }
+fn rumors_in(tab: BrowserTab) -> List<SavedRumor> { saved_rumors(saved_picture(tab)) }
 
 fn doodle_on(tab: BrowserTab, number: Str) -> SavedRumor {
   point_to_rail(tab, number)

@@ -1,34 +1,17 @@
 // What the page knows, and the only ways to change it.
-import json
-import page
-import storage
 import ./rules/block { Balcony, balconies, balcony_at, balcony_in }
 import ./rules/doodles { Doodle }
-import ./rules/edition { Edition }
 import ./rules/geometry { Point }
 import ./rules/narration { explain, narrate }
 import ./rules/picture { Picture }
-import ./rules/saved { Saved }
+import ./rules/saved { replay }
 import ./rules/session { Grip, Session }
 import ./rules/sketch { Sketch }
 import ./rules/tale { Tale, Telling }
 import ./rules/wire { Wire }
-import ./spares
+import ./shelf
 
-const storage_key = "picture"
-
-live store = storage.slot(storage_key, Saved {})
-
-// This hears of the spares too, since their keys start in the same way.
-live other_tabs = storage.watch(storage_key, on.outside_change: sync(really_saved() else Saved {}))
-
-pub var session = Session(@store.value.replay())
-
-// The saved picture that this tab's own has grown from. Any difference is this tab's unsaved work.
-var base = Edition().reading(@store.value, spares.unheard_by(@store.value), @session.picture)
-
-// This tab's name in the stamps, until it's reloaded.
-var author: Text = page.uuid()[24..]
+pub var session = Session(replay(shelf.first_save().rumors))
 
 // The copy that's picked out from the rest. Whatever changes the picture puts it back.
 pub var singled_out: Telling? = none
@@ -178,6 +161,9 @@ pub fn clear() {
   @session = Session(Picture())
 }
 
+// Carries on over a picture that has another tab's work in it.
+pub fn adopt(take picture: Picture) { @session = @session.with_picture(picture) }
+
 pub fn advance(time: Size) {
   could_draw = @session.sketch is not none
   @session.advance(time)
@@ -202,36 +188,3 @@ fn leaving() {
 
   await Window.wait_for(["blur", "visibilitychange"])
 }
-
-// A tab that was frozen isn't told what it has missed, so it also looks when it's shown again.
-task save {
-  run while @session.grips.is_empty()
-  restart on @session.picture, Window.is_visible()
-
-  sync(really_saved() else @base.saved())
-}
-
-// Takes in what other tabs have saved, and saves whatever the storage then lacks.
-fn sync(saved: Saved) {
-  var merged = @base.catch_up(saved, spares.unheard_by(saved), @session.picture, @author)
-  latest = merged.saved()
-  if latest.rumors != Saved.of(@session.picture).rumors {
-    @session = @session.with_picture(latest.replay(known: @session.picture))
-  }
-
-  // The picture changes on every frame of a run, so that's saved only when the button is let go.
-  if not @session.grips.is_empty() { return }
-  if latest.rumors == saved.rumors and not @store.has_failed { return }
-  stamp = merged.next_stamp(@author)
-
-  // This save has all that the spares have, and mustn't fail for want of the room that they take.
-  spares.drop_all()
-  @store.set(merged.saved())
-  if @store.has_failed { return }
-  spares.keep(stamp, merged.saved())
-  @base = merged
-}
-
-// The slot misses another tab's save while this one is frozen, or after a save of its own has
-// failed. In that second case its `change` would never save again, so the storage is read directly.
-fn really_saved() -> Saved? { json.try_decode<Saved>(try Storage.get(:local, storage_key)) }

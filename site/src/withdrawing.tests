@@ -8,7 +8,6 @@ import ./gestures {
 import ./rules/geometry { Point }
 import ./rules/helpers { as_json, flat, numbered_way }
 import ./rules/residents { name_at }
-import ./rules/saved { Saved }
 
 with test_tabs
 

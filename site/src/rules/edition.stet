@@ -1,12 +1,19 @@
 // How tabs share one picture. A busy tab reads the storage as it was some time ago, so any save may
 // be written over by one that knows nothing of it. So each version of a rumor has a stamp, and a
 // save says which stamps it has heard of. That tells a rumor that was taken away from one that was
-// only missed.
+// only missed. Each save also leaves a spare, from which a rumor that was missed is put back.
 import codec
-import json
+import json { Json }
 import sha256
 import ./picture { Picture }
-import ./saved { Saved, SavedRumor, Stamp }
+import ./saved { SavedRumor, replay, saved_rumors }
+
+// Names one version of a rumor, or one save. Each author numbers their own from 1.
+pub data Stamp { author: Text, number: Int }
+
+pub fn Stamp.is_among(self, heard: Map<Text, Int>) -> Bool {
+  heard.get(@author) is some(latest) and @number <= latest
+}
 
 // The rumors as somebody knows them. `heard` has the latest number that's known from each author.
 pub type Edition { rumors: Map<Stamp, SavedRumor> = Map(), heard: Map<Text, Int> = Map() }
@@ -81,60 +88,94 @@ fn Edition.revised(self, rumors: [SavedRumor], author: Str?) -> Edition {
 
 // This stands in for an unknown author, so that every tab gives the rumor the same stamp.
 fn fingerprint(rumor: SavedRumor) -> Text {
-  codec.hex(sha256.sha256(json.encode(Saved { rumors: [rumor] }))[..6])
+  codec.hex(sha256.sha256(json.encode(SavedEdition { rumors: [rumor] }))[..6])
 }
 
-pub fn Edition.saved(self) -> Saved {
-  Saved { rumors: @rumors.values(), stamps: @rumors.keys(), heard: @heard }
+// A whole save, with a stamp for each rumor. An older version of the page saves only the rumors.
+pub data SavedEdition {
+  rumors: List<SavedRumor> = [],
+  stamps: List<Stamp> = [],
+  heard: Map<Text, Int> = Map(),
 }
 
-// A spare may leave out its oldest rumors, which are then taken from `known`. This returns none if
-// that hasn't heard of one, or if the save has no stamps.
-fn Edition.of(saved: Saved, known: Edition = Edition {}) -> Edition? {
-  left_out = saved.stamps.size - saved.rumors.size
-  if saved.heard.is_empty() or left_out < 0 { return none }
-  var edition = Edition { heard: saved.heard }
-  for i, stamp in saved.stamps {
-    if i >= left_out {
-      edition.rumors[stamp] = saved.rumors[i - left_out]
-    } else if not known.has_dropped(stamp) {
-      edition.rumors[stamp] = try known.rumors.get(stamp)
-    }
+pub SavedEdition is Json
+
+fn SavedEdition.is_stamped(self) -> Bool { not @heard.is_empty() and @stamps.size == @rumors.size }
+
+pub fn Edition.saved(self) -> SavedEdition {
+  SavedEdition { rumors: @rumors.values(), stamps: @rumors.keys(), heard: @heard }
+}
+
+// A second copy of a save. It has all the stamps, but may have room for only the newest rumors.
+pub data Spare {
+  newest: List<SavedRumor> = [],
+  stamps: List<Stamp> = [],
+  heard: Map<Text, Int> = Map(),
+}
+
+pub Spare is Json {
+  is_saved = true
+  newest as "rumors"
+}
+
+pub fn Spare.of(take saved: SavedEdition) -> Spare {
+  SavedEdition { rumors, stamps, heard } = take saved
+  Spare { newest: rumors, stamps, heard }
+}
+
+// Leaves out the older half of its rumors, which other tabs are the likeliest to have.
+pub fn Spare.halve(edit self) { @newest.remove_range(0, @newest.size.ceil_div(2)) }
+
+// The edition that was saved, with the rumors that the spare leaves out taken from `known`. It's
+// none if that hasn't heard of one, or if the spare is damaged.
+fn Spare.made_whole(self, known: Edition) -> Edition? {
+  left_out = @stamps.size - @newest.size
+  if @heard.is_empty() or left_out < 0 { return none }
+  var edition = Edition { heard: @heard }
+  for stamp in @stamps[..left_out] {
+    if not known.has_dropped(stamp) { edition.rumors[stamp] = try known.rumors.get(stamp) }
   }
 
+  for i, rumor in @newest { edition.rumors[@stamps[left_out + i]] = rumor }
   edition
 }
 
 // Puts back the work in these spares, underneath that of whoever saved over them.
-fn Edition.with_spares(self, spares: [Saved]) -> Edition {
+fn Edition.with_spares(self, spares: [Spare]) -> Edition {
   var edition = self
   for spare in spares {
-    edition = merge(Edition.of(spare, known: edition) else continue, edition)
+    edition = merge(spare.made_whole(edition) else continue, edition)
   }
 
   edition
 }
 
-// What a saved picture says. An older version saves no stamps, so it's taken to have heard of this
-// edition and the spares. `shown` only saves time.
-pub fn Edition.reading(self, saved: Saved, spares: [Saved], shown: Picture) -> Edition {
-  if Edition.of(saved) is some(edition) { return edition }
+// The edition that a save stands for. One with no stamps is taken to have heard of this edition and
+// the spares. `shown` only saves time.
+pub fn Edition.reading(self, saved: SavedEdition, spares: [Spare], shown: Picture) -> Edition {
+  if not saved.is_stamped() {
+    // Whatever is damaged is mended first, or each tab would add a mended version of its own.
+    return @with_spares(spares).revised(saved_rumors(replay(saved.rumors, known: shown)), none)
+  }
 
-  // Whatever is damaged is mended first, or each tab would add a mended version of its own.
-  @with_spares(spares).revised(Saved.of(saved.replay(known: shown)).rumors, none)
+  var edition = Edition { heard: saved.heard }
+  for i, stamp in saved.stamps { edition.rumors[stamp] = saved.rumors[i] }
+  edition
 }
 
-// Takes in a save and the spares that it missed. This edition is the one that `picture` has grown
-// from, and the result has that work on top.
-pub fn Edition.catch_up(
-  edit self,
-  saved: Saved,
-  spares: [Saved],
+// Where a tab stands once it has taken in what others have saved. `base` has all that has been
+// saved, and `merged` has the tab's own unsaved work on top.
+pub data CaughtUp { base: Edition, merged: Edition }
+
+// Takes in a save and the spares that it missed. `picture` has grown from this edition.
+pub fn Edition.caught_up(
+  self,
+  saved: SavedEdition,
+  spares: [Spare],
   picture: Picture,
   author: Str,
-) -> Edition {
+) -> CaughtUp {
   theirs = @reading(saved, spares, picture).with_spares(spares)
-  ours = @revised(Saved.of(picture).rumors, author)
-  self = merge(theirs, self)
-  merge(theirs, ours)
+  ours = @revised(saved_rumors(picture), author)
+  CaughtUp { base: merge(theirs, self), merged: merge(theirs, ours) }
 }

@@ -21,13 +21,13 @@ test "a line that's just like an earlier one is a rumor of its own" {
 }
 
 test "two tabs that open an older version's picture agree on its rumors, even damaged ones" {
-  saved = Saved { rumors: [waiting_rumor, moved(999_999), waiting_rumor] }
+  saved = SavedEdition { rumors: [waiting_rumor, moved(999_999), waiting_rumor] }
   editions = ["first", "second"].map(author => {
-    var base = Edition().reading(saved, [], Picture())
-    base.catch_up(saved, [], saved.replay(), author)
+    base = Edition().reading(saved, [], Picture())
+    base.caught_up(saved, [], replay(saved.rumors), author).merged
   })
 
-  expect merge(editions[0], editions[1]).saved().rumors == Saved.of(saved.replay()).rumors
+  expect merge(editions[0], editions[1]).saved().rumors == saved_rumors(replay(saved.rumors))
 }
 
 test "a spare that leaves out old rumors is used by any save that has heard of them" {
@@ -35,7 +35,7 @@ test "a spare that leaves out old rumors is used by any save that has heard of t
   whole = base.revised([moved(1), moved(3), moved(4), moved(5)], "first").saved()
   over = base.revised([moved(2), moved(3), moved(6)], "second")
   for left_out in 0..=4 {
-    spare = Saved { ..whole, rumors: whole.rumors[left_out..] }
+    spare = Spare { ..Spare.of(whole), newest: whole.rumors[left_out..] }
     times = over.with_spares([spare]).saved().rumors.map(it => it.runs[0])
     expect times == if left_out <= 2 { [3, 4, 5, 6] } else { [2, 3, 6] }
   }
@@ -43,14 +43,14 @@ test "a spare that leaves out old rumors is used by any save that has heard of t
 
 // One save, as the storage takes it. `removed` has the places in the log of the spares that it
 // read.
-data Write { saved: Saved, removed: List<Int>, author: Text }
+data Write { saved: SavedEdition, removed: List<Int>, author: Text }
 
 // It sees the first `heard` writes of the log, and its own.
 data Tab { author: Text, base: Edition, picture: Picture, heard: Int }
 
 // The picture, and the places of the spares.
-fn view_of(log: [Write], heard: Int, author: Str) -> (Saved, List<Int>) {
-  var saved = Saved {}, spares = List<Int>()
+fn view_of(log: [Write], heard: Int, author: Str) -> (SavedEdition, List<Int>) {
+  var saved = SavedEdition {}, spares = List<Int>()
   for i, write in log {
     if i >= heard and write.author != author { continue }
     saved = write.saved
@@ -62,8 +62,10 @@ fn view_of(log: [Write], heard: Int, author: Str) -> (Saved, List<Int>) {
 
 fn Tab.sync(edit self, edit log: List<Write>) {
   (saved, spares) = view_of(log, @heard, @author)
-  var merged = @base.catch_up(saved, spares.map(it => log[it].saved), @picture, @author)
-  @picture = merged.saved().replay(known: @picture)
+  now = @base.caught_up(saved, spares.map(it => Spare.of(log[it].saved)), @picture, @author)
+  var merged = now.merged
+  @base = now.base
+  @picture = replay(merged.saved().rumors, known: @picture)
   if merged.saved().rumors == saved.rumors { return }
   _ = merged.next_stamp(@author)
   log.push(Write { saved: merged.saved(), removed: spares, author: @author })
@@ -72,7 +74,7 @@ fn Tab.sync(edit self, edit log: List<Write>) {
 
 fn open_tab(author: Str, edit log: List<Write>) -> Tab {
   (saved, _) = view_of(log, log.size, author)
-  picture = saved.replay()
+  picture = replay(saved.rumors)
   var tab = Tab { author, base: Edition().reading(saved, [], picture), picture, heard: log.size }
   tab.sync(edit log)
   tab
@@ -106,7 +108,7 @@ test "however late tabs hear of each other, the picture has all that was done an
       :close_and_open => tab = open_tab("tab {index} from turn {turn}", edit log)
     }
 
-    after = Saved.of(tab.picture).rumors
+    after = saved_rumors(tab.picture)
     kept = match act {
       :hold | :undo => max(shown.size - 1, 0)
       :clear => 0
@@ -122,7 +124,8 @@ test "however late tabs hear of each other, the picture has all that was done an
 
     // That's what would open if every tab were closed now.
     (saved, spares) = view_of(log, log.size, "nobody")
-    stored = Edition().reading(saved, [], Picture()).with_spares(spares.map(it => log[it].saved))
+    stored =
+      Edition().reading(saved, [], Picture()).with_spares(spares.map(it => Spare.of(log[it].saved)))
     expect sorted(stored.saved().rumors) == sorted(pile.values())
   }
 
@@ -138,7 +141,7 @@ test "however late tabs hear of each other, the picture has all that was done an
   }
 
   for tab in tabs { expect tab.picture == tabs[0].picture }
-  expect sorted(Saved.of(tabs[0].picture).rumors) == sorted(pile.values())
+  expect sorted(saved_rumors(tabs[0].picture)) == sorted(pile.values())
 }
 
 fn sorted(rumors: [SavedRumor]) -> List<SavedRumor> {

@@ -1,8 +1,9 @@
 // Balconies, pictures and steps that the tests share. Their lines are in shapes.tests.
 import json
 import ./block { Balcony, balconies }
+import ./edition { SavedEdition }
 import ./picture { Picture }
-import ./saved { Saved, SavedRumor }
+import ./saved { SavedRumor, replay, saved_rumors }
 import ./session { Grip, Session }
 import ./tale { Tale }
 
@@ -10,8 +11,12 @@ pub const space = Grip.key("Space")
 pub const five_doodles: Str = embed "keepsakes/doodles.json"
 
 // A mark on 1A, which has taken no steps.
-pub const waiting_rumor =
-  SavedRumor { bay: 0, floor: 1, line: [(9.0, -150.0), (50.0, -160.0)], runs: [] }
+pub const waiting_rumor = SavedRumor {
+  bay: 0,
+  floor: 1,
+  line: [(9.0, -150.0), (50.0, -160.0)],
+  runs: [],
+}
 
 // The balcony with this number on its door, such as "3C".
 pub fn flat(number: Str) -> Balcony {
@@ -33,9 +38,11 @@ pub fn picture_of(tale: Tale, distance: Size) -> Picture {
 }
 
 // A picture as JSON with no stamps, which is how an older version saves it.
-pub fn as_json(picture: Picture) -> Text { json.encode(Saved.of(picture)) }
+pub fn as_json(picture: Picture) -> Text {
+  json.encode(SavedEdition { rumors: saved_rumors(picture) })
+}
 
-pub fn opened(text: Str) -> Picture { json.decode<Saved>(text).replay() }
+pub fn opened(text: Str) -> Picture { replay(json.decode<SavedEdition>(text).rumors) }
 
 // The first rumor's route, with each guest's number.
 pub fn numbered_way(picture: Picture) -> Text {

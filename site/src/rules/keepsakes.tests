@@ -7,12 +7,13 @@ import json
 import sha256
 import ./block { balconies }
 import ./creature { creature_of }
+import ./edition { SavedEdition }
 import ./geometry { Point }
 import ./helpers { five_doodles, opened }
 import ./picture { Picture }
 import ./residents { manner_at }
 import ./route { plan, whim_count }
-import ./saved { Saved }
+import ./saved { saved_rumors }
 import ./wire { Wire }
 
 const doodles_survey: Str = embed "keepsakes/doodles.txt"
@@ -104,7 +105,8 @@ test "odd saved lines have the same copies in the same places, and undo by the s
 
 test "a steered picture has the same copies in the same places, and undoes by the same steps" {
   expect_unchanged(steered, steered_survey)
-  expect Saved.of(opened(steered)) == json.decode<Saved>(steered)
+  expect SavedEdition { rumors: saved_rumors(opened(steered)) }
+    == json.decode<SavedEdition>(steered)
 }
 
 // The whole route before each Undo, with a star for each guest.
@@ -128,7 +130,8 @@ test "a steered picture has the same way ahead before each Undo" {
 
 test "a picture with withdrawals has the same copies, steps and ways ahead" {
   expect_unchanged(withdrawn, withdrawn_survey)
-  expect Saved.of(opened(withdrawn)) == json.decode<Saved>(withdrawn)
+  expect SavedEdition { rumors: saved_rumors(opened(withdrawn)) }
+    == json.decode<SavedEdition>(withdrawn)
   expect ways_ahead(opened(withdrawn)) == withdrawn_ways.lines().map(line => copy line)
 }
 

@@ -1,7 +1,6 @@
 // The picture as it's kept between visits. Only the marks and their steps are saved, since the
 // residents will make the same of them again. That has to stay so in every later version, as
 // keepsakes.tests checks.
-import json { Json }
 import ./block { Balcony, balcony_in }
 import ./geometry { Point }
 import ./mark { Mark }
@@ -26,24 +25,8 @@ pub data SavedRumor {
   withdrawals: List<SavedWithdrawal> = [],
 }
 
-// Names one version of a rumor, or one save. Each author numbers their own from 1.
-pub data Stamp { author: Text, number: Int }
-
-pub fn Stamp.is_among(self, heard: Map<Text, Int>) -> Bool {
-  heard.get(@author) is some(latest) and @number <= latest
-}
-
-// `stamps` and `heard` are for merging, as edition.stet explains.
-pub data Saved {
-  rumors: List<SavedRumor> = [],
-  stamps: List<Stamp> = [],
-  heard: Map<Text, Int> = Map(),
-}
-
-pub Saved is Json
-
-pub fn Saved.of(picture: Picture) -> Saved {
-  Saved { rumors: picture.rumors.map(rumor => SavedRumor.of(rumor)) }
+pub fn saved_rumors(picture: Picture) -> List<SavedRumor> {
+  picture.rumors.map(rumor => SavedRumor.of(rumor))
 }
 
 fn SavedRumor.of(rumor: Rumor) -> SavedRumor {
@@ -124,10 +107,10 @@ fn SavedStep.take_again(self, edit picture: Picture) {
 
 // Does it all again, so Undo still works afterward. That's slow, so a rumor that's in `known` is
 // taken from there.
-pub fn Saved.replay(self, known: Picture = Picture()) -> Picture {
-  ready = Saved.of(known).rumors
+pub fn replay(rumors: [SavedRumor], known: Picture = Picture()) -> Picture {
+  ready = saved_rumors(known)
   var picture = Picture()
-  for rumor in @rumors {
+  for rumor in rumors {
     if ready.find(rumor) is some(i) {
       picture.add_from(known, i)
     } else if rumor.mark() is some(mark) {

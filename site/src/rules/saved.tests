@@ -45,11 +45,11 @@ test "so does a steered one, with each invitation and withdrawal in its place am
 test "damaged marks are left out, and a run that's too long ends at home" {
   good = SavedRumor { ..waiting_rumor, runs: [999_999] }
   rumors = [SavedRumor { ..good, floor: 9 }, good, SavedRumor { ..good, line: [] }]
-  expect Saved { rumors }.replay().rumors.map(rumor => rumor.is_home()) == [true]
+  expect replay(rumors).rumors.map(rumor => rumor.is_home()) == [true]
 }
 
 fn deeds_in(rumor: SavedRumor) -> List<Deed> {
-  Saved { rumors: [rumor] }.replay().rumors[0].steps.map(step => step.deed)
+  replay([rumor]).rumors[0].steps.map(step => step.deed)
 }
 
 test "damaged invitations are left out, and the rest are kept" {

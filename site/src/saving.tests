@@ -1,10 +1,10 @@
-import json
 import test_tabs { BrowserTab, css, open_blank_tab, wait }
 import ./gestures {
   draw_without_lifting, hold_for, open_page, page_with_creature, point_to_rail, put_up, shows_wire,
   tale_from, tap, whisper,
 }
 import ./rules/helpers { as_json, five_doodles, flat, opened, picture_of }
+import ./rules/picture { Picture }
 
 with test_tabs
 
@@ -64,9 +64,9 @@ test "Clear asks first, and what's cleared stays cleared" {
 test "a tab that has been asleep doesn't erase what was drawn in another meanwhile" {
   set_time_limit(120s)
   tab = open_page()
-  elsewhere = Saved.of(picture_of(tale_from(tab, "2F"), 100))
+  elsewhere = picture_of(tale_from(tab, "2F"), 100)
   tab.hide()
-  tab.store(:local, "picture", json.encode(elsewhere), is_heard: false)
+  tab.store(:local, "picture", as_json(elsewhere), is_heard: false)
   tab.show()
   whisper(tab, "3C")
   tab.reload()
@@ -77,7 +77,7 @@ test "nor does it bring back a line that was undone meanwhile, by moving its cre
   set_time_limit(120s)
   tab = page_with_creature()
   tab.hide()
-  tab.store(:local, "picture", json.encode(Saved {}), is_heard: false)
+  tab.store(:local, "picture", as_json(Picture()), is_heard: false)
   tab.show()
   hold_for(tab, 1s)
   tab.reload()
