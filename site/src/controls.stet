@@ -3,6 +3,7 @@ import icons { Icon }
 import widgets/dialog
 import ./download { download_picture }
 import ./keyboard
+import ./pointing
 import ./state
 
 fn ask_to_clear() {
@@ -26,7 +27,9 @@ pub view Controls() {
       <button class="ghost" disabled={@is_blank} on.click={state.undo()}>
         <Icon name={icons.undo_2}/>"Undo"
       </button>
-      <button class="ghost" on.click={state.doodle()}><Icon name={icons.pencil}/>"Doodle"</button>
+      <button class="ghost" on.click={state.doodle(pointing.chosen)}>
+        <Icon name={icons.pencil}/>"Doodle"
+      </button>
       <button class="ghost" disabled={@is_blank} on.click={await ask_to_clear()}>
         <Icon name={icons.eraser}/>"Clear"
       </button>

@@ -4,6 +4,8 @@ import ./lineage { Portrait }
 import ./paint/camera { Camera }
 import ./paint/scene { Scene, paint_scene }
 import ./paint/sheets { Sheets, is_wiped, pen_for }
+import ./picking
+import ./pointing
 import ./rules/block { Balcony, balcony_at }
 import ./rules/geometry { Point }
 import ./rules/picture { Rumor }
@@ -31,7 +33,7 @@ pub view Easel() {
   }
 
   fn move(event: PointerEvent) {
-    state.point_at(balcony_at(on_wall(event)))
+    pointing.point_at(balcony_at(on_wall(event)))
     if @pen_id == event.id { state.move_pen(on_wall(event)) }
     if @finger_id == event.id { state.move_finger(on_wall(event)) }
   }
@@ -51,13 +53,13 @@ pub view Easel() {
     aria-label="A white card model of an apartment block"
     on.pointerdown={press(event)}
     on.pointermove={move(event)}
-    on.pointerleave={state.point_at(none)}
+    on.pointerleave={pointing.point_at(none)}
     on.pointerup={lift(event)}
     on.pointercancel={cancel(event)}
     on.contextmenu={if state.session.is_pen_down() { event.prevent_default() }}
     on.mount={await keep_painted(element)}
   ></canvas>
-  if state.chosen is some(balcony) { <Nameplate balcony={balcony}/> }
+  if pointing.chosen is some(balcony) { <Nameplate balcony={balcony}/> }
 }
 
 view Nameplate(balcony: Balcony) {
@@ -65,13 +67,13 @@ view Nameplate(balcony: Balcony) {
     <small>{balcony.number()}</small>
     <strong>{name_at(balcony)}</strong>
     <em>{manner_at(balcony).habit}</em>
-    if state.preview is some(wire) {
+    if pointing.preview is some(wire) {
       <span role="img" aria-label="The copy that {name_at(balcony)} would make">
         <Portrait wire={wire}/>
       </span>
     }
 
-    if state.offers_withdrawal { <b>"Tap to withdraw"</b> }
+    if pointing.offers_withdrawal { <b>"Tap to withdraw"</b> }
   </p>
 }
 
@@ -107,14 +109,14 @@ fn scene_at(clock: F64) -> Scene {
   // Steps aren't painted, and comparing their tales on every frame would be slow.
   rumors = state.session.shown().map(rumor => Rumor { tale: rumor.tale, distance: rumor.distance })
   is_still = (rumors.last()?.is_home() else false)
-    or state.singled_out is not none
+    or picking.picked_out is not none
     or Window.matches_media("(prefers-reduced-motion: reduce)")
   Scene {
     rumors,
     is_guided: true,
     sketch: state.session.sketch,
-    singled_out: state.singled_out,
-    chosen: state.chosen,
+    picked_out: picking.picked_out,
+    chosen: pointing.chosen,
     clock: if is_still { 0.0 } else { clock },
   }
 }

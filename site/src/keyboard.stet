@@ -1,6 +1,7 @@
 // The keyboard.
 import widgets/shortcuts { Command, Listener }
-import ./lineage
+import ./picking
+import ./pointing
 import ./rules/session { Grip }
 import ./state
 
@@ -34,7 +35,7 @@ pub fn show_help(is_shown: Bool) {
 pub fn key_down(event: KeyEvent) {
   if event.key == " " { return hold_by_key(event) }
   if event.key == "Tab" and not (event.ctrl or event.alt or event.meta) {
-    lineage.expect_new_focus()
+    picking.expect_new_focus()
   }
 
   command = @listener.press(event, commands) else return
@@ -42,9 +43,9 @@ pub fn key_down(event: KeyEvent) {
   // Only the arrows repeat. There's no Redo, and a held Ctrl+Z would soon erase the whole picture.
   if event.repeat and command is not :step(_, _) { return }
   match command {
-    :doodle => state.doodle()
-    :invite => if state.chosen is some(guest) { state.invite_or_withdraw(guest) }
-    :step(bays, floors) => state.step(bays, floors)
+    :doodle => state.doodle(pointing.chosen)
+    :invite => if pointing.chosen is some(guest) { state.invite_or_withdraw(guest) }
+    :step(bays, floors) => pointing.step(bays, floors)
     :undo => state.undo()
     :help => show_help(true)
   }

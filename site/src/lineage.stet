@@ -1,8 +1,8 @@
 // Each rumor's copies in order and at one size, so that the family resemblance can be followed.
+import ./picking { Place }
 import ./rules/narration { describe }
 import ./rules/picture { Rumor, hop_time }
 import ./rules/residents { name_at }
-import ./rules/tale { Telling }
 import ./rules/wire { Wire }
 import ./state
 
@@ -14,21 +14,6 @@ live families =
 live portraits = @families.map(rumor => rumor.copies().list())
 
 const newest_id = "newest-portrait"
-
-// The rumor and hop of the last portrait to lose the focus, if its copy had been put back by then.
-// The browser hands the focus back after a dialog or another tab, and that isn't a new choice.
-var passed_over: (Int, Int)? = none
-
-pub fn expect_new_focus() { @passed_over = none }
-
-fn focus(place: (Int, Int), take telling: Telling) {
-  if @passed_over != place { state.single_out(telling) }
-}
-
-fn blur(place: (Int, Int), telling: Telling) {
-  @passed_over = if state.singled_out == telling { none } else { place }
-  state.single_out(none)
-}
 
 pub view Lineage() {
   // An upright screen has room for only a few portraits.
@@ -71,15 +56,16 @@ view Family(rumor: Rumor, index: Int, is_latest: Bool) {
   <h2>"The rumor from {rumor.tale.mark.home.number()}"</h2>
   <ol class="family">
     for hop, telling in rumor.copies() key hop {
+      place = Place { rumor: index, hop }
       <li id={if is_latest and hop == rumor.hops() { some(newest_id) } else { none }}>
         <button
           class="plain"
           aria-label={describe(rumor, hop)}
-          on.pointermove={state.single_out(telling)}
-          on.focus={focus((index, hop), telling)}
-          on.click={state.single_out(telling)}
-          on.pointerleave={state.single_out(none)}
-          on.blur={blur((index, hop), telling)}
+          on.pointermove={picking.pick_out(telling)}
+          on.focus={picking.focus(place, telling)}
+          on.click={picking.pick_out(telling)}
+          on.pointerleave={picking.put_back()}
+          on.blur={picking.blur(place, telling)}
         >
           <Portrait wire={telling.wire}/>
           <span>

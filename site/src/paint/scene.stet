@@ -18,13 +18,13 @@ pub data Scene {
   // Whether a creature has its guide, and is made to stand out from the copies.
   is_guided: Bool = false,
   sketch: Sketch? = none,
-  singled_out: Telling? = none,
+  picked_out: Telling? = none,
   chosen: Balcony? = none,
   clock: F64 = 0.0,
 }
 
 pub fn paint_scene(pen: Pen, edit sheets: Sheets, scene: Scene) {
-  if scene.singled_out is some(telling) {
+  if scene.picked_out is some(telling) {
     paint_picture(pen, edit sheets, Scene { ..scene, rumors: [] })
     pen.global_alpha = 0.09
     for rumor in scene.rumors { paint_rumor(pen, rumor) }

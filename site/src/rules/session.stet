@@ -183,8 +183,11 @@ pub fn Session.whisper(edit self, mark: Mark) {
 }
 
 // Whether anyone could be invited or withdrawn just now.
-pub fn Session.takes_guests(self) -> Bool {
-  @picture.has_creature() and @sketch is none and @phase is not :rewinding(_)
+pub fn Session.takes_guests(self) -> Bool { @sketch is none and @would_take_guests() }
+
+// The same, but for a pen that's down and has drawn no line, which may yet turn out to be a tap.
+pub fn Session.would_take_guests(self) -> Bool {
+  @picture.has_creature() and @phase is not :rewinding(_) and @sketch?.is_line() != true
 }
 
 // It does nothing unless the session takes guests, and fails with a Refusal if this one can't come.
