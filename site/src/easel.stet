@@ -9,8 +9,8 @@ import ./pointing
 import ./rules/block { Balcony, balcony_at }
 import ./rules/geometry { Point }
 import ./rules/picture { Rumor }
+import ./rules/press { longest_slip }
 import ./rules/residents { manner_at, name_at }
-import ./rules/sketch { longest_slip }
 import ./state
 
 // A hidden tab gets no frames, so a longer gap between two counts as this many milliseconds.

@@ -5,7 +5,7 @@ import ./rules/block { balconies }
 import ./rules/geometry { Point }
 import ./rules/helpers { as_json, flat, opened }
 import ./rules/picture { Picture }
-import ./rules/sketch { Sketch }
+import ./rules/press { Press }
 import ./rules/tale { Tale }
 import ./rules/wire { Wire }
 
@@ -87,8 +87,8 @@ pub fn tick_on(tab: BrowserTab, home: Str) -> List<Point> {
 
 // What the rules make of that tick.
 pub fn tale_from(tab: BrowserTab, home: Str) -> Tale {
-  sketch = Sketch { home: flat(home), points: tick_on(tab, home) }
-  Tale(sketch.mark() else panic("a tick is a mark"))
+  press = Press { home: flat(home), points: tick_on(tab, home) }
+  Tale(press.mark() else panic("a tick is a mark"))
 }
 
 // Presses the pen at the first of these places, and leaves it down at the last.

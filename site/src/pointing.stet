@@ -9,7 +9,7 @@ var pointed_at: Balcony? = none
 
 // The balcony whose resident is being introduced.
 pub live chosen = if state.session.sketch is some(sketch) {
-  some(sketch.home)
+  some(sketch.press.home)
 } else if picking.picked_out is some(telling) {
   some(telling.balcony)
 } else {

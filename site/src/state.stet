@@ -1,19 +1,19 @@
 // What the page knows, and the only ways to change it.
 import ./picking
-import ./rules/block { Balcony, balconies, balcony_at }
+import ./rules/block { Balcony, balconies }
 import ./rules/doodles { Doodle }
 import ./rules/geometry { Point }
 import ./rules/narration { explain, narrate }
 import ./rules/picture { Picture }
+import ./rules/press { Press }
 import ./rules/saved { replay }
 import ./rules/session { Grip, Session }
-import ./rules/sketch { Sketch }
 import ./shelf
 
 pub var session = Session(replay(shelf.first_save().rumors))
 
 // While a resting pen holds the button, a second finger can tap, though it can't draw.
-var finger: Sketch? = none
+var finger: Press? = none
 
 // Why a press has just come to nothing, or a guest has been refused. It takes the sentence's place,
 // where it covers nothing.
@@ -61,7 +61,7 @@ pub fn move_pen(to: Point) { @session.move_pen(to) }
 pub fn drop_pen() { @session.drop_pen() }
 
 pub fn lift_pen() {
-  tapped = tapped_by(@session.sketch)
+  tapped = tapped_by(@session.sketch?.press)
   if @session.sketch is not none { @hint = none }
   @session.lift_pen()
 
@@ -71,13 +71,11 @@ pub fn lift_pen() {
   show_hint("That's too faint to repeat. Drag to draw a line.")
 }
 
-fn tapped_by(sketch: Sketch?) -> Balcony? {
-  if sketch is some(press) and press.is_tap() { press.home } else { none }
+fn tapped_by(pressed: Press?) -> Balcony? {
+  if pressed is some(press) and press.is_tap() { press.home } else { none }
 }
 
-pub fn press_finger(at: Point, slack: F64) {
-  @finger = balcony_at(at).map(home => Sketch(home, at, slack: slack))
-}
+pub fn press_finger(at: Point, slack: F64) { @finger = Press.at(at, slack: slack) }
 
 pub fn move_finger(to: Point) {
   if edit @finger is some(press) { press.extend(to) }

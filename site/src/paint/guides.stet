@@ -5,7 +5,8 @@ import ../rules/block { Balcony }
 import ../rules/doodles { Doodle }
 import ../rules/geometry { Point, ease }
 import ../rules/picture { Rumor }
-import ../rules/sketch { Sketch, rest_time }
+import ../rules/press { rest_time }
+import ../rules/sketch { Sketch }
 import ./pen { Pen, add_line, fill_shape, oval, stroke }
 import ./wires { paint_pencil }
 
@@ -63,7 +64,7 @@ fn paint_number(pen: Pen, number: Int, at: Point, radius: F64) {
 
 // While the pen rests, a ring closes round it to warn that the line is about to stand up.
 pub fn paint_sketch(pen: Pen, sketch: Sketch) {
-  paint_pencil(pen, sketch.points)
+  paint_pencil(pen, sketch.press.points)
   rest = sketch.rests.first() else return
   closed = ease(F64(rest.time), 0.25 * F64(rest_time), F64(rest_time))
   if closed == 0.0 { return }

@@ -13,7 +13,7 @@ const ordinals: List<Text> = [
 // `hint` is why a press or an invitation has just come to nothing, if one has.
 pub fn narrate(session: Session, hint: Str? = none) -> Text {
   if session.sketch is some(sketch) {
-    if sketch.is_line() { return "Let go, and it will stand up." }
+    if sketch.press.is_line() { return "Let go, and it will stand up." }
     if sketch.is_hesitant() {
       if not session.picture.has_creature() { return "Draw a line when you're ready." }
       return "Draw a line, or hold the red button to spread the rumor."

@@ -4,8 +4,8 @@ import ./doodles { Doodle }
 import ./geometry { Point }
 import ./helpers { flat }
 import ./picture { Picture, rise_time }
+import ./press { longest_slip }
 import ./session { Session }
-import ./sketch { longest_slip }
 
 // How many units of the wall a pixel covers.
 table Screen  | pixel: F64 {
@@ -69,7 +69,7 @@ test "a pen that has left its press never spreads the old rumor, until it's back
   screen = each(Screen.all)
   var session = pressed(screen)
   session.move_pen(on_wall(screen, (7, 0)))
-  has_line = session.sketch?.is_line() == true
+  has_line = session.sketch?.press.is_line() == true
   for _ in 0..30 { session.advance(100) }
   expect session.picture.rumors[0].distance == 0 and session.grips.has(:pen) == has_line
   if has_line { return }

@@ -1,12 +1,13 @@
 // What drawing, holding and the passing of time do to the picture.
-import ./block { Balcony, balcony_at }
+import ./block { Balcony }
 import ./geometry { Point }
 import ./mark { Mark }
 import ./picture {
   Picture, Rumor, hop_time, is_expected, is_steered, is_struck_off, rise_time, undone,
 }
+import ./press { Press, rest_time }
 import ./rewind { is_nearer, leads_back, look_alike, step_back, walks_back }
-import ./sketch { Sketch, rest_time }
+import ./sketch { Sketch }
 import ./tale { Tale, Telling }
 
 // The ways to hold the button. The creature creeps while any of them is held. Each pointer on the
@@ -89,7 +90,8 @@ pub fn Session.new(take picture: Picture) -> Session { Session { picture } }
 
 // Carries on over another picture, with the same line half drawn and the same things held.
 pub fn Session.with_picture(self, take picture: Picture) -> Session {
-  claim identical(result.picture, picture) and identical(result.sketch?.points, @sketch?.points)
+  claim identical(result.picture, picture)
+    and identical(result.sketch?.press.points, @sketch?.press.points)
   claim every grip in @grips { grip == :pen or result.grips.has(grip) }
 
   // A pen that was pressed for one creature isn't handed another.
@@ -127,11 +129,11 @@ pub fn Session.is_pen_down(self) -> Bool { @sketch is not none or @grips.has(:pe
 // Starts a line. It returns false if there's no balcony there.
 pub fn Session.press_pen(edit self, at: Point, slack: F64 = 0.0) -> ignorable Bool {
   claim if @sketch is some(sketch) {
-    sketch.is_by_creature == is_creatures_balcony(old self, sketch.home)
+    sketch.is_by_creature == is_creatures_balcony(old self, sketch.press.home)
   }
 
-  @sketch = balcony_at(at)
-    .map(home => Sketch(home, at, is_by_creature: @has_creature_at(home), slack: slack))
+  @sketch =
+    Press.at(at, slack: slack).map(it => Sketch(it, is_by_creature: @has_creature_at(it.home)))
   @sketch is not none
 }
 
@@ -144,13 +146,13 @@ pub fn Session.move_pen(edit self, to: Point) {
   if edit @sketch is some(sketch) { sketch.extend(to) }
 }
 
-// Stands the line up. It returns false if one was begun, but is too small to count.
-pub fn Session.lift_pen(edit self) -> ignorable Bool {
+// Stands the line up, unless it's too small to count.
+pub fn Session.lift_pen(edit self) {
   claim not @is_pen_down()
   claim if old @sketch is none { identical(@picture, old @picture) }
 
   // A finished line is never thrown away, or swapped for another.
-  claim if old @sketch is some(sketch) and sketch.mark() is some(mark) {
+  claim if old @sketch is some(sketch) and sketch.press.mark() is some(mark) {
     @picture.rumors.last() is some(added)
       and identical(added.tale.mark, mark)
       and identical(undone(@picture.rumors), old @picture.rumors[..])
@@ -169,9 +171,10 @@ pub fn Session.drop_pen(edit self) {
   @let_go(:pen)
 }
 
+// Returns whether there was a line to stand up.
 fn Session.finish_line(edit self) -> ignorable Bool {
-  finished = @sketch.take() else return true
-  @whisper(finished.mark() else return false)
+  finished = @sketch.take() else return false
+  @whisper(finished.press.mark() else return false)
   true
 }
 
@@ -187,7 +190,7 @@ pub fn Session.takes_guests(self) -> Bool { @sketch is none and @would_take_gues
 
 // The same, but for a pen that's down and has drawn no line, which may yet turn out to be a tap.
 pub fn Session.would_take_guests(self) -> Bool {
-  @picture.has_creature() and @phase is not :rewinding(_) and @sketch?.is_line() != true
+  @picture.has_creature() and @phase is not :rewinding(_) and @sketch?.press.is_line() != true
 }
 
 // It does nothing unless the session takes guests, and fails with a Refusal if this one can't come.
@@ -329,10 +332,10 @@ pub fn Session.advance(edit self, time: Size) {
   }
 
   // Anywhere else, no amount of waiting takes away a line that hasn't started.
-  claim if old @sketch is some(was) and not was.is_by_creature and not was.is_line() {
+  claim if old @sketch is some(was) and not was.is_by_creature and not was.press.is_line() {
     @sketch is some(now)
-      and now.home == was.home
-      and identical(now.points, was.points)
+      and now.press.home == was.press.home
+      and identical(now.press.points, was.press.points)
       and @grips == old @grips
       and if @grips.is_empty() { identical(@picture, old @picture) }
   }
@@ -368,9 +371,9 @@ fn Session.rewind(edit self, time: Size) {
 // balcony.
 fn Session.rest_pen(edit self, time: Size) {
   edit current = @sketch else return
-  current.age += time
+  current.press.age += time
   has_creature = current.is_by_creature and @picture.has_creature()
-  if current.rests.is_empty() or (not has_creature and not current.is_line()) {
+  if current.rests.is_empty() or (not has_creature and not current.press.is_line()) {
     current.hesitated += time
     return
   }

@@ -36,7 +36,7 @@ fn distances(session: Session) -> List<Int> { session.shown().map(rumor => rumor
 
 test "a line stands up, and then waits for as long as nothing is held" {
   var session = pen_down_after_a_tick_mark()
-  expect session.lift_pen()
+  session.lift_pen()
   session.advance(100)
   expect distances(session) == [-1000]
   for _ in 0..50 { session.advance(100) }
@@ -172,7 +172,7 @@ test "a wait doesn't count as a rest, even if the move that makes a line is as s
   wait_for(edit session, 2000)
   session.move_pen(on_2f + Point(9.0, 0.0))
   wait_for(edit session, 800)
-  expect session.sketch?.is_line() == true and distances(session) == [0]
+  expect session.sketch?.press.is_line() == true and distances(session) == [0]
 }
 
 test "a pen that has waited 0.9 seconds is told what it can do, until it draws" {
@@ -221,7 +221,8 @@ test "a click, a line in the sky and an interrupted line leave nothing" {
   session.interrupt()
   session.lift_pen()
   expect session.press_pen(start)
-  expect not session.lift_pen()
+  session.lift_pen()
+  expect session.shown().is_empty()
   expect not session.press_pen(Point(20.0, -900.0))
   session.move_pen(start)
   session.lift_pen()
@@ -231,7 +232,7 @@ test "a click, a line in the sky and an interrupted line leave nothing" {
 test "a line that strays off the stage keeps the part that's on it" {
   var session = pen_down_after_a_tick_mark()
   session.move_pen(Point(-5000.0, 0.0))
-  expect session.lift_pen()
+  session.lift_pen()
   expect session.picture.rumors[0].tale.mark.line.span().is_near(40.0, 0.01)
 }
 

@@ -4,9 +4,9 @@ import ./helpers { flat }
 const home = flat("3C")
 
 fn line_from(points: [Point]) -> Wire {
-  var sketch = Sketch(home, points[0])
-  for point in points[1..] { sketch.extend(point) }
-  (sketch.mark() else panic("that should be a line")).line
+  var press = Press { home, points: [points[0]] }
+  for point in points[1..] { press.extend(point) }
+  (press.mark() else panic("that should be a line")).line
 }
 
 test "a patch of shading stands up as tall as it was drawn" {
@@ -30,14 +30,14 @@ test "however long a line is, its mark passes by each of its corners, and is sma
 }
 
 test "a pen has drawn no line until it strays beyond its slack, and then has even if it comes back" {
-  var sketch = Sketch(home, home.rail(), slack: 28.0)
+  var press = Press { home, slack: 28.0, points: [home.rail()] }
   for offset in [Point(28.0, 0.0), Point(-28.0, 0.0), Point(19.0, 19.0)] {
-    sketch.extend(home.rail() + offset)
-    expect not sketch.is_line() and sketch.mark() is none
+    press.extend(home.rail() + offset)
+    expect not press.is_line() and press.mark() is none
   }
 
   for offset in [Point(20.0, 20.0), Point {}] {
-    sketch.extend(home.rail() + offset)
-    expect sketch.is_line() and sketch.mark() is not none
+    press.extend(home.rail() + offset)
+    expect press.is_line() and press.mark() is not none
   }
 }
