@@ -1,9 +1,11 @@
-// The buttons.
+// The sentence and the buttons.
 import icons { Icon }
 import widgets/dialog
 import ./download { download_picture }
+import ./hints
 import ./keyboard
 import ./pointing
+import ./rules/narration { narrate }
 import ./state
 
 fn ask_to_clear() {
@@ -18,10 +20,11 @@ fn ask_to_clear() {
 }
 
 pub view Controls() {
+  live sentence = narrate(state.session, hint: hints.hint)
   live is_blank = state.session.picture.rumors.is_empty()
 
   <section class="controls" aria-label="Controls">
-    <p class="narration" role="status">{state.sentence}</p>
+    <p class="narration" role="status">{@sentence}</p>
     <HoldButton/>
     <div class="tools">
       <button class="ghost" disabled={@is_blank} on.click={state.undo()}>

@@ -1,4 +1,4 @@
-// The canvas, its pointer, and the loop that keeps it painted.
+// The canvas, its pointers, and the loop that keeps it painted.
 import browser
 import ./lineage { Portrait }
 import ./paint/camera { Camera }
@@ -17,45 +17,21 @@ import ./state
 const longest_frame = 100
 
 pub view Easel() {
-  // Only one pointer draws at a time, so a second finger can't spoil the line.
-  var pen_id: Int? = none
-  var finger_id: Int? = none
-
-  fn press(event: PointerEvent) {
-    if event.button != 0 or state.session.sketch is not none { return }
-    if state.session.is_pen_down() {
-      @finger_id = event.id
-      state.press_finger(on_wall(event), slack_for(event))
-    } else {
-      @pen_id = event.id
-      state.press_pen(on_wall(event), slack_for(event))
-    }
-  }
-
   fn move(event: PointerEvent) {
     pointing.point_at(balcony_at(on_wall(event)))
-    if @pen_id == event.id { state.move_pen(on_wall(event)) }
-    if @finger_id == event.id { state.move_finger(on_wall(event)) }
-  }
-
-  fn lift(event: PointerEvent) {
-    if @pen_id == event.id { state.lift_pen() }
-    if @finger_id == event.id { state.lift_finger() }
-  }
-
-  fn cancel(event: PointerEvent) {
-    if @pen_id == event.id { state.drop_pen() }
-    if @finger_id == event.id { state.drop_finger() }
+    state.move(event.id, on_wall(event))
   }
 
   <canvas
     role="img"
     aria-label="A white card model of an apartment block"
-    on.pointerdown={press(event)}
+    on.pointerdown={
+      if event.button == 0 { state.press(event.id, on_wall(event), slack_for(event)) }
+    }
     on.pointermove={move(event)}
     on.pointerleave={pointing.point_at(none)}
-    on.pointerup={lift(event)}
-    on.pointercancel={cancel(event)}
+    on.pointerup={state.lift(event.id)}
+    on.pointercancel={state.cancel(event.id)}
     on.contextmenu={if state.session.is_pen_down() { event.prevent_default() }}
     on.mount={await keep_painted(element)}
   ></canvas>

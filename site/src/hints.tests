@@ -4,7 +4,6 @@ import ./gestures {
   click_at, finger_down, open_page, page_with_creature, point_to_rail, put_up, sentence, sky,
   tale_from, tap, too_faint, touch, unheard,
 }
-import ./rules/geometry { Point }
 import ./rules/helpers { flat, picture_of }
 
 with test_tabs

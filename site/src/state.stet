@@ -1,29 +1,51 @@
-// What the page knows, and the only ways to change it.
+// The session, and the only ways to change it.
+import ./hints
 import ./picking
 import ./rules/block { Balcony, balconies }
 import ./rules/doodles { Doodle }
 import ./rules/geometry { Point }
-import ./rules/narration { explain, narrate }
+import ./rules/hand { Hand, Outcome }
+import ./rules/narration { explain }
 import ./rules/picture { Picture }
-import ./rules/press { Press }
 import ./rules/saved { replay }
 import ./rules/session { Grip, Session }
 import ./shelf
 
 pub var session = Session(replay(shelf.first_save().rumors))
-
-// While a resting pen holds the button, a second finger can tap, though it can't draw.
-var finger: Press? = none
-
-// Why a press has just come to nothing, or a guest has been refused. It takes the sentence's place,
-// where it covers nothing.
-var hint: Text? = none
-pub live sentence = narrate(@session, hint: @hint)
+var hand = Hand()
 
 // Whatever is done to the picture puts back a copy that's picked out, and the usual sentence.
 fn turn_to_picture() {
   picking.put_back()
-  @hint = none
+  hints.dismiss()
+}
+
+// The pen does those two apart. It puts the copy back as it's pressed, and leaves the sentence as
+// it is until it has finished.
+fn respond(outcome: Outcome) {
+  if outcome is :began | :missed { picking.put_back() }
+  match outcome {
+    :nothing | :began => {}
+    :missed => hints.show("Nobody would hear it there. Start on a balcony.")
+    :finished => hints.dismiss()
+    :too_faint => hints.show("That's too faint to repeat. Drag to draw a line.")
+    :tapped(guest) => invite_or_withdraw(guest)
+  }
+}
+
+pub fn press(pointer: Int, at: Point, slack: F64) {
+  respond(@hand.press(edit @session, pointer, at, slack))
+}
+
+pub fn move(pointer: Int, to: Point) { @hand.move(edit @session, pointer, to) }
+pub fn lift(pointer: Int) { respond(@hand.lift(edit @session, pointer)) }
+pub fn cancel(pointer: Int) { @hand.cancel(edit @session, pointer) }
+
+pub fn advance(time: Size) {
+  respond(@hand.advance(edit @session, time))
+
+  // A portrait that's removed from under the pointer never hears the pointer leave.
+  if picking.picked_out is some(telling) and not @session.shows(telling) { picking.put_back() }
 }
 
 // Draws on the chosen balcony, or else on any.
@@ -38,53 +60,7 @@ pub fn invite_or_withdraw(guest: Balcony) {
   if not @session.takes_guests() { return }
   turn_to_picture()
   if @session.picture.expects(guest) { return @session.withdraw(guest) }
-  @session.invite(guest) catch reason { show_hint(explain(reason, guest)) }
-}
-
-action show_hint(text: Text) {
-  restart if running
-
-  @hint = text
-  await sleep(5s)
-  @hint = none
-}
-
-// A press on a balcony leaves the sentence as it is. A hint goes when the pen lifts or takes hold.
-pub fn press_pen(at: Point, slack: F64) {
-  picking.put_back()
-  if not @session.press_pen(at, slack: slack) {
-    show_hint("Nobody would hear it there. Start on a balcony.")
-  }
-}
-
-pub fn move_pen(to: Point) { @session.move_pen(to) }
-pub fn drop_pen() { @session.drop_pen() }
-
-pub fn lift_pen() {
-  tapped = tapped_by(@session.sketch?.press)
-  if @session.sketch is not none { @hint = none }
-  @session.lift_pen()
-
-  // A pen that stayed for longer than a tap has either drawn, or was only looking.
-  guest = tapped else return
-  if @session.picture.has_creature() { return invite_or_withdraw(guest) }
-  show_hint("That's too faint to repeat. Drag to draw a line.")
-}
-
-fn tapped_by(pressed: Press?) -> Balcony? {
-  if pressed is some(press) and press.is_tap() { press.home } else { none }
-}
-
-pub fn press_finger(at: Point, slack: F64) { @finger = Press.at(at, slack: slack) }
-
-pub fn move_finger(to: Point) {
-  if edit @finger is some(press) { press.extend(to) }
-}
-
-pub fn drop_finger() { @finger = none }
-
-pub fn lift_finger() {
-  if tapped_by(@finger.take()) is some(guest) { invite_or_withdraw(guest) }
+  @session.invite(guest) catch reason { hints.show(explain(reason, guest)) }
 }
 
 pub fn hold(grip: Grip) {
@@ -93,11 +69,6 @@ pub fn hold(grip: Grip) {
 }
 
 pub fn let_go(grip: Grip) { @session.let_go(grip) }
-
-pub fn interrupt() {
-  drop_finger()
-  @session.interrupt()
-}
 
 pub fn undo() {
   turn_to_picture()
@@ -112,14 +83,9 @@ pub fn clear() {
 // Carries on over a picture that has another tab's work in it.
 pub fn adopt(take picture: Picture) { @session = @session.with_picture(picture) }
 
-pub fn advance(time: Size) {
-  could_draw = @session.sketch is not none
-  @session.advance(time)
-  if could_draw and @session.sketch is none { @hint = none }
-  if edit @finger is some(press) { press.age += time }
-
-  // A portrait that's removed from under the pointer never hears the pointer leave.
-  if picking.picked_out is some(telling) and not @session.shows(telling) { picking.put_back() }
+pub fn interrupt() {
+  @hand = Hand()
+  @session.interrupt()
 }
 
 // A key or a button that's let go in another window is never reported.
