@@ -7,13 +7,41 @@ import ./geometry { Point }
 pub type Whim = Int where 0 <= it < whim_count
 pub const whim_count = 48
 
-// These count the hop home too.
+// A whole route from home and back again, which reaches its guests at these hops.
+pub data Tour { stops: List<Balcony>, guest_hops: List<Int> = [] }
+
+// The rule that the claims use. It shares no limit with the search, or one slip would change both.
+spec fn is_legal(stops: [Balcony]) -> Bool {
+  passes_nine_to_fifteen(stops.size)
+    and stops[stops.size - 1] == stops[0]
+    and every i in 1..stops.size { stops[i - 1].is_next_to(stops[i]) }
+    and tells_nobody_twice(stops)
+}
+
+spec fn is_legal_tour(tour: Tour) -> Bool {
+  is_legal(tour.stops) and every i, hop in tour.guest_hops {
+    0 < hop < tour.stops.size - 1 and every j in 0..i { tour.guest_hops[j] < hop }
+  }
+}
+
+// The first stop and the last are home, and the rest are neighbors.
+pub spec fn passes_nine_to_fifteen(stop_count: Int) -> Bool { 9 <= stop_count - 2 <= 15 }
+
+spec fn tells_nobody_twice(route: [Balcony]) -> Bool {
+  every i in 1..route.size {
+    every j in 1..i { route[j] != route[i] }
+  }
+}
+
+// The search's limits, which count the hop home too.
 const fewest_hops = 10
 const most_hops = 16
 
-// A route goes from neighbor to neighbor through nine to fifteen other balconies, tells nobody
-// twice, and then comes home.
+// The search isn't proved, so each route that it finds is checked. It has to go from neighbor to
+// neighbor through nine to fifteen other balconies, tell nobody twice, and then come home.
 fn is_round_trip(route: [Balcony], home: Balcony) -> Bool {
+  claim result == (is_legal(route) and route[0] == home)
+
   if not (fewest_hops <= route.size - 1 <= most_hops) { return false }
   if route[0] != home or route[route.size - 1] != home { return false }
   for i in 1..route.size {
@@ -23,23 +51,15 @@ fn is_round_trip(route: [Balcony], home: Balcony) -> Bool {
   true
 }
 
-pub spec fn tells_nobody_twice(route: [Balcony]) -> Bool {
-  every i in 1..route.size {
-    every j in 1..i { route[j] != route[i] }
-  }
-}
-
 // The first call is on the neighbor who's nearest to `heading`, and `whim` settles the rest.
 pub fn plan(home: Balcony, heading: Point, whim: Whim) -> List<Balcony> {
-  claim 11 <= result.size <= 17 and result[0] == home and result[result.size - 1] == home
-  claim every i in 1..result.size { result[i - 1].is_next_to(result[i]) }
-  claim tells_nobody_twice(result)
+  claim is_legal(result) and result[0] == home
 
   first = home.neighbors().max_by(it => (it.rail() - home.rail()).unit().dot(heading))
     else panic("everyone has a neighbor")
 
   // On a grid, only an even number of hops can end where it began.
-  hop_count = 10 + 2 * (whim % 2)
+  hop_count = fewest_hops + 2 * (whim % 2)
   var route: List<Balcony> = [home, first], rng = random.new(whim)
   _ = wander(edit route, hop_count - 1, edit rng)
   if not is_round_trip(route, home) { panic("there's always a way round") }
@@ -67,21 +87,16 @@ fn wander(edit route: List<Balcony>, hops: Int, edit rng: random.Rng) -> Bool {
   false
 }
 
-// A whole route, which reaches a guest at `stops[guest_hop]`.
-pub data Detour { stops: List<Balcony>, guest_hop: Int }
-
 // Goes on from the settled part of a route to the guest in the fewest hops that still allow a round
 // trip, and then home in the fewest. It passes over any way to the guest after which those who are
 // `later` couldn't be visited in order. Saved pictures rely on how its ties are broken.
-pub fn divert(settled: [Balcony], guest: Balcony, later: [Balcony] = []) -> Detour? {
-  claim if result is some(Detour { stops, guest_hop }) {
-    11 <= stops.size <= 17
-      and stops[stops.size - 1] == settled[0]
-      and every i in 1..stops.size { stops[i - 1].is_next_to(stops[i]) }
-      and tells_nobody_twice(stops)
-      and 0 < settled.size <= guest_hop < stops.size - 1
-      and stops[guest_hop] == guest
-      and every i in 0..settled.size { stops[i] == settled[i] }
+pub fn divert(settled: [Balcony], guest: Balcony, later: [Balcony] = []) -> Tour? {
+  claim if result is some(tour) {
+    is_legal_tour(tour)
+      and tour.guest_hops.size == 1
+      and 0 < settled.size <= tour.guest_hops[0]
+      and tour.stops[tour.guest_hops[0]] == guest
+      and every i in 0..settled.size { tour.stops[i] == settled[i] }
   }
 
   if settled.has(guest) { return none }
@@ -99,7 +114,7 @@ pub fn divert(settled: [Balcony], guest: Balcony, later: [Balcony] = []) -> Deto
         and stops[..settled.size] == settled
         and stops[guest_hop] == guest
       if not is_sound { panic("the search keeps to the rules") }
-      return Detour { stops, guest_hop }
+      return Tour { stops, guest_hops: [guest_hop] }
     }
   }
 
@@ -116,17 +131,51 @@ fn call_on(
   later: [Balcony],
 ) -> Bool {
   (home, hop) = (route[0], route.size - 1)
-  (goal, goal_hop) = if hop <= guest_hop { (guest, guest_hop) } else { (home, hop_count) }
-  if route[hop].hops_to(goal) > goal_hop - hop { return false }
-  if hop > 0 and route[hop] == home { return hop == hop_count }
-  if hop == guest_hop and not later.is_empty() and not could_visit(edit route, later) {
+  if route[hop].hops_to(guest) > guest_hop - hop or (hop > 0 and route[hop] == home) {
     return false
+  }
+
+  if hop == guest_hop {
+    return (later.is_empty() or could_visit(edit route, later)) and come_home(edit route, hop_count)
   }
 
   for next in route[hop].neighbors() {
     if route[1..].has(next) or (next == guest and hop + 1 != guest_hop) { continue }
     route.push(next)
     if call_on(edit route, guest, guest_hop, hop_count, later) { return true }
+    _ = route.pop()
+  }
+
+  false
+}
+
+// Goes on from the settled part of a route to home, in the fewest hops that make a round trip.
+fn head_home(settled: [Balcony]) -> List<Balcony> {
+  claim is_legal(result) and settled.size < result.size
+  claim every i in 0..settled.size { result[i] == settled[i] }
+
+  var stops = settled.list()
+  for hop_count in fewest_hops..=most_hops by 2 {
+    if come_home(edit stops, hop_count) { break }
+  }
+
+  is_sound = is_round_trip(stops, settled[0])
+    and settled.size < stops.size
+    and stops[..settled.size] == settled
+  if not is_sound { panic("it had a way home") }
+  stops
+}
+
+// Finishes a route that has left home, so that it's back at exactly this hop. If there's no such
+// way, it returns false and leaves the route as it was.
+fn come_home(edit route: List<Balcony>, hop_count: Int) -> Bool {
+  (home, hop) = (route[0], route.size - 1)
+  if route[hop].hops_to(home) > hop_count - hop { return false }
+  if route[hop] == home { return hop == hop_count }
+  for next in route[hop].neighbors() {
+    if route[1..].has(next) { continue }
+    route.push(next)
+    if come_home(edit route, hop_count) { return true }
     _ = route.pop()
   }
 
@@ -156,27 +205,13 @@ fn could_visit(edit route: List<Balcony>, guests: [Balcony]) -> Bool {
   false
 }
 
-// A whole route, which reaches its guests at these hops.
-pub data Tour { stops: List<Balcony>, guest_hops: List<Int> }
-
-spec fn is_legal(tour: Tour) -> Bool {
-  Tour { stops, guest_hops } = tour
-  11 <= stops.size <= 17
-    and stops[stops.size - 1] == stops[0]
-    and every i in 1..stops.size { stops[i - 1].is_next_to(stops[i]) }
-    and tells_nobody_twice(stops)
-    and every i, hop in guest_hops {
-      0 < hop < stops.size - 1 and every j in 0..i { guest_hops[j] < hop }
-    }
-}
-
 // Plans a route afresh beyond the hop `reached`, as if each guest who's further on had just been
 // invited. The old route shows that there's a way to them all.
 pub fn replan(was: Tour, reached: Int) -> Tour {
-  proved require is_legal(was) and 0 <= reached < was.stops.size - 1
+  proved require is_legal_tour(was) and 0 <= reached < was.stops.size - 1
   proved require reached > 0 or not was.guest_hops.is_empty()
 
-  claim is_legal(result) and reached < result.stops.size - 1
+  claim is_legal_tour(result) and reached < result.stops.size - 1
   claim every i in 0..=reached { result.stops[i] == was.stops[i] }
   claim result.guest_hops.size == was.guest_hops.size
     and every i, hop in was.guest_hops { result.stops[result.guest_hops[i]] == was.stops[hop] }
@@ -184,7 +219,7 @@ pub fn replan(was: Tour, reached: Int) -> Tour {
   guests = was.guest_hops.map(hop => was.stops[hop])
   var stops = was.stops, guest_hops = List<Int>(), settled = reached
   for i, hop in was.guest_hops {
-    invariant is_legal(Tour { stops, guest_hops }) and reached <= settled < stops.size - 1
+    invariant is_legal_tour(Tour { stops, guest_hops }) and reached <= settled < stops.size - 1
     invariant every j in 0..=reached { stops[j] == was.stops[j] }
     invariant guest_hops.size == i and every j in 0..i {
       guest_hops[j] <= settled
@@ -197,17 +232,12 @@ pub fn replan(was: Tour, reached: Int) -> Tour {
     } else {
       detour = divert(stops[..=settled], guests[i], later: guests[i + 1..])
         else panic("a way was left to this guest")
-      (stops, settled) = (detour.stops, detour.guest_hop)
+      (stops, settled) = (detour.stops, detour.guest_hops[0])
       guest_hops.push(settled)
     }
   }
 
-  // With no guest left to visit, the rail that's reached stands in for one, and it goes home.
-  if settled == reached {
-    detour = divert(stops[..reached], stops[reached]) else panic("it had a way home")
-    if detour.guest_hop != reached { panic("that rail is only one hop on") }
-    stops = detour.stops
-  }
-
+  // The way to a guest goes on to home, so this is only needed if there was none left to visit.
+  if settled == reached { stops = head_home(stops[..=reached]) }
   Tour { stops, guest_hops }
 }

@@ -65,9 +65,10 @@ fn expect_best_detours(settled: [Balcony]) {
   routes = every_route_from(settled)
   for guest in balconies {
     detours =
-      routes.filter_map(stops => stops.find(guest).map(guest_hop => Detour { stops, guest_hop }))
-    best =
-      detours.filter(it => it.guest_hop >= settled.size).min_by(it => (it.guest_hop, it.stops.size))
+      routes.filter_map(stops => stops.find(guest).map(hop => Tour { stops, guest_hops: [hop] }))
+    best = detours
+      .filter(it => it.guest_hops[0] >= settled.size)
+      .min_by(it => (it.guest_hops[0], it.stops.size))
     expect divert(settled, guest) == best
   }
 }

@@ -193,25 +193,31 @@ pub fn Session.would_take_guests(self) -> Bool {
   @picture.has_creature() and @phase is not :rewinding(_) and @sketch?.press.is_line() != true
 }
 
+spec fn is_free_to_steer(session: Session) -> Bool {
+  session.sketch is none and session.phase is not :rewinding(_)
+}
+
+// A change of guests is one step for Undo. Whatever is held stays held, and counts afresh from
+// there.
+spec fn is_one_step(was: Session, now: Session) -> Bool {
+  identical(undone(now.picture.rumors), was.picture.rumors[..])
+    and now.picture.rumors.size == was.picture.rumors.size
+    and now.grips == was.grips
+    and now.phase is not :running
+    and (was.phase is :running or identical(now.phase, was.phase))
+}
+
+spec fn latest(session: Session) -> Rumor {
+  session.picture.rumors[session.picture.rumors.size - 1]
+}
+
 // It does nothing unless the session takes guests, and fails with a Refusal if this one can't come.
 pub fn Session.invite(edit self, guest: Balcony) {
-  spec is_welcome =
-    old @picture.has_creature() and old @sketch is none and old @phase is not :rewinding(_)
-  claim if fails or not is_welcome { identical(self, old self) }
-
-  // It's one step for Undo, and a hold counts afresh from there. Only the way ahead changes.
-  claim if succeeds and is_welcome {
-    identical(undone(@picture.rumors), old @picture.rumors[..])
-      and @phase is not :running
-      and is_steered(
-        (old @picture.rumors)[old @picture.rumors.size - 1],
-        @picture.rumors[@picture.rumors.size - 1],
-        guest,
-      )
+  claim if succeeds and old @picture.has_creature() and is_free_to_steer(old self) {
+    is_one_step(old self, self) and is_steered(latest(old self), latest(self), guest)
+  } else {
+    identical(self, old self)
   }
-
-  claim @grips == old @grips and @picture.rumors.size == old @picture.rumors.size
-  claim old @phase is :running or identical(@phase, old @phase)
 
   if not @takes_guests() { return }
   @picture.invite(guest)
@@ -222,24 +228,11 @@ pub fn Session.invite(edit self, guest: Balcony) {
 
 // It does nothing unless the session takes guests, and this one is expected.
 pub fn Session.withdraw(edit self, guest: Balcony) {
-  spec is_allowed = is_expected(old @picture.rumors, guest)
-    and old @sketch is none
-    and old @phase is not :rewinding(_)
-  claim if not is_allowed { identical(self, old self) }
-
-  // It's one step for Undo, and a hold counts afresh from there. Only the way ahead changes.
-  claim if is_allowed {
-    identical(undone(@picture.rumors), old @picture.rumors[..])
-      and @phase is not :running
-      and is_struck_off(
-        (old @picture.rumors)[old @picture.rumors.size - 1],
-        @picture.rumors[@picture.rumors.size - 1],
-        guest,
-      )
+  claim if is_expected(old @picture.rumors, guest) and is_free_to_steer(old self) {
+    is_one_step(old self, self) and is_struck_off(latest(old self), latest(self), guest)
+  } else {
+    identical(self, old self)
   }
-
-  claim @grips == old @grips and @picture.rumors.size == old @picture.rumors.size
-  claim old @phase is :running or identical(@phase, old @phase)
 
   if not @takes_guests() or not @picture.expects(guest) { return }
   @picture.withdraw(guest)

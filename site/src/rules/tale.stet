@@ -24,8 +24,8 @@ pub type Tale {
   // The positions in `tellings` of those who are invited, in the order that they were asked.
   pub readonly guest_hops: List<Int> = [],
 }
+  claim route.passes_nine_to_fifteen(@tellings.size)
   // It starts as the mark, on the mark's balcony, and that's where it ends.
-  claim 11 <= @tellings.size <= 17
   claim @tellings[0].balcony == @mark.home and identical(@tellings[0].wire, @mark.wire())
   claim @tellings[@tellings.size - 1].balcony == @mark.home
   claim every i in 1..@tellings.size { follows(@tellings[i], @tellings[i - 1]) }
@@ -91,7 +91,7 @@ pub fn Tale.steered(self, reached: Int, guest: Balcony) -> Tale {
   Tale {
     mark: @mark,
     tellings: told_along(detour.stops, settled.list()),
-    guest_hops: @guest_hops + [detour.guest_hop],
+    guest_hops: @guest_hops + detour.guest_hops,
   }
 }
 
@@ -109,7 +109,7 @@ pub fn Tale.without_guest(self, reached: Int, place: Int) -> Tale {
   others.remove(place)
   own = own_route(@mark)
   tour = if others.is_empty() and reached < own.size and own[..=reached] == stops[..=reached] {
-    route.Tour { stops: own, guest_hops: [] }
+    route.Tour { stops: own }
   } else {
     route.replan(route.Tour { stops, guest_hops: others }, reached)
   }
@@ -128,7 +128,10 @@ pub fn Tale.copy_by(self, reached: Int, guest: Balcony) -> Wire? {
 
   // This runs as the pointer moves, so it stands nothing up, and goes no further than the guest.
   var wire = settled[settled.size - 1].wire
-  for hop in settled.size..=detour.guest_hop { wire = retell(manner_at(detour.stops[hop]), wire) }
+  for hop in settled.size..=detour.guest_hops[0] {
+    wire = retell(manner_at(detour.stops[hop]), wire)
+  }
+
   wire
 }
 
@@ -136,7 +139,7 @@ fn Tale.settled(self, reached: Int) -> [Telling] {
   @tellings[..=max(reached, @guest_hops.last() else 0)]
 }
 
-fn detour_from(settled: [Telling], guest: Balcony) -> route.Detour {
+fn detour_from(settled: [Telling], guest: Balcony) -> route.Tour {
   passed = settled.map(telling => telling.balcony)
   if passed.has(guest) { fail Refusal.settled }
   route.divert(passed, guest) else fail Refusal.out_of_reach
