@@ -5,7 +5,7 @@ import ./pointing
 import ./rules/session { Grip }
 import ./state
 
-pub type Action = doodle | invite | step(bays: Int, floors: Int) | undo | help
+pub type Action = doodle | invite_or_withdraw | step(bays: Int, floors: Int) | undo | help
 
 pub const commands: List<Command<Action>> = [
   Command { id: Action.step(-1, 0), label: "Choose the balcony to the left", keys: "left" },
@@ -14,7 +14,7 @@ pub const commands: List<Command<Action>> = [
   Command { id: Action.step(0, -1), label: "Choose the balcony below", keys: "down" },
   Command { id: Action.doodle, label: "Doodle on it", keys: "d" },
   Command {
-    id: Action.invite,
+    id: Action.invite_or_withdraw,
     label: "Invite its resident, or withdraw the invitation",
     keys: "i",
   },
@@ -44,7 +44,7 @@ pub fn key_down(event: KeyEvent) {
   if event.repeat and command is not :step(_, _) { return }
   match command {
     :doodle => state.doodle(pointing.chosen)
-    :invite => if pointing.chosen is some(guest) { state.invite_or_withdraw(guest) }
+    :invite_or_withdraw => if pointing.chosen is some(guest) { state.invite_or_withdraw(guest) }
     :step(bays, floors) => pointing.step(bays, floors)
     :undo => state.undo()
     :help => show_help(true)

@@ -5,6 +5,9 @@ import ../rules/geometry { Point }
 
 pub type Pen = CanvasRenderingContext2D
 
+// The color of anything that's drawn in pencil.
+pub const graphite = "#45464e"
+
 // Adds a line to the path that's being built.
 pub fn add_line(pen: Pen, points: [Point]) {
   for i, point in points {

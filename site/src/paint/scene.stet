@@ -6,7 +6,8 @@ import ../rules/picture { Rumor }
 import ../rules/reactions { reaction_at }
 import ../rules/sketch { Sketch }
 import ../rules/tale { Telling }
-import ./guides { paint_corners, paint_guests, paint_invitation, paint_sketch, paint_way_ahead }
+import ./aids { paint_corners, paint_lesson, paint_sketch }
+import ./guide { paint_guide }
 import ./households { paint_blind, paint_resident }
 import ./pen { Pen }
 import ./sheets { Sheets, lay }
@@ -25,23 +26,27 @@ pub data Scene {
 
 pub fn paint_scene(pen: Pen, edit sheets: Sheets, scene: Scene) {
   if scene.picked_out is some(telling) {
-    paint_picture(pen, edit sheets, Scene { ..scene, rumors: [] })
-    pen.global_alpha = 0.09
-    for rumor in scene.rumors { paint_rumor(pen, rumor) }
-    pen.global_alpha = 1.0
-    if scene.is_guided
-        and scene.rumors.last() is some(rumor)
-        and creature_of(rumor, 0.0) is some(creature) {
-      paint_way_ahead(pen, rumor, creature.place, sheets.pixel)
-      paint_guests(pen, rumor, sheets.pixel)
-    }
-
-    paint_wire(pen, telling.on_rail())
+    paint_picked_out(pen, edit sheets, scene, telling)
   } else {
     paint_picture(pen, edit sheets, scene)
   }
 
-  paint_guides(pen, scene)
+  paint_aids(pen, scene)
+}
+
+// One copy stands out from the faded rest. The creature is hidden, though its guide stays.
+fn paint_picked_out(pen: Pen, edit sheets: Sheets, scene: Scene, telling: Telling) {
+  paint_picture(pen, edit sheets, Scene { ..scene, rumors: [] })
+  pen.global_alpha = 0.09
+  for rumor in scene.rumors { paint_rumor(pen, rumor) }
+  pen.global_alpha = 1.0
+  if scene.is_guided
+      and scene.rumors.last() is some(rumor)
+      and creature_of(rumor, 0.0) is some(creature) {
+    paint_guide(pen, rumor, creature.place, sheets.pixel, () => {})
+  }
+
+  paint_wire(pen, telling.on_rail())
 }
 
 fn paint_picture(pen: Pen, edit sheets: Sheets, scene: Scene) {
@@ -63,17 +68,17 @@ fn paint_picture(pen: Pen, edit sheets: Sheets, scene: Scene) {
   // The guide would swamp a small creature, and a large one's margin would wipe out the guide.
   is_small = creature.body.span() < floor_height
   if not is_small { paint_margin(pen, creature, sheets.pixel) }
-  paint_way_ahead(pen, latest, creature.place, sheets.pixel)
-  if is_small { paint_margin(pen, creature, sheets.pixel) }
-  paint_living_rumor(pen, latest, creature, pixel: sheets.pixel)
-  paint_guests(pen, latest, sheets.pixel)
+  paint_guide(pen, latest, creature.place, sheets.pixel, () => {
+    if is_small { paint_margin(pen, creature, sheets.pixel) }
+    paint_living_rumor(pen, latest, creature, pixel: sheets.pixel)
+  })
 }
 
-fn paint_guides(pen: Pen, scene: Scene) {
+fn paint_aids(pen: Pen, scene: Scene) {
   if scene.chosen is some(balcony) { paint_corners(pen, balcony) }
   if scene.sketch is some(sketch) {
     paint_sketch(pen, sketch)
   } else if scene.rumors.is_empty() {
-    paint_invitation(pen, scene.clock)
+    paint_lesson(pen, scene.clock)
   }
 }

@@ -6,7 +6,7 @@ import ../rules/picture { Rumor }
 import ../rules/wire { Wire }
 import ./building { clip_to_wall }
 import ./card { sunlight }
-import ./pen { Pen, add_line, stroke }
+import ./pen { Pen, add_line, graphite, stroke }
 
 // A line to paint. Its redness is 0 for pencil and 1 for wire.
 data Strand { points: List<Point>, width: F64, redness: F64 = 1.0 }
@@ -92,7 +92,7 @@ fn paint_strands(pen: Pen, strands: [Strand]) {
 // A dark edge, the color itself and a glint make the line look round.
 fn paint_strand(pen: Pen, strand: Strand) {
   trace_strand(pen, strand, Point {})
-  if strand.redness < 1.0 { stroke(pen, "#45464e", 0.8 * strand.width) }
+  if strand.redness < 1.0 { stroke(pen, graphite, 0.8 * strand.width) }
   stroke(pen, "rgb(164 16 26 / {strand.redness})", strand.width)
   trace_strand(pen, strand, Point(-0.1, -0.1) * strand.width)
   stroke(pen, "rgb(222 32 40 / {strand.redness})", 0.7 * strand.width)

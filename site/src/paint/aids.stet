@@ -4,13 +4,10 @@ import math { tau }
 import ../rules/block { Balcony }
 import ../rules/doodles { Doodle }
 import ../rules/geometry { Point, ease }
-import ../rules/picture { Rumor }
 import ../rules/press { rest_time }
 import ../rules/sketch { Sketch }
-import ./pen { Pen, add_line, fill_shape, oval, stroke }
+import ./pen { Pen, add_line, fill_shape, graphite, stroke }
 import ./wires { paint_pencil }
-
-const graphite = "#45464e"
 
 // Crop marks round the place where a line can start on this balcony.
 pub fn paint_corners(pen: Pen, balcony: Balcony) {
@@ -23,43 +20,6 @@ pub fn paint_corners(pen: Pen, balcony: Balcony) {
   }
 
   stroke(pen, graphite, 1.3)
-}
-
-// The rest of the route from where the creature stands, with an arrowhead on each hop. `pixel` is
-// the length on the wall of one on the screen.
-pub fn paint_way_ahead(pen: Pen, rumor: Rumor, from: Point, pixel: F64) {
-  rails = rumor.tale.tellings.map(telling => telling.balcony.rail())
-  reach = max(11.0, 4.0 * pixel)
-  pen.begin_path()
-  add_line(pen, [from] + rails[rumor.hops() + 1..].list())
-  for hop in rumor.hops() + 1..rails.size {
-    along = (rails[hop] - rails[hop - 1]).unit() * reach
-    tip = rails[hop - 1].toward(rails[hop], 0.5) + along / 2.0
-    if hop == rumor.hops() + 1 and (tip - along - from).dot(along) < 0.0 { continue }
-    add_line(pen, [tip - along.rotated(0.6), tip, tip - along.rotated(-0.6)])
-  }
-
-  width = max(2.8, 1.4 * pixel)
-  stroke(pen, "rgb(255 255 255 / 0.85)", width + 3.0 * pixel)
-  stroke(pen, graphite, width)
-}
-
-// The guests who have yet to hear it, numbered in the order that they were invited.
-pub fn paint_guests(pen: Pen, rumor: Rumor, pixel: F64) {
-  radius = max(15.0, 6.0 * pixel)
-  for i, hop in rumor.tale.guest_hops {
-    if hop > rumor.hops() {
-      paint_number(pen, i + 1, rumor.tale.tellings[hop].balcony.rail(), radius)
-    }
-  }
-}
-
-fn paint_number(pen: Pen, number: Int, at: Point, radius: F64) {
-  fill_shape(pen, oval(at, radius, radius), graphite)
-  pen.font = "bold {(1.4 * radius).to_fixed(1)}px sans-serif"
-  pen.text_align = :center
-  pen.fill_style = "white"
-  pen.fill_text("{number}", at.x, at.y + 0.5 * radius)
 }
 
 // While the pen rests, a ring closes round it to warn that the line is about to stand up.
@@ -77,7 +37,7 @@ pub fn paint_sketch(pen: Pen, sketch: Sketch) {
 const lesson_time = 3600.0
 
 // On a blank block, a pencil shows what to do on one balcony after another.
-pub fn paint_invitation(pen: Pen, clock: F64) {
+pub fn paint_lesson(pen: Pen, clock: F64) {
   // It starts halfway through, so that there's something to see if the clock is stopped.
   lessons = clock / lesson_time + 0.5
   (lesson, share) = (lessons.floor().to_int_clamped(), lessons - lessons.floor())
