@@ -1,7 +1,7 @@
 import test_tabs { css, open_tab, wait }
 import ./gestures {
-  draw_without_lifting, hold_button, hold_for, open_page, page_with_creature, shows_wire, tale_from,
-  whisper,
+  draw_without_lifting, hold_button, hold_for, open_page, page_with_creature, point_to_rail,
+  sentence, shows_guide, shows_wire, tale_from, tap, whisper,
 }
 
 with test_tabs
@@ -77,6 +77,22 @@ test "a rumor that's held long enough comes home, and goes no further" {
   expect tab.texts(css(".family li")).last() == "Mme Roux"
   expect tab.attribute(hold_button, "aria-disabled") == "true"
   expect tale_from(tab, "3C").tellings.all(telling => shows_wire(tab, telling.on_rail()))
+}
+
+test "the first picture in README.md comes out as it says" {
+  set_time_limit(120s)
+  tab = open_page()
+  point_to_rail(tab, "3C")
+  expect tab.texts(css(".nameplate small, .nameplate strong")) == ["3C", "Mme Roux"]
+  whisper(tab, "3C")
+  for number in ["3F", "5F", "5C"] { tap(tab, number) }
+  wait(100ms)
+  expect shows_guide(tab, "3C 3D 3E 3F 4F 5F 5E 5D 5C 4C 3C")
+  tab.key_down("space")
+  wait(15s)
+  tab.key_up("space")
+  expect sentence(tab).starts_with("It has come home") and tab.count(css(".family li")) == 11
+  expect tab.is_enabled("Save") and tab.is_enabled("Undo")
 }
 
 test "it fits a phone, and a line lands under the finger there" {
