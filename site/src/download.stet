@@ -6,7 +6,7 @@ import ./paint/sheets { Sheets, new_sheet }
 import ./rules/block { stage }
 import ./rules/picture { Picture }
 
-// The picture is painted afresh, so it's the same size on any screen and has no guides on it.
+// The picture is painted afresh, so it's the same size on any screen and has no guide on it.
 pub fn download_picture(picture: Picture) {
   camera = Camera { width: stage.width() + 100.0, height: stage.height() + 60.0, density: 2.0 }
   pen = new_sheet(camera)

@@ -188,7 +188,7 @@ pub fn Session.whisper(edit self, mark: Mark) {
 // Whether anyone could be invited or withdrawn just now.
 pub fn Session.takes_guests(self) -> Bool { @sketch is none and @would_take_guests() }
 
-// The same, but for a pen that's down and has drawn no line, which may yet turn out to be a tap.
+// The same, except that the pen may be down if it has drawn no line, since that may yet be a tap.
 pub fn Session.would_take_guests(self) -> Bool {
   @picture.has_creature() and @phase is not :rewinding(_) and @sketch?.press.is_line() != true
 }
